@@ -1,0 +1,34 @@
+// What's true of every device of one model: its parts, how they're assembled and how they come out.
+
+// A part's position in its model's list of parts.
+pub type PartId = Size
+
+pub data Part {
+  name: Text,
+  // The assemblies that hold this part, outermost first.
+  assemblies: List<PartId> = [],
+  // Parts that fit the same group are interchangeable, in any model.
+  fits: Text? = none,
+  // Screws, adhesive and the like, which nobody minds losing.
+  is_consumable: Bool = false,
+  // Where the part sits in the device. It's empty if the description doesn't say.
+  areas: List<Text> = [],
+  // The parts that have to be out of the way before this one comes out.
+  after: List<PartId> = [],
+  // The parts that taking this one out destroys, if they're still attached.
+  destroys: List<PartId> = [],
+}
+
+// A region of the device that water or a blow can reach.
+pub data Area { name: Text, next_to: List<Text> = [] }
+
+pub data Model { name: Text, areas: List<Area>, parts: List<Part> }
+  where every part in parts {
+    (every id in part.assemblies { id < parts.size })
+      and (every id in part.after { id < parts.size })
+      and (every id in part.destroys { id < parts.size })
+  }
+
+pub fn Model.find_part(self, name: Str) -> PartId? { @parts.find_where(part => part.name == name) }
+
+pub fn Model.has_area(self, name: Str) -> Bool { @areas.any(area => area.name == name) }
