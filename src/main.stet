@@ -4,6 +4,8 @@ import io
 import settings
 import system
 import ./description
+import ./donor { Finding }
+import ./names
 import ./refusal { Refusal, refusal }
 import ./report
 import ./storage
@@ -17,8 +19,31 @@ data Options {
 Options is cli.Cli { file as "--file FILE", command as "COMMAND" }
 
 type Command =
-  | describe(file: cli.File)  // add a model from its description
-  | models                    // list the models
+  | describe(file: cli.File)            // add a model from its description
+  | models                              // list the models
+  | add(donor: Name, model: Name)       // log a new donor
+  | missing(donor: Name, parts: Names)  // log parts that aren't there, with all that's inside them
+  | passed(donor: Name, parts: Names)   // log parts that passed a test
+  | failed(donor: Name, parts: Names)   // log parts that failed a test
+  | broke(donor: Name, parts: Names)    // log parts that are destroyed
+  | scrap(donor: Name)                  // throw a donor away
+  | list                                // list the donors
+  | show(donor: Name)                   // show what's left in a donor
+
+type Names = List<Name> where it.size > 0
+
+data Name { text: Text }
+
+Name is Shown {
+  fn text(self) -> Text { @text }
+}
+
+Name is FromText {
+  misfit = "must be one printable word"
+  fn read(text: Str) -> Name? { Name { text: try names.parse(text) } }
+}
+
+fn texts(typed: [Name]) -> List<Text> { typed.map(name => name.text) }
 
 fn describe(records: Path, file: cli.File) -> Text {
   model = description.parse(io.read_text(file.path())) catch description.Mistake(mistake) {
@@ -31,11 +56,32 @@ fn describe(records: Path, file: cli.File) -> Text {
   })
 }
 
+fn record(records: Path, donor_name: Name, parts: [Name], finding: Finding) -> Text {
+  storage.change(records, (edit shop) => {
+    shop.record(donor_name.text, texts(parts), finding)
+    "Logged as {finding.name} in {donor_name}: {texts(parts).join(", ")}.\n"
+  })
+}
+
 // Returns what to print.
 fn run(records: Path, command: Command) -> Text {
   match command {
     :describe(file) => describe(records, file)
     :models => report.models(storage.load(records))
+    :add(donor, model) => storage.change(records, (edit shop) => {
+      shop.add_donor(donor.text, model.text)
+      "Added {donor}, a {model}.\n"
+    })
+    :missing(donor, parts) => record(records, donor, parts, :missing)
+    :passed(donor, parts) => record(records, donor, parts, :passed)
+    :failed(donor, parts) => record(records, donor, parts, :failed)
+    :broke(donor, parts) => record(records, donor, parts, :destroyed)
+    :scrap(donor) => storage.change(records, (edit shop) => {
+      shop.scrap(donor.text)
+      "Scrapped {donor}.\n"
+    })
+    :list => report.donors(storage.load(records))
+    :show(donor) => report.donor(storage.load(records).donor(donor.text))
   }
 }
 

@@ -32,3 +32,11 @@ pub data Model { name: Text, areas: List<Area>, parts: List<Part> }
 pub fn Model.find_part(self, name: Str) -> PartId? { @parts.find_where(part => part.name == name) }
 
 pub fn Model.has_area(self, name: Str) -> Bool { @areas.any(area => area.name == name) }
+
+// Says whether a whole device has `id` inside `assembly`, at any depth. A part also holds itself.
+pub fn Model.holds(self, assembly: PartId, id: PartId) -> Bool {
+  id == assembly or @parts[id].assemblies.has(assembly)
+}
+
+// Lists these parts for a message.
+pub fn Model.names_of(self, ids: [PartId]) -> Text { ids.map(id => @parts[id].name).join(", ") }

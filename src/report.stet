@@ -1,5 +1,8 @@
 // Words the shop's records for the terminal.
 import unicode
+import ./device { Device }
+import ./donor { Donor }
+import ./model { PartId }
 import ./shop { Shop }
 
 fn table_or(if_empty: Str, heading: [Str], rows: [List<Text>]) -> Text {
@@ -10,4 +13,46 @@ fn table_or(if_empty: Str, heading: [Str], rows: [List<Text>]) -> Text {
 pub fn models(shop: Shop) -> Text {
   rows: List<List<Text>> = shop.models.map(model => [model.name, "{model.parts.size}"])
   table_or("No models are described.", ["MODEL", "PARTS"], rows)
+}
+
+pub fn donors(shop: Shop) -> Text {
+  rows: List<List<Text>> = shop.donors.map(donor => {
+    useful = donor.device.ids().filter(id => donor.device.is_useful(id))
+    passed = useful.count(id => donor.device.states[id].verdict == :passed)
+    [donor.name, donor.device.model.name, "{useful.size}", "{passed}"]
+  })
+
+  table_or("There are no donors.", ["DONOR", "MODEL", "USEFUL", "PASSED"], rows)
+}
+
+fn place(device: Device, id: PartId) -> Text {
+  part = device.model.parts[id]
+  match device.states[id].place {
+    :fitted => if part.assemblies.last() is some(assembly) {
+      "in {device.model.parts[assembly].name}"
+    } else {
+      "fitted"
+    }
+    :loose => "set aside"
+    :gone => "gone"
+  }
+}
+
+fn condition(device: Device, id: PartId) -> Text {
+  state = device.states[id]
+  if state.is_destroyed { return "destroyed" }
+  if state.verdict == :untested and device.model.parts[id].is_consumable { return "consumable" }
+  state.verdict.name
+}
+
+pub fn donor(donor: Donor) -> Text {
+  device = donor.device
+  rows = device.ids().map(id => {
+    var row: List<Text> = [donor.part_name(id), place(device, id)]
+    if device.is_here(id) { row.push(condition(device, id)) }
+    row
+  })
+
+  heading: List<Text> = ["PART", "PLACE", "CONDITION"]
+  "{donor.name} is a {device.model.name}.\n" + unicode.format_table([heading] + rows, [])
 }

@@ -1,8 +1,27 @@
 // All that the shop has on record, and the changes that can be made to it.
-import ./model { Model }
-import ./refusal { refusal }
+import ./donor { Donor, Finding }
+import ./model { Model, PartId }
+import ./refusal { Refusal, refusal }
 
-pub data Shop { models: List<Model> = [] }
+pub data Shop { models: List<Model> = [], donors: List<Donor> = [] }
+
+pub fn Shop.model(self, name: Str) -> read Model {
+  @models.first_where(model => model.name == name) else fail refusal("there's no model {name}")
+}
+
+pub fn Shop.donor(self, name: Str) -> edit Donor fails Refusal {
+  @donors.first_where(donor => donor.name == name) else fail refusal("there's no donor {name}")
+}
+
+fn part_named(model: Model, name: Str) -> PartId {
+  model.find_part(name) else fail refusal("{model.name} has no part {name}")
+}
+
+fn remaining_part(donor: Donor, name: Str) -> PartId {
+  id = part_named(donor.device.model, name)
+  if not donor.device.is_here(id) { fail refusal("{donor.name}'s {name} is gone") }
+  id
+}
 
 pub fn Shop.add_model(edit self, take model: Model) {
   if @models.any(known => known.name == model.name) {
@@ -10,4 +29,28 @@ pub fn Shop.add_model(edit self, take model: Model) {
   }
 
   @models.push(model)
+}
+
+pub fn Shop.add_donor(edit self, name: Str, model_name: Str) {
+  if @donors.any(donor => donor.name == name) { fail refusal("there's already a donor {name}") }
+  @donors.push(Donor(name, @model(model_name)))
+}
+
+pub fn Shop.scrap(edit self, name: Str) {
+  _ = @donor(name)
+  @donors.retain(donor => donor.name != name)
+}
+
+pub fn Shop.record(edit self, donor_name: Str, part_names: [Text], finding: Finding) {
+  edit donor = @donor(donor_name)
+  ids = part_names.map(name => remaining_part(donor, name))
+  for id in ids {
+    state = donor.device.states[id]
+    if finding == :passed and (state.verdict == :failed or state.is_destroyed) {
+      problem = if state.is_destroyed { "is destroyed" } else { "has failed a test" }
+      fail refusal("{donor.name}'s {donor.part_name(id)} {problem}, so it can't pass")
+    }
+  }
+
+  for id in ids { donor.record(id, finding) }
 }

@@ -1,0 +1,73 @@
+// One physical device: where each of its parts is now, and what's known about it.
+import json { Json }
+import ./model { Model, PartId }
+
+// A loose part has been taken out and set aside, and is still kept with its donor. The parts inside
+// a loose assembly are still fitted, to that assembly.
+pub type Place = fitted | loose | gone
+
+pub type Verdict = untested | passed | failed
+
+// A destroyed part stays where it is, and in the way, until it's taken out.
+pub data State { place: Place = :fitted, verdict: Verdict = :untested, is_destroyed: Bool = false }
+
+pub type Device { pub readonly model: Model, pub readonly states: List<State> }
+  where states.size == model.parts.size
+
+pub Device is Json
+
+pub fn Device.new(take model: Model) -> Device {
+  Device { states: List.filled(model.parts.size, State {}), model }
+}
+
+pub fn Device.ids(self) -> List<PartId> { List.filled_by(@states.size, id => id) }
+
+pub fn Device.is_here(self, id: PartId) -> Bool { @states[id].place != :gone }
+
+pub fn Device.is_fitted(self, id: PartId) -> Bool { @states[id].place == :fitted }
+
+// A sound part is here, and isn't known to be bad. A consumable counts even when it's destroyed,
+// since a torn seal doesn't spoil the display that it's stuck to.
+pub fn Device.is_sound(self, id: PartId) -> Bool {
+  state = @states[id]
+  is_intact = not state.is_destroyed or @model.parts[id].is_consumable
+  state.place != :gone and state.verdict != :failed and is_intact
+}
+
+// A useful part is one that the shop would be sorry to spoil.
+pub fn Device.is_useful(self, id: PartId) -> Bool {
+  @is_sound(id) and not @model.parts[id].is_consumable
+}
+
+// Two parts are joined unless something that holds just one of them has been taken out.
+pub fn Device.are_joined(self, a: PartId, b: PartId) -> Bool {
+  @stays_with(a, b) and @stays_with(b, a)
+}
+
+fn Device.stays_with(self, id: PartId, other: PartId) -> Bool {
+  (@is_fitted(id) or @model.holds(id, other))
+    and @model.parts[id].assemblies.all(outer => @is_fitted(outer) or @model.holds(outer, other))
+}
+
+// Says whether `id` is the assembly itself, or is still inside it.
+pub fn Device.is_within(self, id: PartId, assembly: PartId) -> Bool {
+  @model.holds(assembly, id) and @are_joined(id, assembly)
+}
+
+// Returns a part and everything that's still inside it.
+pub fn Device.contents(self, assembly: PartId) -> List<PartId> {
+  @ids().filter(id => @is_within(id, assembly))
+}
+
+// A part that has failed stays failed, since a fault that comes and goes can pass a second test.
+pub fn Device.mark_passed(edit self, id: PartId) {
+  if @states[id].verdict != :failed { @states[id].verdict = :passed }
+}
+
+pub fn Device.mark_failed(edit self, id: PartId) { @states[id].verdict = :failed }
+
+pub fn Device.mark_destroyed(edit self, id: PartId) { @states[id].is_destroyed = true }
+
+pub fn Device.mark_gone(edit self, ids: [PartId]) {
+  for id in ids { @states[id].place = :gone }
+}
