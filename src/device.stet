@@ -11,8 +11,16 @@ pub type Verdict = untested | passed | failed
 // A destroyed part stays where it is, and in the way, until it's taken out.
 pub data State { place: Place = :fitted, verdict: Verdict = :untested, is_destroyed: Bool = false }
 
-pub type Device { pub readonly model: Model, pub readonly states: List<State> }
-  where states.size == model.parts.size
+pub type Cause = water | impact
+
+// With no area, the damage is all over the device.
+pub data Damage { cause: Cause, area: Text? }
+
+pub type Device {
+  pub readonly model: Model,
+  pub readonly states: List<State>,
+  pub readonly damage: List<Damage> = [],
+} where states.size == model.parts.size
 
 pub Device is Json
 
@@ -71,3 +79,5 @@ pub fn Device.mark_destroyed(edit self, id: PartId) { @states[id].is_destroyed =
 pub fn Device.mark_gone(edit self, ids: [PartId]) {
   for id in ids { @states[id].place = :gone }
 }
+
+pub fn Device.add_damage(edit self, take damage: Damage) { @damage.push_unique(damage) }

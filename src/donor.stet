@@ -1,6 +1,6 @@
 // A device that's kept for its parts.
 import json { Json }
-import ./device { Device }
+import ./device { Damage, Device }
 import ./model { Model, PartId }
 
 // Something that the technician has found out about one part.
@@ -22,3 +22,5 @@ pub fn Donor.record(edit self, id: PartId, finding: Finding) {
     :missing => @device.mark_gone(@device.contents(id))
   }
 }
+
+pub fn Donor.add_damage(edit self, take damage: Damage) { @device.add_damage(damage) }

@@ -4,6 +4,7 @@ import io
 import settings
 import system
 import ./description
+import ./device { Cause }
 import ./donor { Finding }
 import ./names
 import ./refusal { Refusal, refusal }
@@ -19,16 +20,18 @@ data Options {
 Options is cli.Cli { file as "--file FILE", command as "COMMAND" }
 
 type Command =
-  | describe(file: cli.File)            // add a model from its description
-  | models                              // list the models
-  | add(donor: Name, model: Name)       // log a new donor
+  | describe(file: cli.File)  // add a model from its description
+  | models  // list the models
+  | add(donor: Name, model: Name)  // log a new donor
+  | water(donor: Name, areas: List<Name>)  // log water damage, in some areas or all over
+  | impact(donor: Name, areas: List<Name>)  // log impact damage, in some areas or all over
   | missing(donor: Name, parts: Names)  // log parts that aren't there, with all that's inside them
-  | passed(donor: Name, parts: Names)   // log parts that passed a test
-  | failed(donor: Name, parts: Names)   // log parts that failed a test
-  | broke(donor: Name, parts: Names)    // log parts that are destroyed
-  | scrap(donor: Name)                  // throw a donor away
-  | list                                // list the donors
-  | show(donor: Name)                   // show what's left in a donor
+  | passed(donor: Name, parts: Names)  // log parts that passed a test
+  | failed(donor: Name, parts: Names)  // log parts that failed a test
+  | broke(donor: Name, parts: Names)  // log parts that are destroyed
+  | scrap(donor: Name)  // throw a donor away
+  | list  // list the donors
+  | show(donor: Name)  // show what's left in a donor
 
 type Names = List<Name> where it.size > 0
 
@@ -56,6 +59,13 @@ fn describe(records: Path, file: cli.File) -> Text {
   })
 }
 
+fn add_damage(records: Path, donor_name: Name, cause: Cause, areas: [Name]) -> Text {
+  storage.change(records, (edit shop) => {
+    shop.add_damage(donor_name.text, cause, texts(areas))
+    report.damage(shop.donor(donor_name.text))
+  })
+}
+
 fn record(records: Path, donor_name: Name, parts: [Name], finding: Finding) -> Text {
   storage.change(records, (edit shop) => {
     shop.record(donor_name.text, texts(parts), finding)
@@ -72,6 +82,8 @@ fn run(records: Path, command: Command) -> Text {
       shop.add_donor(donor.text, model.text)
       "Added {donor}, a {model}.\n"
     })
+    :water(donor, areas) => add_damage(records, donor, :water, areas)
+    :impact(donor, areas) => add_damage(records, donor, :impact, areas)
     :missing(donor, parts) => record(records, donor, parts, :missing)
     :passed(donor, parts) => record(records, donor, parts, :passed)
     :failed(donor, parts) => record(records, donor, parts, :failed)

@@ -83,24 +83,24 @@ test "a donor remembers what's left in it and what works" with scenarios {
     expect output("passed d1 Battery camera") == "Logged as passed in d1: battery, camera."
     given(["missing d1 board", "missing d2 display"])
     expect output("show d1") == """
-      d1 is a phone-a.
-      PART        PLACE       CONDITION
+      d1 is a phone-a. Damage: none.
+      PART        PLACE       CONDITION   TRUST
       screws      fitted      consumable
       seal        fitted      consumable
-      display     fitted      untested
-      earpiece    in display  untested
-      battery     fitted      passed
-      camera      fitted      passed
+      display     fitted      untested    80
+      earpiece    in display  untested    80
+      battery     fitted      passed      100
+      camera      fitted      passed      100
       board       gone
-      antenna     fitted      untested
+      antenna     fitted      untested    80
       port        fitted      failed
       back-glass  fitted      destroyed
-      coil        fitted      untested
+      coil        fitted      untested    80
       """
     expect output("list") == """
-      DONOR  MODEL    USEFUL  PASSED
-      d1     phone-a  6       2
-      d2     phone-a  7       0
+      DONOR  MODEL    USEFUL  PASSED  DAMAGE
+      d1     phone-a  6       2       none
+      d2     phone-a  7       0       none
       """
     expect refused("passed d2 earpiece") == "d2's earpiece is gone"
     given(["scrap d1", "scrap d2"])
@@ -124,6 +124,17 @@ test "a part that failed or is destroyed can't pass" with scenarios {
     given(["add d1 phone-a", "passed d1 port", "failed d1 port", "broke d1 coil"])
     expect refused("passed d1 port") == "d1's port has failed a test, so it can't pass"
     expect refused("passed d1 coil") == "d1's coil is destroyed, so it can't pass"
+  })
+}
+
+test "damage is remembered, and lowers the trust in the parts near it" with scenarios {
+  in_shop(() => {
+    given(["add d1 phone-a", "water d1 bottom", "water d1 bottom"])
+    expect output("show d1").contains("port        fitted      untested    45")
+    expect output("show d1").contains("battery     fitted      untested    60")
+    expect output("show d1").contains("camera      fitted      untested    80")
+    expect output("impact d1") == "d1 is a phone-a. Damage: water at bottom, impact all over."
+    expect refused("water d1 top left") == "phone-a has no area left"
   })
 }
 

@@ -33,6 +33,13 @@ pub fn Model.find_part(self, name: Str) -> PartId? { @parts.find_where(part => p
 
 pub fn Model.has_area(self, name: Str) -> Bool { @areas.any(area => area.name == name) }
 
+// It's enough for either area to name the other.
+pub fn Model.are_neighbors(self, a: Str, b: Str) -> Bool {
+  @areas.any(area => {
+    (area.name == a and area.next_to.has(b)) or (area.name == b and area.next_to.has(a))
+  })
+}
+
 // Says whether a whole device has `id` inside `assembly`, at any depth. A part also holds itself.
 pub fn Model.holds(self, assembly: PartId, id: PartId) -> Bool {
   id == assembly or @parts[id].assemblies.has(assembly)

@@ -4,6 +4,7 @@ import ./device { Device }
 import ./donor { Donor }
 import ./model { PartId }
 import ./shop { Shop }
+import ./trust
 
 fn table_or(if_empty: Str, heading: [Str], rows: [List<Text>]) -> Text {
   if rows.is_empty() { return "{if_empty}\n" }
@@ -15,14 +16,29 @@ pub fn models(shop: Shop) -> Text {
   table_or("No models are described.", ["MODEL", "PARTS"], rows)
 }
 
+fn damage_list(device: Device) -> Text {
+  if device.damage.is_empty() { return "none" }
+  device.damage
+    .map(each => if each.area is some(area) {
+      "{each.cause} at {area}"
+    } else {
+      "{each.cause} all over"
+    })
+    .join(", ")
+}
+
+pub fn damage(donor: Donor) -> Text {
+  "{donor.name} is a {donor.device.model.name}. Damage: {damage_list(donor.device)}.\n"
+}
+
 pub fn donors(shop: Shop) -> Text {
   rows: List<List<Text>> = shop.donors.map(donor => {
     useful = donor.device.ids().filter(id => donor.device.is_useful(id))
     passed = useful.count(id => donor.device.states[id].verdict == :passed)
-    [donor.name, donor.device.model.name, "{useful.size}", "{passed}"]
+    [donor.name, donor.device.model.name, "{useful.size}", "{passed}", damage_list(donor.device)]
   })
 
-  table_or("There are no donors.", ["DONOR", "MODEL", "USEFUL", "PASSED"], rows)
+  table_or("There are no donors.", ["DONOR", "MODEL", "USEFUL", "PASSED", "DAMAGE"], rows)
 }
 
 fn place(device: Device, id: PartId) -> Text {
@@ -50,9 +66,10 @@ pub fn donor(donor: Donor) -> Text {
   rows = device.ids().map(id => {
     var row: List<Text> = [donor.part_name(id), place(device, id)]
     if device.is_here(id) { row.push(condition(device, id)) }
+    if device.is_useful(id) { row.push("{trust.of(device, id)}") }
     row
   })
 
-  heading: List<Text> = ["PART", "PLACE", "CONDITION"]
-  "{donor.name} is a {device.model.name}.\n" + unicode.format_table([heading] + rows, [])
+  heading: List<Text> = ["PART", "PLACE", "CONDITION", "TRUST"]
+  damage(donor) + unicode.format_table([heading] + rows, [])
 }

@@ -1,4 +1,5 @@
 // All that the shop has on record, and the changes that can be made to it.
+import ./device { Cause, Damage }
 import ./donor { Donor, Finding }
 import ./model { Model, PartId }
 import ./refusal { Refusal, refusal }
@@ -53,4 +54,15 @@ pub fn Shop.record(edit self, donor_name: Str, part_names: [Text], finding: Find
   }
 
   for id in ids { donor.record(id, finding) }
+}
+
+// With no areas, the damage is all over the donor.
+pub fn Shop.add_damage(edit self, donor_name: Str, cause: Cause, areas: [Text]) {
+  edit donor = @donor(donor_name)
+  if areas.first_where(area => not donor.device.model.has_area(area)) is some(unknown) {
+    fail refusal("{donor.device.model.name} has no area {unknown}")
+  }
+
+  if areas.is_empty() { donor.add_damage(Damage { cause, area: none }) }
+  for area in areas { donor.add_damage(Damage { cause, area }) }
 }

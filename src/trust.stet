@@ -1,0 +1,58 @@
+// How far a part can be trusted to work, as a score from 0 to 100. It ranks parts, and isn't a
+// probability.
+import ./device { Cause, Damage, Device }
+import ./model { Model, PartId }
+
+pub type Trust = Int where 0 <= it <= 100
+
+// Water costs more than a blow, because corrosion goes on after the part has been tested.
+table direct_loss(cause: Cause) -> Int {
+  :water  => 35
+  :impact => 25
+}
+
+table nearby_loss(cause: Cause) -> Int {
+  :water  => 20
+  :impact => 10
+}
+
+pub fn is_doubtful(trust: Trust) -> Bool { trust < 50 }
+
+// An assembly is exposed to whatever reached a part that's still inside it.
+pub fn of(device: Device, id: PartId) -> Trust {
+  contents = device.contents(id)
+  water = loss(device.model, device.damage, :water, contents)
+  impact = loss(device.model, device.damage, :impact, contents)
+  before_damage(device, id) - water - impact
+}
+
+fn before_damage(device: Device, id: PartId) -> Int {
+  if device.states[id].verdict == :passed { return 100 }
+
+  // Any untested part of an assembly that failed may be the reason that it did.
+  assemblies = device.model.parts[id].assemblies
+  if assemblies.any(outer => device.states[outer].verdict == :failed) { 60 } else { 80 }
+}
+
+// Only the closest damage of each cause counts.
+fn loss(model: Model, damage: [Damage], cause: Cause, ids: [PartId]) -> Int {
+  if damage.any(each => each.cause == cause and ids.any(id => is_hit(model, id, each))) {
+    direct_loss(cause)
+  } else if damage.any(each => each.cause == cause and ids.any(id => is_near(model, id, each))) {
+    nearby_loss(cause)
+  } else {
+    0
+  }
+}
+
+fn is_hit(model: Model, id: PartId, damage: Damage) -> Bool {
+  area = damage.area else return true
+  model.parts[id].areas.has(area)
+}
+
+// A part whose area isn't described might be near anything.
+fn is_near(model: Model, id: PartId, damage: Damage) -> Bool {
+  damaged = damage.area else return true
+  areas = model.parts[id].areas
+  areas.is_empty() or areas.any(area => model.are_neighbors(area, damaged))
+}
