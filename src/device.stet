@@ -1,4 +1,6 @@
 // One physical device: where each of its parts is now, and what's known about it.
+//
+// Some methods take `out`, a list of parts, and answer as if those had been taken out too.
 import json { Json }
 import ./model { Model, PartId }
 
@@ -32,7 +34,9 @@ pub fn Device.ids(self) -> List<PartId> { List.filled_by(@states.size, id => id)
 
 pub fn Device.is_here(self, id: PartId) -> Bool { @states[id].place != :gone }
 
-pub fn Device.is_fitted(self, id: PartId) -> Bool { @states[id].place == :fitted }
+pub fn Device.is_fitted(self, id: PartId, out: [PartId] = []) -> Bool {
+  @states[id].place == :fitted and not out.has(id)
+}
 
 // A sound part is here, and isn't known to be bad. A consumable counts even when it's destroyed,
 // since a torn seal doesn't spoil the display that it's stuck to.
@@ -48,13 +52,14 @@ pub fn Device.is_useful(self, id: PartId) -> Bool {
 }
 
 // Two parts are joined unless something that holds just one of them has been taken out.
-pub fn Device.are_joined(self, a: PartId, b: PartId) -> Bool {
-  @stays_with(a, b) and @stays_with(b, a)
+pub fn Device.are_joined(self, a: PartId, b: PartId, out: [PartId] = []) -> Bool {
+  @stays_with(a, b, out) and @stays_with(b, a, out)
 }
 
-fn Device.stays_with(self, id: PartId, other: PartId) -> Bool {
-  (@is_fitted(id) or @model.holds(id, other))
-    and @model.parts[id].assemblies.all(outer => @is_fitted(outer) or @model.holds(outer, other))
+fn Device.stays_with(self, id: PartId, other: PartId, out: [PartId]) -> Bool {
+  assemblies = @model.parts[id].assemblies
+  (@is_fitted(id, out) or @model.holds(id, other))
+    and assemblies.all(outer => @is_fitted(outer, out) or @model.holds(outer, other))
 }
 
 // Says whether `id` is the assembly itself, or is still inside it.
@@ -65,6 +70,35 @@ pub fn Device.is_within(self, id: PartId, assembly: PartId) -> Bool {
 // Returns a part and everything that's still inside it.
 pub fn Device.contents(self, assembly: PartId) -> List<PartId> {
   @ids().filter(id => @is_within(id, assembly))
+}
+
+// Says whether nothing that has to come out before this part is still attached to it.
+pub fn Device.is_reachable(self, id: PartId, out: [PartId]) -> Bool {
+  blockers = @model.parts[id].after
+  not blockers.any(blocker => @is_fitted(blocker, out) and @are_joined(id, blocker, out))
+}
+
+// Says whether taking out `id` destroys `victim`.
+pub fn Device.destroys(self, id: PartId, victim: PartId, out: [PartId]) -> Bool {
+  @model.parts[id].destroys.has(victim) and @is_fitted(id, out) and @are_joined(id, victim, out)
+}
+
+// Says whether taking out the parts in `steps`, in that order, destroys `victim`.
+pub fn Device.steps_destroy(self, steps: [PartId], victim: PartId) -> Bool {
+  any at in 0..steps.size { @destroys(steps[at], victim, steps[..at]) }
+}
+
+pub fn Device.spoiled_by(self, steps: [PartId]) -> List<PartId> {
+  @ids().filter(id => @is_useful(id) and @steps_destroy(steps, id))
+}
+
+// Takes out the parts in `steps`, in that order, and sets them aside.
+pub fn Device.take_apart(edit self, steps: [PartId]) {
+  @states = List.filled_by(@states.size, id => State {
+    place: if @is_fitted(id) and steps.has(id) { :loose } else { @states[id].place },
+    verdict: @states[id].verdict,
+    is_destroyed: @states[id].is_destroyed or @steps_destroy(steps, id),
+  })
 }
 
 // A part that has failed stays failed, since a fault that comes and goes can pass a second test.

@@ -1,0 +1,83 @@
+// Finds the steps that get a part out of a device. A step is a part to take out.
+//
+// Taking a part out only ever separates things, so a step that's possible and harmless stays so
+// whatever else is taken out first. That's why no search is needed to tell whether a route exists.
+import graph
+import ./device { Device }
+import ./model { PartId }
+
+// Choosing which parts to lose can take exponential time when saving one costs another. Past this
+// many extra attempts, the best route so far is used. It takes many such choices to get there.
+const extra_attempts = 1000
+
+// A guess at which parts can be saved, and which have to be lost.
+data Attempt { spared: List<PartId>, given_up: List<PartId> }
+
+// Returns steps that free `target` and destroy nothing in `must_spare`, or none if there aren't
+// any. Of all such routes, it picks one that spoils the fewest useful parts.
+pub fn find(device: Device, target: PartId, must_spare: [PartId]) -> List<PartId>? {
+  var best = try sparing(device, target, must_spare)
+  var fewest = device.spoiled_by(best).size
+  unavoidable =
+    device.spoiled_by(best).filter(id => { sparing(device, target, must_spare + [id]) is none })
+
+  // The first dive tries to spare each part in turn, which takes two attempts a part at most.
+  var attempts: List<Attempt> = [Attempt { spared: must_spare, given_up: unavoidable }]
+  for _ in 0..2 * device.states.size + extra_attempts {
+    attempt = attempts.pop() else break
+    if attempt.given_up.size >= fewest { continue }
+    steps = sparing(device, target, attempt.spared) else continue
+    spoiled = device.spoiled_by(steps)
+    if spoiled.size < fewest {
+      best = steps
+      fewest = spoiled.size
+    }
+
+    victim = spoiled.first_where(id => not attempt.given_up.has(id)) else continue
+    attempts.push(Attempt { spared: attempt.spared, given_up: attempt.given_up + [victim] })
+    attempts.push(Attempt { spared: attempt.spared + [victim], given_up: attempt.given_up })
+  }
+
+  best
+}
+
+// Takes out all that's safe to take until the target is free, and then drops what didn't help.
+fn sparing(device: Device, target: PartId, spared: [PartId]) -> List<PartId>? {
+  var steps = List<PartId>(), waiting = parts_involved(device, target)
+  if not device.is_fitted(target) { return steps }
+  while not is_safe(device, target, steps, spared) {
+    ready = waiting.filter(id => is_safe(device, id, steps, spared))
+    if ready.is_empty() { return none }
+    waiting.retain(id => not ready.has(id))
+    steps.extend(ready)
+  }
+
+  steps.push(target)
+  for at in reverse 0..steps.size - 1 {
+    shorter = steps[..at] + steps[at + 1..]
+    if is_safe_from(device, shorter, at, spared) { steps = shorter }
+  }
+
+  steps
+}
+
+// Returns the fitted parts whose removal could make a difference to the target's.
+fn parts_involved(device: Device, target: PartId) -> List<PartId> {
+  involved = graph.reachable([target], id => {
+    part = device.model.parts[id]
+    (part.after + part.destroys + part.assemblies).filter(other => device.is_fitted(other))
+  })
+
+  involved.keys().sorted()
+}
+
+// Says whether `id` can come out after the parts in `out`, and leave the spared ones whole.
+fn is_safe(device: Device, id: PartId, out: [PartId], spared: [PartId]) -> Bool {
+  victims = device.model.parts[id].destroys
+  device.is_reachable(id, out)
+    and not victims.any(victim => spared.has(victim) and device.destroys(id, victim, out))
+}
+
+fn is_safe_from(device: Device, steps: [PartId], first: Size, spared: [PartId]) -> Bool {
+  every at in first..steps.size { is_safe(device, steps[at], steps[..at], spared) }
+}

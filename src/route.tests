@@ -1,0 +1,69 @@
+import ./description
+
+// Takes a description's parts, with semicolons for line breaks.
+fn device_of(parts: Str) -> Device {
+  Device(description.parse("model m\n" + parts.replace(";", "\n")))
+}
+
+fn Device.id(self, name: Str) -> PartId { @model.find_part(name) else panic("no such part") }
+
+fn route_to(device: Device, target: Str, must_spare: [Str] = []) -> Text {
+  steps =
+    find(device, device.id(target), must_spare.map(name => device.id(name))) else return "no route"
+  device.model.names_of(steps)
+}
+
+test "a route follows the removal order, and takes out nothing else" {
+  device = device_of("part c;after b;part b;after a;part a;part other;after a")
+  expect route_to(device, "c") == "a, b, c"
+}
+
+test "parts that are already out take no steps" {
+  var device = device_of("part a;part b;after a;part c;after b")
+  device.take_apart([0])
+  device.mark_gone([1])
+  expect route_to(device, "c") == "c"
+  expect route_to(device, "a") == ""
+}
+
+test "a part comes out after its assembly, unless it comes out in place" {
+  device = device_of("part lid;part case;after lid;part a;inside case;part b;inside case;in-place")
+  expect route_to(device, "a") == "lid, case, a"
+  expect route_to(device, "b") == "b"
+}
+
+test "a part that left with its assembly is out of the way" {
+  var device = device_of("part lid;part cable;inside lid;part board;after cable")
+  expect route_to(device, "board") == "lid, board"
+  device.take_apart([0])
+  expect route_to(device, "board") == "board"
+}
+
+test "a useful part is lifted clear of a removal that would destroy it" {
+  var device = device_of("part port;destroys antenna;part antenna;after lid;part lid")
+  expect route_to(device, "port") == "lid, antenna, port"
+  device.mark_failed(device.id("antenna"))
+  expect route_to(device, "port") == "port"
+}
+
+test "a part that can't be saved is spoiled, unless it has to be spared" {
+  device = device_of("part battery;destroys coil;part coil;after battery")
+  expect route_to(device, "battery") == "battery"
+  expect route_to(device, "battery", ["coil"]) == "no route"
+}
+
+test "one part isn't saved at the cost of two, unless it has to be spared" {
+  device = device_of("""
+    part port;destroys antenna;part antenna;destroys x y;part x;after antenna;part y;after antenna
+    """)
+  expect route_to(device, "port") == "port"
+  expect route_to(device, "port", ["antenna"]) == "antenna, port"
+}
+
+test "a long run of choices still ends, with a route that loses one part for each" {
+  var parts = "part target"
+  for n in 0..12 { parts.add(";destroys a{n}") }
+  for n in 0..12 { parts.add(";part a{n};destroys b{n};part b{n};after a{n}") }
+  device = device_of(parts)
+  expect find(device, 0, []).map(steps => device.spoiled_by(steps).size) == 12
+}
