@@ -9,7 +9,8 @@ import ./donor { Finding }
 import ./names
 import ./refusal { Refusal, refusal }
 import ./report
-import ./storage
+import ./shop { Shop }
+import ./storage { change, load }
 
 // Remembers what's left in your donor devices, and picks which one to take each part from.
 data Options {
@@ -29,6 +30,9 @@ type Command =
   | passed(donor: Name, parts: Names)  // log parts that passed a test
   | failed(donor: Name, parts: Names)  // log parts that failed a test
   | broke(donor: Name, parts: Names)  // log parts that are destroyed
+  | steps(donor: Name, part: Name)  // show how to get a part out
+  | open(donor: Name, part: Name)  // log those steps, and keep the part with its donor
+  | pull(donor: Name, part: Name)  // log those steps, and take the part away
   | scrap(donor: Name)  // throw a donor away
   | list  // list the donors
   | show(donor: Name)  // show what's left in a donor
@@ -53,32 +57,49 @@ fn describe(records: Path, file: cli.File) -> Text {
     fail refusal("{file.text()}:{mistake.line_number}: {mistake.message}")
   }
 
-  storage.change(records, (edit shop) => {
+  change(records, (edit shop) => {
     shop.add_model(model)
     "Described {model.name}, with {model.parts.size.with_noun("part", "parts")}.\n"
   })
 }
 
 fn add_damage(records: Path, donor_name: Name, cause: Cause, areas: [Name]) -> Text {
-  storage.change(records, (edit shop) => {
+  change(records, (edit shop) => {
     shop.add_damage(donor_name.text, cause, texts(areas))
     report.damage(shop.donor(donor_name.text))
   })
 }
 
 fn record(records: Path, donor_name: Name, parts: [Name], finding: Finding) -> Text {
-  storage.change(records, (edit shop) => {
+  change(records, (edit shop) => {
     shop.record(donor_name.text, texts(parts), finding)
     "Logged as {finding.name} in {donor_name}: {texts(parts).join(", ")}.\n"
   })
+}
+
+fn steps(shop: Shop, donor_name: Str, part_name: Str) -> Text {
+  report.steps(shop.donor(donor_name).device, shop.removal(donor_name, part_name))
+}
+
+fn open(edit shop: Shop, donor_name: Str, part_name: Str) -> Text {
+  removal = shop.removal(donor_name, part_name)
+  logged = report.steps_to_set_aside(shop.donor(donor_name).device, removal)
+  shop.set_aside(donor_name, part_name)
+  "Logged as set aside in {donor_name}:\n{logged}"
+}
+
+fn pull(edit shop: Shop, donor_name: Str, part_name: Str) -> Text {
+  logged = steps(shop, donor_name, part_name)
+  shop.pull(donor_name, part_name)
+  "Logged in {donor_name}:\n{logged}"
 }
 
 // Returns what to print.
 fn run(records: Path, command: Command) -> Text {
   match command {
     :describe(file) => describe(records, file)
-    :models => report.models(storage.load(records))
-    :add(donor, model) => storage.change(records, (edit shop) => {
+    :models => report.models(load(records))
+    :add(donor, model) => change(records, (edit shop) => {
       shop.add_donor(donor.text, model.text)
       "Added {donor}, a {model}.\n"
     })
@@ -88,12 +109,15 @@ fn run(records: Path, command: Command) -> Text {
     :passed(donor, parts) => record(records, donor, parts, :passed)
     :failed(donor, parts) => record(records, donor, parts, :failed)
     :broke(donor, parts) => record(records, donor, parts, :destroyed)
-    :scrap(donor) => storage.change(records, (edit shop) => {
+    :steps(donor, part) => steps(load(records), donor.text, part.text)
+    :open(donor, part) => change(records, (edit shop) => open(edit shop, donor.text, part.text))
+    :pull(donor, part) => change(records, (edit shop) => pull(edit shop, donor.text, part.text))
+    :scrap(donor) => change(records, (edit shop) => {
       shop.scrap(donor.text)
       "Scrapped {donor}.\n"
     })
-    :list => report.donors(storage.load(records))
-    :show(donor) => report.donor(storage.load(records).donor(donor.text))
+    :list => report.donors(load(records))
+    :show(donor) => report.donor(load(records).donor(donor.text))
   }
 }
 

@@ -138,6 +138,42 @@ test "damage is remembered, and lowers the trust in the parts near it" with scen
   })
 }
 
+test "a pull logs its steps, and what was in the way stays with the donor" with scenarios {
+  in_shop(() => {
+    given(["add d1 phone-a"])
+    steps = """
+        1. Remove screws.
+        2. Remove display. This destroys seal.
+        3. Remove battery.
+        4. Take battery.
+      """
+    expect output("steps d1 battery") == steps
+    expect output("pull d1 battery") == "Logged in d1:\n{steps}"
+    expect output("show d1").contains("seal        fitted      destroyed")
+    expect output("show d1").contains("display     set aside   untested")
+    expect refused("pull d1 battery") == "d1's battery is gone"
+    expect output("steps d1 camera") == "  1. Remove camera.\n  2. Take camera."
+  })
+}
+
+test "taking an assembly takes what's still inside it, and nothing else" with scenarios {
+  in_shop(() => {
+    given(["add d1 phone-a", "add d2 phone-a", "open d2 earpiece"])
+    expect output("pull d1 display").ends_with("3. Take display, with earpiece.")
+    expect refused("pull d1 earpiece") == "d1's earpiece is gone"
+    expect refused("open d2 earpiece") == "d2's earpiece is already set aside"
+    expect output("pull d2 display") == "Logged in d2:\n  1. Take display (already set aside)."
+    expect output("show d2").contains("earpiece    set aside")
+  })
+}
+
+test "a part that can't come out whole can still be pulled" with scenarios {
+  in_shop(() => {
+    given(["add d1 phone-a"])
+    expect output("pull d1 back-glass").contains("Remove back-glass. This destroys back-glass.")
+  })
+}
+
 table Concurrent | arguments: Str {
   describe       | "describe b.model"
   models         | "models"

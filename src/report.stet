@@ -1,7 +1,7 @@
 // Words the shop's records for the terminal.
 import unicode
 import ./device { Device }
-import ./donor { Donor }
+import ./donor { Donor, Removal }
 import ./model { PartId }
 import ./shop { Shop }
 import ./trust
@@ -72,4 +72,46 @@ pub fn donor(donor: Donor) -> Text {
 
   heading: List<Text> = ["PART", "PLACE", "CONDITION", "TRUST"]
   damage(donor) + unicode.format_table([heading] + rows, [])
+}
+
+// Words each step that's still to be done.
+fn removing(device: Device, steps: [PartId]) -> List<Text> {
+  var lines = List<Text>()
+  for at, id in steps {
+    if not device.is_fitted(id) { continue }
+    part = device.model.parts[id]
+    victims = part.destroys.filter(victim => {
+      device.destroys(id, victim, steps[..at])
+        and not device.states[victim].is_destroyed
+        and not device.steps_destroy(steps[..at], victim)
+    })
+
+    var line = "Remove {part.name}."
+    if not victims.is_empty() { line.add(" This destroys {device.model.names_of(victims)}.") }
+    lines.push(line)
+  }
+
+  lines
+}
+
+fn taking(device: Device, removal: Removal) -> Text {
+  var line = "Take {device.model.parts[removal.part].name}"
+  if not device.is_fitted(removal.part) { line.add(" (already set aside)") }
+  inner = removal.takes.filter(id => id != removal.part)
+  if not inner.is_empty() { line.add(", with {device.model.names_of(inner)}") }
+  line + "."
+}
+
+fn numbered(lines: [Text]) -> Text {
+  var text = ""
+  for index, line in lines { text.add("  {index + 1}. {line}\n") }
+  text
+}
+
+pub fn steps(device: Device, removal: Removal) -> Text {
+  numbered(removing(device, removal.steps) + [taking(device, removal)])
+}
+
+pub fn steps_to_set_aside(device: Device, removal: Removal) -> Text {
+  numbered(removing(device, removal.steps))
 }

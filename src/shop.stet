@@ -1,6 +1,6 @@
 // All that the shop has on record, and the changes that can be made to it.
 import ./device { Cause, Damage }
-import ./donor { Donor, Finding }
+import ./donor { Donor, Finding, Removal }
 import ./model { Model, PartId }
 import ./refusal { Refusal, refusal }
 
@@ -65,4 +65,26 @@ pub fn Shop.add_damage(edit self, donor_name: Str, cause: Cause, areas: [Text]) 
 
   if areas.is_empty() { donor.add_damage(Damage { cause, area: none }) }
   for area in areas { donor.add_damage(Damage { cause, area }) }
+}
+
+// Plans how to get a part out, when the technician has chosen the donor.
+pub fn Shop.removal(self, donor_name: Str, part_name: Str) -> Removal {
+  donor = @donor(donor_name)
+  donor.removal(remaining_part(donor, part_name))
+    else fail refusal("there's no way to get {part_name} out of {donor.name}")
+}
+
+pub fn Shop.pull(edit self, donor_name: Str, part_name: Str) {
+  removal = @removal(donor_name, part_name)
+  @donor(donor_name).pull(removal)
+}
+
+// Takes a part out, and keeps it with its donor.
+pub fn Shop.set_aside(edit self, donor_name: Str, part_name: Str) {
+  steps = @removal(donor_name, part_name).steps
+  if steps.is_empty() {
+    fail refusal("{donor_name}'s {part_name} is already set aside")
+  }
+
+  @donor(donor_name).set_aside(steps)
 }
