@@ -32,6 +32,8 @@ pub fn Device.new(take model: Model) -> Device {
 
 pub fn Device.ids(self) -> List<PartId> { List.filled_by(@states.size, id => id) }
 
+pub fn Device.has_parts(self, ids: [PartId]) -> Bool { ids.all(id => id < @states.size) }
+
 pub fn Device.is_here(self, id: PartId) -> Bool { @states[id].place != :gone }
 
 pub fn Device.is_fitted(self, id: PartId, out: [PartId] = []) -> Bool {
@@ -86,6 +88,17 @@ pub fn Device.destroys(self, id: PartId, victim: PartId, out: [PartId]) -> Bool 
 // Says whether taking out the parts in `steps`, in that order, destroys `victim`.
 pub fn Device.steps_destroy(self, steps: [PartId], victim: PartId) -> Bool {
   any at in 0..steps.size { @destroys(steps[at], victim, steps[..at]) }
+}
+
+// Says whether the steps leave all of these parts whole, apart from consumables.
+pub fn Device.steps_spare(self, steps: [PartId], ids: [PartId]) -> Bool {
+  ids.all(id => @model.parts[id].is_consumable or not @steps_destroy(steps, id))
+}
+
+// Says whether the steps follow the removal order, and end with `target` out.
+pub fn Device.steps_free(self, steps: [PartId], target: PartId) -> Bool {
+  not @is_fitted(target, steps)
+    and every at in 0..steps.size { @is_reachable(steps[at], steps[..at]) }
 }
 
 pub fn Device.spoiled_by(self, steps: [PartId]) -> List<PartId> {

@@ -1,4 +1,4 @@
-// A device that's kept for its parts.
+// A device that's kept for its parts, and the promises that have been made from it.
 import json { Json }
 import ./device { Damage, Device }
 import ./model { Model, PartId }
@@ -6,6 +6,9 @@ import ./route
 
 // Something that the technician has found out about one part.
 pub type Finding = passed | failed | destroyed | missing
+
+// One part that a job is waiting for, by its name in the model that's being repaired.
+pub data Need { job: Text, part: Text }
 
 // Some parts of a donor, and the steps that get them out.
 pub data Removal {
@@ -16,7 +19,21 @@ pub data Removal {
   steps: List<PartId>,
 }
 
-pub type Donor { pub readonly name: Text, pub readonly device: Device }
+// Why a part can't be offered.
+pub type Obstacle =
+  | gone
+  | unsound(PartId)  // This part, which may be inside the one that's wanted, is bad.
+  | promised(Need)   // It, or something inside it, is promised already.
+  | doomed_by(Need)  // The steps that were promised for this need destroy it.
+  | endangers(Need)  // Getting it out would destroy a part that's promised for this need.
+  | fragile          // It can't come out whole.
+
+// A promise keeps its steps, so that a plan that was printed yesterday is still safe to follow.
+pub type Donor {
+  pub readonly name: Text,
+  pub readonly device: Device,
+  pub readonly promises: Map<Need, Removal> = Map(),
+}
 
 pub Donor is Json
 
@@ -24,6 +41,134 @@ pub fn Donor.new(name: Str, take model: Model) -> Donor { Donor { name, device: 
 
 pub fn Donor.part_name(self, id: PartId) -> Str { @device.model.parts[id].name }
 
+pub fn Donor.explain(self, part: PartId, obstacle: Obstacle) -> Text {
+  reason = match obstacle {
+    :gone => "is gone"
+    :unsound(bad) => {
+      problem = if @device.states[bad].verdict == :failed {
+        "failed a test"
+      } else {
+        "is destroyed"
+      }
+
+      if bad == part { problem } else { "has {@part_name(bad)} inside, which {problem}" }
+    }
+    :promised(need) => if @promises[need].takes.has(part) {
+      "is promised to job {need.job}"
+    } else {
+      "has a part inside that's promised to job {need.job}"
+    }
+    :doomed_by(need) => "is destroyed by the steps for job {need.job}"
+    :endangers(need) => "can't come out without destroying a part promised to job {need.job}"
+    :fragile => "can't come out whole"
+  }
+
+  "{@name}'s {@part_name(part)} {reason}"
+}
+
+// Returns a need that one of these parts is promised for.
+pub fn Donor.holder(self, ids: [PartId]) -> Need? {
+  for need, promise in @promises {
+    if ids.any(id => promise.takes.has(id)) { return need }
+  }
+
+  none
+}
+
+// Returns a need whose parts these steps would destroy.
+pub fn Donor.endangered_by(self, steps: [PartId]) -> Need? {
+  for need, promise in @promises {
+    if not @device.steps_spare(steps, promise.takes) { return need }
+  }
+
+  none
+}
+
+// Returns a need whose steps would destroy one of these parts.
+fn Donor.threat_to(self, ids: [PartId]) -> Need? {
+  for need, promise in @promises {
+    if not @device.steps_spare(promise.steps, ids) { return need }
+  }
+
+  none
+}
+
+// Plans a removal that spares `must_spare`, if that's possible. If it isn't, the Obstacle is the
+// promise that's in the way, or :fragile.
+fn Donor.plan(self, part: PartId, must_spare: [PartId]) -> Removal fails Obstacle {
+  reserved = @promises.values().flat_map(promise => promise.takes)
+  spared = (must_spare + reserved).filter(id => @device.is_useful(id))
+  if route.find(@device, part, spared) is some(steps) {
+    return Removal { part, takes: @device.contents(part), steps }
+  }
+
+  careless = route.find(@device, part, must_spare.filter(id => @device.is_useful(id)))
+    else fail Obstacle.fragile
+  fail Obstacle.endangers(@endangered_by(careless) else panic("only a promise stopped this route"))
+}
+
+// Plans a removal that could be promised to a job.
+pub fn Donor.offer(self, part: PartId) -> Removal fails Obstacle {
+  if not @device.is_here(part) { fail Obstacle.gone }
+  takes = @device.contents(part)
+  if takes.first_where(id => not @device.is_sound(id)) is some(bad) { fail Obstacle.unsound(bad) }
+  if @holder(takes) is some(need) { fail Obstacle.promised(need) }
+  if @threat_to(takes) is some(need) { fail Obstacle.doomed_by(need) }
+  @plan(part, takes)
+}
+
+// Plans a removal for a part that the technician chose, even if it's bad or can't come out whole.
+pub fn Donor.removal(self, part: PartId) -> Removal fails Obstacle {
+  @plan(part, @device.contents(part)) catch Obstacle.fragile { @plan(part, []) }
+}
+
+pub fn Donor.promise(edit self, need: Need, take removal: Removal) {
+  require is_workable(@device, removal)
+  require @holder(removal.takes) is none
+  require @endangered_by(removal.steps) is none
+  require @threat_to(removal.takes) is none
+
+  @promises[need] = removal
+}
+
+// Says whether the steps can be followed, and yield the part and all that's in it in good order.
+fn is_workable(device: Device, removal: Removal) -> Bool {
+  device.has_parts([removal.part] + removal.takes + removal.steps)
+    and removal.takes.has(removal.part)
+    and device.contents(removal.part).all(id => removal.takes.has(id))
+    and removal.takes.all(id => device.is_sound(id))
+    and device.steps_free(removal.steps, removal.part)
+    and device.steps_spare(removal.steps, removal.takes)
+}
+
+pub fn Donor.release(edit self, should_release: fn(Need) -> Bool) {
+  @promises.retain((need, _) => not should_release(need))
+}
+
+// Logs that the steps that were promised for this need have been followed.
+pub fn Donor.fulfill(edit self, need: Need) {
+  require @promises.has(need)
+
+  promise = copy @promises[need]
+  @promises.retain((other, _) => other != need)
+  @pull(promise)
+}
+
+pub fn Donor.pull(edit self, removal: Removal) {
+  require @holder(removal.takes) is none
+  require @endangered_by(removal.steps) is none
+
+  @device.take_apart(removal.steps)
+  @device.mark_gone(removal.takes)
+}
+
+pub fn Donor.set_aside(edit self, steps: [PartId]) {
+  require @endangered_by(steps) is none
+
+  @device.take_apart(steps)
+}
+
+// Bad news about a part withdraws the promise that it belongs to.
 pub fn Donor.record(edit self, id: PartId, finding: Finding) {
   match finding {
     :passed => @device.mark_passed(id)
@@ -31,26 +176,8 @@ pub fn Donor.record(edit self, id: PartId, finding: Finding) {
     :destroyed => @device.mark_destroyed(id)
     :missing => @device.mark_gone(@device.contents(id))
   }
+
+  @promises.retain((_, promise) => promise.takes.all(taken => @device.is_sound(taken)))
 }
 
 pub fn Donor.add_damage(edit self, take damage: Damage) { @device.add_damage(damage) }
-
-// Plans a removal that leaves the useful parts that it takes whole, if there is one.
-pub fn Donor.careful_removal(self, part: PartId) -> Removal? {
-  takes = @device.contents(part)
-  steps = try route.find(@device, part, takes.filter(id => @device.is_useful(id)))
-  Removal { part, takes, steps }
-}
-
-// Plans a removal for a part that the technician chose, even if it can't come out whole.
-pub fn Donor.removal(self, part: PartId) -> Removal? {
-  if @careful_removal(part) is some(careful) { return careful }
-  Removal { part, takes: @device.contents(part), steps: try route.find(@device, part, []) }
-}
-
-pub fn Donor.set_aside(edit self, steps: [PartId]) { @device.take_apart(steps) }
-
-pub fn Donor.pull(edit self, removal: Removal) {
-  @device.take_apart(removal.steps)
-  @device.mark_gone(removal.takes)
-}

@@ -78,7 +78,7 @@ fn record(records: Path, donor_name: Name, parts: [Name], finding: Finding) -> T
 }
 
 fn steps(shop: Shop, donor_name: Str, part_name: Str) -> Text {
-  report.steps(shop.donor(donor_name).device, shop.removal(donor_name, part_name))
+  report.steps(shop.donor(donor_name).device, shop.unpromised_removal(donor_name, part_name))
 }
 
 fn open(edit shop: Shop, donor_name: Str, part_name: Str) -> Text {

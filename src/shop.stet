@@ -1,6 +1,6 @@
 // All that the shop has on record, and the changes that can be made to it.
 import ./device { Cause, Damage }
-import ./donor { Donor, Finding, Removal }
+import ./donor { Donor, Finding, Obstacle, Removal }
 import ./model { Model, PartId }
 import ./refusal { Refusal, refusal }
 
@@ -70,12 +70,27 @@ pub fn Shop.add_damage(edit self, donor_name: Str, cause: Cause, areas: [Text]) 
 // Plans how to get a part out, when the technician has chosen the donor.
 pub fn Shop.removal(self, donor_name: Str, part_name: Str) -> Removal {
   donor = @donor(donor_name)
-  donor.removal(remaining_part(donor, part_name))
-    else fail refusal("there's no way to get {part_name} out of {donor.name}")
+  part = remaining_part(donor, part_name)
+  donor.removal(part) catch obstacle { fail blocked(donor, part, obstacle) }
+}
+
+// The same, for a part that's to be taken away.
+pub fn Shop.unpromised_removal(self, donor_name: Str, part_name: Str) -> Removal {
+  donor = @donor(donor_name)
+  part = remaining_part(donor, part_name)
+  if donor.holder(donor.device.contents(part)) is some(need) {
+    fail blocked(donor, part, :promised(need))
+  }
+
+  @removal(donor_name, part_name)
+}
+
+fn blocked(donor: Donor, part: PartId, obstacle: Obstacle) -> Refusal {
+  refusal(donor.explain(part, obstacle))
 }
 
 pub fn Shop.pull(edit self, donor_name: Str, part_name: Str) {
-  removal = @removal(donor_name, part_name)
+  removal = @unpromised_removal(donor_name, part_name)
   @donor(donor_name).pull(removal)
 }
 
