@@ -30,7 +30,7 @@ pub fn Device.new(take model: Model) -> Device {
   Device { states: List.filled(model.parts.size, State {}), model }
 }
 
-pub fn Device.ids(self) -> List<PartId> { List.filled_by(@states.size, id => id) }
+pub fn Device.ids(self) -> List<PartId> { @model.ids() }
 
 pub fn Device.has_parts(self, ids: [PartId]) -> Bool { ids.all(id => id < @states.size) }
 

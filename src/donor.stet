@@ -41,6 +41,16 @@ pub fn Donor.new(name: Str, take model: Model) -> Donor { Donor { name, device: 
 
 pub fn Donor.part_name(self, id: PartId) -> Str { @device.model.parts[id].name }
 
+// Returns the parts that a whole assembly would have, and this one doesn't.
+pub fn Donor.lacking(self, removal: Removal) -> List<PartId> {
+  model = @device.model
+  model.ids().filter(id => {
+    model.holds(removal.part, id)
+      and not model.parts[id].is_consumable
+      and not removal.takes.has(id)
+  })
+}
+
 pub fn Donor.explain(self, part: PartId, obstacle: Obstacle) -> Text {
   reason = match obstacle {
     :gone => "is gone"

@@ -29,6 +29,8 @@ pub data Model { name: Text, areas: List<Area>, parts: List<Part> }
       and (every id in part.destroys { id < parts.size })
   }
 
+pub fn Model.ids(self) -> List<PartId> { List.filled_by(@parts.size, id => id) }
+
 pub fn Model.find_part(self, name: Str) -> PartId? { @parts.find_where(part => part.name == name) }
 
 pub fn Model.has_area(self, name: Str) -> Bool { @areas.any(area => area.name == name) }
@@ -43,6 +45,15 @@ pub fn Model.are_neighbors(self, a: Str, b: Str) -> Bool {
 // Says whether a whole device has `id` inside `assembly`, at any depth. A part also holds itself.
 pub fn Model.holds(self, assembly: PartId, id: PartId) -> Bool {
   id == assembly or @parts[id].assemblies.has(assembly)
+}
+
+// Parts are interchangeable if their kinds are equal. A part that names no group only fits its own
+// place in its own model. No name has a space, so that kind can't be mistaken for a group.
+pub fn Model.kind(self, id: PartId) -> Text { @parts[id].fits else "{@name} {@parts[id].name}" }
+
+// Leaves out consumables, which aren't worth offering.
+pub fn Model.parts_of_kind(self, kind: Str) -> List<PartId> {
+  @ids().filter(id => not @parts[id].is_consumable and @kind(id) == kind)
 }
 
 // Lists these parts for a message.

@@ -1,0 +1,71 @@
+import ./description
+import ./device { Damage }
+
+// Takes a description's parts, with semicolons for line breaks.
+fn donor_of(name: Str, parts: Str) -> Donor {
+  Donor(name, description.parse("model m\n" + parts.replace(";", "\n")))
+}
+
+// Plans one job for each of these groups, and returns the donor that each one gets.
+fn picks(take donors: List<Donor>, groups: [Str]) -> Text {
+  requests = List.filled_by(groups.size, job => {
+    Request { need: Need { job: "{job}", part: groups[job] }, kind: groups[job] }
+  })
+
+  plan(edit donors, requests)
+  requests
+    .map(request => donors.first_where(donor => donor.promises.has(request.need))?.name else "-")
+    .join(" ")
+}
+
+const clean = "part cell;fits cell"
+const glued = "part cell;fits cell;destroys coil;part coil;after cell"
+const screen = "part display;fits display;part earpiece;inside display;fits earpiece"
+
+test "the earliest jobs are served, from the earliest donors" {
+  expect picks([donor_of("a", clean), donor_of("b", clean)], ["cell", "cell", "cell"]) == "a b -"
+}
+
+test "spoiling nothing beats a tested part" {
+  var tested = donor_of("glued", glued)
+  tested.record(0, :passed)
+  expect picks([tested, donor_of("clean", clean)], ["cell", "cell"]) == "clean glued"
+}
+
+test "destroying a part that has failed spoils nothing" {
+  var dead_coil = donor_of("dead-coil", glued)
+  dead_coil.record(1, :failed)
+  expect picks([donor_of("good-coil", glued), dead_coil], ["cell"]) == "dead-coil"
+}
+
+test "a doubtful part is the last resort" {
+  var wet = donor_of("wet", clean)
+  wet.add_damage(Damage { cause: :water, area: none })
+  expect picks([wet, donor_of("glued", glued)], ["cell", "cell"]) == "glued wet"
+}
+
+test "trust decides next, and then the number of steps" {
+  var dropped = donor_of("dropped", clean), tested = donor_of("tested", "{clean};after x;part x")
+  dropped.add_damage(Damage { cause: :impact, area: none })
+  tested.record(0, :passed)
+  deep = donor_of("deep", "{clean};after x;part x")
+  expect picks([dropped, deep, donor_of("clean", clean), tested], ["cell"; 4])
+    == "tested clean deep dropped"
+}
+
+test "a whole assembly beats one that lacks a part" {
+  var stripped = donor_of("stripped", screen)
+  stripped.record(0, :passed)
+  stripped.record(1, :missing)
+  expect picks([stripped, donor_of("whole", screen)], ["display", "display"]) == "whole stripped"
+}
+
+test "a part comes from a bad assembly before a good one is broken up" {
+  var cracked = donor_of("cracked", screen)
+  cracked.record(0, :failed)
+  expect picks([donor_of("good", screen), cracked], ["earpiece"]) == "cracked"
+}
+
+test "a consumable is never offered" {
+  expect picks([donor_of("a", "{clean};consumable")], ["cell"]) == "-"
+}
