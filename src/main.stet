@@ -36,6 +36,11 @@ type Command =
   | scrap(donor: Name)  // throw a donor away
   | list  // list the donors
   | show(donor: Name)  // show what's left in a donor
+  | need(job: Name, model: Name, parts: Names)  // log parts that a repair is waiting for
+  | plan  // promise each repair its parts, and show the steps
+  | release(job: Name, parts: List<Name>)  // free a job's parts, so that the next plan picks again
+  | cancel(job: Name, parts: List<Name>)  // stop waiting for some or all of a job's parts
+  | jobs  // list the waiting repairs
 
 type Names = List<Name> where it.size > 0
 
@@ -118,6 +123,23 @@ fn run(records: Path, command: Command) -> Text {
     })
     :list => report.donors(load(records))
     :show(donor) => report.donor(load(records).donor(donor.text))
+    :need(job, model, parts) => change(records, (edit shop) => {
+      shop.add_needs(job.text, model.text, texts(parts))
+      report.waiting(shop, job.text)
+    })
+    :plan => change(records, (edit shop) => {
+      shop.plan()
+      report.plan(shop)
+    })
+    :release(job, parts) => change(records, (edit shop) => {
+      shop.release(job.text, texts(parts))
+      report.waiting(shop, job.text)
+    })
+    :cancel(job, parts) => change(records, (edit shop) => {
+      shop.cancel(job.text, texts(parts))
+      report.waiting(shop, job.text)
+    })
+    :jobs => report.jobs(load(records))
   }
 }
 

@@ -84,7 +84,7 @@ test "a donor remembers what's left in it and what works" with scenarios {
     given(["missing d1 board", "missing d2 display"])
     expect output("show d1") == """
       d1 is a phone-a. Damage: none.
-      PART        PLACE       CONDITION   TRUST
+      PART        PLACE       CONDITION   TRUST  JOB
       screws      fitted      consumable
       seal        fitted      consumable
       display     fitted      untested    80
@@ -171,6 +171,85 @@ test "a part that can't come out whole can still be pulled" with scenarios {
   in_shop(() => {
     given(["add d1 phone-a"])
     expect output("pull d1 back-glass").contains("Remove back-glass. This destroys back-glass.")
+  })
+}
+
+test "a plan names a donor and the steps for each repair, or says why it can't" with scenarios {
+  in_shop(() => {
+    expect output("plan") == "No repairs are waiting."
+    given(["describe b.model", "add b1 phone-b", "add a1 phone-a", "add a2 phone-a"])
+    given(["failed a2 battery", "need 7 phone-b battery", "need 8 phone-a battery"])
+    given(["need 9 phone-a battery"])
+    plan = """
+      Job 7, battery: from a1 (untested, trust 80)
+        1. Remove screws.
+        2. Remove display. This destroys seal.
+        3. Remove battery.
+        4. Take battery.
+
+      Job 8, battery: from b1 (untested, trust 80)
+        1. Remove display.
+        2. Remove battery. This destroys coil.
+        3. Take battery.
+
+      Job 9, battery: no donor has one to offer
+        b1's battery is promised to job 8.
+        a1's battery is promised to job 7.
+        a2's battery failed a test.
+      """
+    expect output("plan") == plan
+    expect output("plan") == plan
+    expect output("show a1").contains("battery     fitted      untested    80     7")
+    expect output("jobs") == """
+      JOB  MODEL    PART     DONOR
+      7    phone-b  battery  a1
+      8    phone-a  battery  b1
+      9    phone-a  battery  -
+      """
+  })
+}
+
+test "parts with one name aren't interchangeable unless they fit one group" with scenarios {
+  in_shop(() => {
+    given(["describe b.model", "add b1 phone-b", "need 7 phone-a display"])
+    expect output("plan") == "Job 7, display: no donor has one to offer"
+  })
+}
+
+test "a promise stands when a better donor comes, until it's released" with scenarios {
+  in_shop(() => {
+    given(["add d1 phone-a", "water d1", "missing d1 earpiece", "need 7 phone-a display", "plan"])
+    given(["add d2 phone-a"])
+    expect output("plan")
+      .starts_with("Job 7, display: from d1 (untested, trust 45, doubtful; lacks earpiece)")
+    given(["release 7"])
+    expect output("plan").starts_with("Job 7, display: from d2 (untested, trust 80)")
+  })
+}
+
+test "a promised part can't be pulled, alone or in its assembly, until its job lets go"
+    with scenarios {
+  in_shop(() => {
+    given(["add d1 phone-a", "need 7 phone-a earpiece camera", "plan"])
+    expect refused(each("pull d1 earpiece", "steps d1 earpiece"))
+      == "d1's earpiece is promised to job 7"
+    expect refused("pull d1 display") == "d1's display has a part inside that's promised to job 7"
+    expect output("cancel 7 earpiece") == "Job 7 is waiting for camera."
+    given(["pull d1 display"])
+    expect output("cancel 7") == "Job 7 is closed."
+    given(["pull d1 camera"])
+  })
+}
+
+test "a job is for one model's parts" with scenarios {
+  in_shop(() => {
+    given(["describe b.model", "need 7 phone-a port"])
+    expect output("need 7 phone-a coil port") == "Job 7 is waiting for port, coil."
+    expect refused("need 7 phone-b coil") == "job 7 is for a phone-a"
+    expect refused("need 8 phone-a lens") == "phone-a has no part lens"
+    expect refused("need 8 phone-a seal").starts_with("seal is a consumable")
+    expect refused("cancel 7 camera") == "job 7 isn't waiting for camera"
+    expect refused("release 8") == "there's no waiting job 8"
   })
 }
 

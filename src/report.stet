@@ -1,8 +1,9 @@
 // Words the shop's records for the terminal.
 import unicode
 import ./device { Device }
-import ./donor { Donor, Removal }
+import ./donor { Donor, Need, Removal }
 import ./model { PartId }
+import ./planner { Request }
 import ./shop { Shop }
 import ./trust
 
@@ -66,11 +67,12 @@ pub fn donor(donor: Donor) -> Text {
   rows = device.ids().map(id => {
     var row: List<Text> = [donor.part_name(id), place(device, id)]
     if device.is_here(id) { row.push(condition(device, id)) }
-    if device.is_useful(id) { row.push("{trust.of(device, id)}") }
+    row.push(if device.is_useful(id) { "{trust.of(device, id)}" } else { "" })
+    if donor.holder([id]) is some(need) { row.push(need.job) }
     row
   })
 
-  heading: List<Text> = ["PART", "PLACE", "CONDITION", "TRUST"]
+  heading: List<Text> = ["PART", "PLACE", "CONDITION", "TRUST", "JOB"]
   damage(donor) + unicode.format_table([heading] + rows, [])
 }
 
@@ -114,4 +116,54 @@ pub fn steps(device: Device, removal: Removal) -> Text {
 
 pub fn steps_to_set_aside(device: Device, removal: Removal) -> Text {
   numbered(removing(device, removal.steps))
+}
+
+pub fn waiting(shop: Shop, job_name: Str) -> Text {
+  job = shop.jobs.first_where(each => each.name == job_name)
+    else return "Job {job_name} is closed.\n"
+  "Job {job_name} is waiting for {job.parts.join(", ")}.\n"
+}
+
+pub fn jobs(shop: Shop) -> Text {
+  rows = shop.jobs.flat_map(job => job.needs().map(need => {
+    row: List<Text> = [job.name, job.model, need.part, shop.source(need)?.name else "-"]
+    row
+  }))
+
+  table_or("No repairs are waiting.", ["JOB", "MODEL", "PART", "DONOR"], rows)
+}
+
+pub fn plan(shop: Shop) -> Text {
+  if shop.jobs.is_empty() { return "No repairs are waiting.\n" }
+  shop.requests()
+    .map(request => if shop.source(request.need) is some(source) {
+      promised(source, request.need)
+    } else {
+      unserved(shop, request)
+    })
+    .join("\n")
+}
+
+fn promised(source: Donor, need: Need) -> Text {
+  device = source.device
+  promise = source.promises[need]
+  score = trust.of(device, promise.part)
+  var notes = "{condition(device, promise.part)}, trust {score}"
+  if trust.is_doubtful(score) { notes.add(", doubtful") }
+  lacking = source.lacking(promise)
+  if not lacking.is_empty() { notes.add("; lacks {device.model.names_of(lacking)}") }
+  "Job {need.job}, {need.part}: from {source.name} ({notes})\n" + steps(device, promise)
+}
+
+fn unserved(shop: Shop, request: Request) -> Text {
+  var text = "Job {request.need.job}, {request.need.part}: no donor has one to offer\n"
+  for source in shop.donors {
+    for part in source.device.model.parts_of_kind(request.kind) {
+      _ = source.offer(part) catch obstacle {
+        if obstacle is not :gone { text.add("  {source.explain(part, obstacle)}.\n") }
+      }
+    }
+  }
+
+  text
 }

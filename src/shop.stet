@@ -1,10 +1,17 @@
 // All that the shop has on record, and the changes that can be made to it.
 import ./device { Cause, Damage }
-import ./donor { Donor, Finding, Obstacle, Removal }
+import ./donor { Donor, Finding, Need, Obstacle, Removal }
 import ./model { Model, PartId }
+import ./planner { Request }
 import ./refusal { Refusal, refusal }
 
-pub data Shop { models: List<Model> = [], donors: List<Donor> = [] }
+// A waiting repair of a device of this model. `parts` are those that it hasn't been given yet.
+pub data Job { name: Text, model: Text, parts: List<Text> }
+
+// The jobs are in the order that they came in.
+pub data Shop { models: List<Model> = [], donors: List<Donor> = [], jobs: List<Job> = [] }
+
+pub fn Job.needs(self) -> List<Need> { @parts.map(part => Need { job: @name, part }) }
 
 pub fn Shop.model(self, name: Str) -> read Model {
   @models.first_where(model => model.name == name) else fail refusal("there's no model {name}")
@@ -12,6 +19,15 @@ pub fn Shop.model(self, name: Str) -> read Model {
 
 pub fn Shop.donor(self, name: Str) -> edit Donor fails Refusal {
   @donors.first_where(donor => donor.name == name) else fail refusal("there's no donor {name}")
+}
+
+pub fn Shop.job(self, name: Str) -> edit Job fails Refusal {
+  @jobs.first_where(job => job.name == name) else fail refusal("there's no waiting job {name}")
+}
+
+// Returns the donor that has promised a part for this need.
+pub fn Shop.source(self, need: Need) -> edit Donor? {
+  @donors.first_where(donor => donor.promises.has(need))
 }
 
 fn part_named(model: Model, name: Str) -> PartId {
@@ -102,4 +118,57 @@ pub fn Shop.set_aside(edit self, donor_name: Str, part_name: Str) {
   }
 
   @donor(donor_name).set_aside(steps)
+}
+
+// Starts a job, or adds parts to one. Naming a part that it's already waiting for changes nothing.
+pub fn Shop.add_needs(edit self, job_name: Str, model_name: Str, part_names: [Text]) {
+  model = @model(model_name)
+  for name in part_names {
+    if model.parts[part_named(model, name)].is_consumable {
+      fail refusal("{name} is a consumable, and those aren't taken from donors")
+    }
+  }
+
+  if not @jobs.any(job => job.name == job_name) {
+    @jobs.push(Job { name: job_name, model: model_name, parts: [] })
+  }
+
+  edit job = @job(job_name)
+  if job.model != model_name { fail refusal("job {job_name} is for a {job.model}") }
+  for name in part_names { job.parts.push_unique(name) }
+}
+
+pub fn Shop.requests(self) -> List<Request> {
+  @jobs.flat_map(job => {
+    model = @model(job.model)
+    job.needs().map(need => Request { kind: model.kind(part_named(model, need.part)), need })
+  })
+}
+
+pub fn Shop.plan(edit self) {
+  requests = @requests()
+  planner.plan(edit @donors, requests)
+}
+
+// Returns the job's needs for these parts, or all of its needs if no part is named.
+fn Shop.needs_of(self, job_name: Str, part_names: [Text]) -> List<Need> {
+  job = @job(job_name)
+  if part_names.first_where(name => not job.parts.has(name)) is some(name) {
+    fail refusal("job {job_name} isn't waiting for {name}")
+  }
+
+  job.needs().filter(need => part_names.is_empty() or part_names.has(need.part))
+}
+
+// Frees what's promised for these parts. The job goes on waiting for them.
+pub fn Shop.release(edit self, job_name: Str, part_names: [Text]) {
+  needs = @needs_of(job_name, part_names)
+  for edit donor in @donors { donor.release(need => needs.has(need)) }
+}
+
+// Stops waiting for these parts. A job that's waiting for nothing is over.
+pub fn Shop.cancel(edit self, job_name: Str, part_names: [Text]) {
+  @release(job_name, part_names)
+  @job(job_name).parts.retain(name => not (part_names.is_empty() or part_names.has(name)))
+  @jobs.retain(job => not job.parts.is_empty())
 }
