@@ -10,7 +10,7 @@ import ./names
 import ./refusal { Refusal, refusal }
 import ./report
 import ./shop { Shop }
-import ./storage { change, load }
+import ./storage { load }
 
 // Remembers what's left in your donor devices, and picks which one to take each part from.
 data Options {
@@ -38,6 +38,7 @@ type Command =
   | show(donor: Name)  // show what's left in a donor
   | need(job: Name, model: Name, parts: Names)  // log parts that a repair is waiting for
   | plan  // promise each repair its parts, and show the steps
+  | done(job: Name, parts: List<Name>)  // log that a job's steps were followed, and its parts taken
   | release(job: Name, parts: List<Name>)  // free a job's parts, so that the next plan picks again
   | cancel(job: Name, parts: List<Name>)  // stop waiting for some or all of a job's parts
   | jobs  // list the waiting repairs
@@ -56,6 +57,15 @@ Name is FromText {
 }
 
 fn texts(typed: [Name]) -> List<Text> { typed.map(name => name.text) }
+
+// Saves what `apply` does. Returns its message, and a warning for each promise that has suffered.
+fn change<E>(records: Path, apply: pure fn(edit Shop) -> Text fails E) -> Text {
+  storage.change(records, (edit shop) => {
+    before = copy shop
+    message = apply(edit shop)
+    message + report.bad_news(before, shop)
+  })
+}
 
 fn describe(records: Path, file: cli.File) -> Text {
   model = description.parse(io.read_text(file.path())) catch description.Mistake(mistake) {
@@ -99,6 +109,16 @@ fn pull(edit shop: Shop, donor_name: Str, part_name: Str) -> Text {
   "Logged in {donor_name}:\n{logged}"
 }
 
+fn done(edit shop: Shop, job_name: Str, part_names: [Text]) -> Text {
+  var logged = ""
+  for need in shop.promised_needs(job_name, part_names) {
+    logged.add(report.fulfilling(shop, need))
+    shop.fulfill(need)
+  }
+
+  logged + report.waiting(shop, job_name)
+}
+
 // Returns what to print.
 fn run(records: Path, command: Command) -> Text {
   match command {
@@ -131,6 +151,7 @@ fn run(records: Path, command: Command) -> Text {
       shop.plan()
       report.plan(shop)
     })
+    :done(job, parts) => change(records, (edit shop) => done(edit shop, job.text, texts(parts)))
     :release(job, parts) => change(records, (edit shop) => {
       shop.release(job.text, texts(parts))
       report.waiting(shop, job.text)

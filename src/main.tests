@@ -253,20 +253,79 @@ test "a job is for one model's parts" with scenarios {
   })
 }
 
+test "a job that's done takes its parts, and shortens the steps for the next" with scenarios {
+  in_shop(() => {
+    given(["add d1 phone-a", "need 7 phone-a antenna", "need 8 phone-a port display", "plan"])
+    expect output("done 8") == """
+      Logged in d1:
+        1. Remove screws.
+        2. Remove display. This destroys seal.
+        3. Remove battery.
+        4. Remove antenna.
+        5. Remove port.
+        6. Take port.
+      Logged in d1:
+        1. Take display (already set aside), with earpiece.
+      Job 8 is closed.
+      """
+    expect output("plan") == """
+      Job 7, antenna: from d1 (untested, trust 80)
+        1. Take antenna (already set aside).
+      """
+    expect output("show d1").contains("earpiece    gone")
+  })
+}
+
+test "only what was promised can be done" with scenarios {
+  in_shop(() => {
+    given(["add d1 phone-a", "failed d1 port", "need 7 phone-a port camera coil"])
+    expect refused("done 7") == "job 7 has no promise for port, camera, coil: run plan first"
+    given(["plan"])
+    expect refused("done 7 port camera") == "job 7 has no promise for port: run plan first"
+    expect output("done 7 coil").ends_with("Job 7 is waiting for port, camera.")
+    expect output("done 7").ends_with("Job 7 is waiting for port.")
+  })
+}
+
+test "the technician is told when a job loses its part, and the next plan replaces it"
+    with scenarios {
+  in_shop(() => {
+    given(["add d1 phone-a", "add d2 phone-a", "need 7 phone-a display", "plan"])
+    command = each("failed d1 earpiece", "broke d1 display", "missing d1 display", "scrap d1")
+    expect output(command).ends_with("Job 7 no longer has d1's display. To pick again, run plan.")
+    expect output("plan").starts_with("Job 7, display: from d2")
+    expect output("water d2 top")
+      .ends_with("Trust in d2's display is down to 45. To pick again, release job 7.")
+  })
+}
+
+// Job 7 has been promised the only battery, and job 8 is waiting for the display.
+fn in_busy_shop(scene: fn()) {
+  in_shop(() => {
+    given(["add d1 phone-a", "need 7 phone-a battery", "plan", "need 8 phone-a display"])
+    scene()
+  })
+}
+
 table Concurrent | arguments: Str {
   describe       | "describe b.model"
   models         | "models"
+  plan           | "plan"
+  pull           | "pull d1 earpiece"
+  failed         | "failed d1 battery"
+  done           | "done 7"
 }
 
 test "two commands at once act as if one ran after the other" (
   first: Concurrent,
   second: Concurrent,
 ) with scenarios {
-  in_shop(() => check_concurrent(first.arguments, second.arguments))
+  in_busy_shop(() => check_concurrent(first.arguments, second.arguments))
 }
 
 test "whatever fails, the records are the old ones or the new ones" with scenarios {
-  in_shop(() => check_all_or_nothing("describe b.model", reads: ["models"]))
+  command = each("describe b.model", "done 7")
+  in_busy_shop(() => check_all_or_nothing(command, reads: ["models", "jobs", "show d1"]))
 }
 
 test "a reader that goes away ends the tool with 141" with scenarios {

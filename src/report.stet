@@ -167,3 +167,28 @@ fn unserved(shop: Shop, request: Request) -> Text {
 
   text
 }
+
+pub fn fulfilling(shop: Shop, need: Need) -> Text {
+  source = shop.source(need) else panic("the need is promised")
+  "Logged in {source.name}:\n" + steps(source.device, source.promises[need])
+}
+
+// Tells the technician what a command has done to the promises that waiting jobs had.
+pub fn bad_news(before: Shop, after: Shop) -> Text {
+  var text = ""
+  for need in after.jobs.flat_map(job => job.needs()) {
+    was = before.source(need) else continue
+    part = was.promises[need].part
+    name = "{was.name}'s {was.part_name(part)}"
+    if after.source(need) is some(now) {
+      score = trust.of(now.device, now.promises[need].part)
+      if score < trust.of(was.device, part) {
+        text.add("Trust in {name} is down to {score}. To pick again, release job {need.job}.\n")
+      }
+    } else {
+      text.add("Job {need.job} no longer has {name}. To pick again, run plan.\n")
+    }
+  }
+
+  text
+}

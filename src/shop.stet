@@ -172,3 +172,22 @@ pub fn Shop.cancel(edit self, job_name: Str, part_names: [Text]) {
   @job(job_name).parts.retain(name => not (part_names.is_empty() or part_names.has(name)))
   @jobs.retain(job => not job.parts.is_empty())
 }
+
+// Returns the needs for these parts, or if no part is named, all the job's needs that are promised.
+pub fn Shop.promised_needs(self, job_name: Str, part_names: [Text]) -> List<Need> {
+  needs = @needs_of(job_name, part_names)
+  promised = needs.filter(need => @source(need) is not none)
+  if promised.is_empty() or (promised.size < needs.size and not part_names.is_empty()) {
+    lacking = needs.filter(need => not promised.has(need)).map(need => need.part).join(", ")
+    fail refusal("job {job_name} has no promise for {lacking}: run plan first")
+  }
+
+  promised
+}
+
+// Logs that the steps for one of the `promised_needs` have been followed.
+pub fn Shop.fulfill(edit self, need: Need) {
+  edit donor = @source(need) else panic("the need is promised")
+  donor.fulfill(need)
+  @cancel(need.job, [need.part])
+}
