@@ -21,13 +21,55 @@ data Cost {
 
 Cost is Ordered
 
-// Promises a part for as many requests as it can, earliest first. Earlier promises stand.
+// Promises a part for each request that it can, earliest first. Promises from earlier plans stand.
 pub fn plan(edit donors: List<Donor>, requests: [Request]) {
-  for request in requests {
-    if donors.any(donor => donor.promises.has(request.need)) { continue }
-    choice = best_choice(donors, request.kind) else continue
-    donors[choice.donor].promise(request.need, choice.removal)
+  var waiting =
+    requests.filter(request => not donors.any(donor => donor.promises.has(request.need)))
+  var served = List<Request>()
+
+  // Making room for one request can free a part for an earlier one, so go on until nothing changes.
+  loop {
+    var unserved = List<Request>(), sold_out = Set<Text>()
+    for request in waiting {
+      if not sold_out.has(request.kind)
+          and (serve(edit donors, request) or make_room(edit donors, request, served)) {
+        served.push(request)
+      } else {
+        sold_out.add(request.kind)
+        unserved.push(request)
+      }
+    }
+
+    if unserved.size == waiting.size { return }
+    waiting = unserved
   }
+}
+
+// Returns false, and changes nothing, if none of these donors has a part to offer.
+fn serve(edit donors: [Donor], request: Request, allows_doubtful: Bool = true) -> Bool {
+  choice = best_choice(donors, request.kind) else return false
+  if choice.cost.is_doubtful and not allows_doubtful { return false }
+  donors[choice.donor].promise(request.need, choice.removal)
+  true
+}
+
+// Serves a request by moving one of the `movable` ones to another part. That one is never left
+// without a part, or given a doubtful one in place of a trusted one.
+fn make_room(edit donors: List<Donor>, request: Request, movable: [Request]) -> Bool {
+  for other in reverse movable {
+    at = donors.find_where(donor => donor.promises.has(other.need)) else panic("it was served")
+    if donors[at].device.model.parts_of_kind(request.kind).is_empty() { continue }
+    before = copy donors[at]
+    was_doubtful = trust.is_doubtful(trust.of(before.device, before.promises[other.need].part))
+    donors[at].release(need => need == other.need)
+    if serve(edit donors[at..at + 1], request) and serve(edit donors, other, was_doubtful) {
+      return true
+    }
+
+    donors[at] = before
+  }
+
+  false
 }
 
 // A tie goes to the donor that was logged first.

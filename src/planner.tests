@@ -66,6 +66,27 @@ test "a part comes from a bad assembly before a good one is broken up" {
   expect picks([donor_of("good", screen), cracked], ["earpiece"]) == "cracked"
 }
 
+test "an earlier job takes its second choice, if that lets a later one be served" {
+  var other =
+    donor_of("other", "part earpiece;fits earpiece;destroys mesh;part mesh;after earpiece")
+  donors = [donor_of("screen", screen), other]
+  expect picks(donors, ["earpiece"]) == "screen"
+  expect picks(donors, ["earpiece", "display"]) == "other screen"
+}
+
+test "an earlier job isn't left with nothing, or with a doubtful part, to serve a later one" {
+  var wet = donor_of("wet", "part earpiece;fits earpiece")
+  wet.add_damage(Damage { cause: :water, area: none })
+  expect picks([donor_of("screen", screen)], ["earpiece", "display"]) == "screen -"
+  expect picks([donor_of("screen", screen), wet], ["earpiece", "display"]) == "screen -"
+}
+
+test "an earlier job takes a dearer route, if that saves a part for a later one" {
+  parts = "part port;fits port;destroys flex;part flex;fits flex;destroys x y"
+  expect picks([donor_of("a", "{parts};part x;after flex;part y;after flex")], ["port", "flex"])
+    == "a a"
+}
+
 test "a consumable is never offered" {
   expect picks([donor_of("a", "{clean};consumable")], ["cell"]) == "-"
 }
