@@ -128,3 +128,33 @@ pub fn Device.mark_gone(edit self, ids: [PartId]) {
 }
 
 pub fn Device.add_damage(edit self, take damage: Damage) { @damage.push_unique(damage) }
+
+// Returns this device under a corrected description, which has to have all of the old one's parts.
+pub fn Device.revised(self, take model: Model) -> Device {
+  require @model.parts.all(part => model.find_part(part.name) is not none)
+
+  states = model.parts.map(part => {
+    has_lost_assembly = part.assemblies.last() is some(outer) and @has_lost(model, outer)
+    match @state_named(part.name) {
+      some(state) if state.place == :fitted and has_lost_assembly => State {
+        ..state,
+        place: :loose,
+      }
+      some(state) => state
+      none => State { place: if has_lost_assembly { :gone } else { :fitted } }
+    }
+  })
+
+  Device { model, states, damage: copy @damage }
+}
+
+fn Device.state_named(self, name: Str) -> State? { @states[try @model.find_part(name)] }
+
+// Says whether a part of the revised model is gone. A new part is gone if its assembly is.
+fn Device.has_lost(self, revised: Model, id: PartId) -> Bool {
+  for outer in reverse revised.parts[id].assemblies + [id] {
+    if @state_named(revised.parts[outer].name) is some(state) { return state.place == :gone }
+  }
+
+  false
+}

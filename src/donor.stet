@@ -191,3 +191,8 @@ pub fn Donor.record(edit self, id: PartId, finding: Finding) {
 }
 
 pub fn Donor.add_damage(edit self, take damage: Damage) { @device.add_damage(damage) }
+
+// The steps that were promised may be wrong under the new description, so no promise is kept.
+pub fn Donor.revised(self, take model: Model) -> Donor {
+  Donor { name: @name, device: @device.revised(model) }
+}

@@ -21,7 +21,7 @@ data Options {
 Options is cli.Cli { file as "--file FILE", command as "COMMAND" }
 
 type Command =
-  | describe(file: cli.File)  // add a model from its description
+  | describe(file: cli.File)  // add a model from its description, or correct one
   | models  // list the models
   | add(donor: Name, model: Name)  // log a new donor
   | water(donor: Name, areas: List<Name>)  // log water damage, in some areas or all over
@@ -73,7 +73,7 @@ fn describe(records: Path, file: cli.File) -> Text {
   }
 
   change(records, (edit shop) => {
-    shop.add_model(model)
+    shop.describe(model)
     "Described {model.name}, with {model.parts.size.with_noun("part", "parts")}.\n"
   })
 }

@@ -43,7 +43,6 @@ test "a model is remembered" with scenarios {
       phone-a  11
       phone-b  3
       """
-    expect refused("describe a.model") == "there's already a model phone-a"
   })
 }
 
@@ -296,6 +295,54 @@ test "the technician is told when a job loses its part, and the next plan replac
     expect output("plan").starts_with("Job 7, display: from d2")
     expect output("water d2 top")
       .ends_with("Trust in d2's display is down to 45. To pick again, release job 7.")
+  })
+}
+
+test "a corrected description keeps what's known, and withdraws the promises" with scenarios {
+  in_shop(() => {
+    given(["add d1 phone-a", "failed d1 port", "missing d1 display", "need 7 phone-a coil", "plan"])
+    expect output("describe a.model") == "Described phone-a, with 11 parts."
+    expect output("jobs").ends_with("coil  d1")
+
+    text = read_file("a.model") else panic("it's on the machine")
+    write_file(
+      "a.model",
+      text
+        .replace("part screws", "part frame\npart screws")
+        .replace("part camera", "part mesh\ninside earpiece\npart camera\ninside display"),
+    )
+    expect output("describe a.model")
+      .ends_with("Job 7 no longer has d1's coil. To pick again, run plan.")
+    shown = output("show d1")
+    expect shown.contains("port        fitted     failed") and shown.contains("display     gone")
+    expect shown.contains("frame       fitted") and shown.contains("mesh        gone")
+    expect shown.contains("camera      set aside")
+  })
+}
+
+test "a job loses a part from another model once that no longer fits" with scenarios {
+  in_shop(() => {
+    given(["describe b.model", "add d1 phone-a", "need 7 phone-b battery", "plan"])
+    write_file("b.model", "model phone-b\npart battery")
+    given(["describe b.model"])
+    expect output("plan") == "Job 7, battery: no donor has one to offer"
+  })
+}
+
+test "a description can't drop what the records mention" with scenarios {
+  in_shop(() => {
+    write_file("old.model", "model m\narea top\npart a\npart b")
+    write_file("no-b.model", "model m\narea top\npart a")
+    write_file("no-top.model", "model m\npart a\npart b")
+    given(["describe old.model", "add d1 m", "water d1 top", "need 7 m b"])
+    expect refused("describe no-top.model")
+      == "area top can't be dropped, since donor d1 is damaged there"
+    expect refused("describe no-b.model")
+      == "part b can't be dropped, since donor d1 has a record of it"
+    given(["scrap d1"])
+    expect refused("describe no-b.model")
+      == "part b can't be dropped, since job 7 is waiting for it"
+    given(["cancel 7", "describe no-b.model"])
   })
 }
 

@@ -40,12 +40,42 @@ fn remaining_part(donor: Donor, name: Str) -> PartId {
   id
 }
 
-pub fn Shop.add_model(edit self, take model: Model) {
-  if @models.any(known => known.name == model.name) {
-    fail refusal("there's already a model {model.name}")
+// Adds a model, or corrects the one that has its name.
+pub fn Shop.describe(edit self, model: Model) {
+  at = @models.find_where(known => known.name == model.name) else return @models.push(model)
+  if @models[at] == model { return }
+  @check_revision(model)
+  @models[at] = model
+  for edit donor in @donors {
+    if donor.device.model.name == model.name { donor = donor.revised(model) }
   }
 
-  @models.push(model)
+  // What fits these jobs may have changed, even in a donor of another model.
+  for job in @jobs.filter(job => job.model == model.name) { @release(job.name, []) }
+}
+
+// Refuses a description that drops something that the records mention.
+fn Shop.check_revision(self, model: Model) {
+  for donor in @donors {
+    device = donor.device
+    if device.model.name != model.name { continue }
+    if device.model.parts.first_where(part => model.find_part(part.name) is none) is some(part) {
+      fail refusal("part {part.name} can't be dropped, since donor {donor.name} has a record of it")
+    }
+
+    for damage in device.damage {
+      if damage.area is some(area) and not model.has_area(area) {
+        fail refusal("area {area} can't be dropped, since donor {donor.name} is damaged there")
+      }
+    }
+  }
+
+  for job in @jobs {
+    if job.model != model.name { continue }
+    if job.parts.first_where(name => model.find_part(name) is none) is some(name) {
+      fail refusal("part {name} can't be dropped, since job {job.name} is waiting for it")
+    }
+  }
 }
 
 pub fn Shop.add_donor(edit self, name: Str, model_name: Str) {
