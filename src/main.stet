@@ -10,7 +10,7 @@ import ./names
 import ./refusal { Refusal, refusal }
 import ./report
 import ./shop { Shop }
-import ./storage { load }
+import ./storage { change, load }
 
 // Remembers what's left in your donor devices, and picks which one to take each part from.
 data Options {
@@ -42,6 +42,7 @@ type Command =
   | release(job: Name, parts: List<Name>)  // free a job's parts, so that the next plan picks again
   | cancel(job: Name, parts: List<Name>)  // stop waiting for some or all of a job's parts
   | jobs  // list the waiting repairs
+  | undo  // take back the last change
 
 type Names = List<Name> where it.size > 0
 
@@ -57,15 +58,6 @@ Name is FromText {
 }
 
 fn texts(typed: [Name]) -> List<Text> { typed.map(name => name.text) }
-
-// Saves what `apply` does. Returns its message, and a warning for each promise that has suffered.
-fn change<E>(records: Path, apply: pure fn(edit Shop) -> Text fails E) -> Text {
-  storage.change(records, (edit shop) => {
-    before = copy shop
-    message = apply(edit shop)
-    message + report.bad_news(before, shop)
-  })
-}
 
 fn describe(records: Path, file: cli.File) -> Text {
   model = description.parse(io.read_text(file.path())) catch description.Mistake(mistake) {
@@ -161,6 +153,7 @@ fn run(records: Path, command: Command) -> Text {
       report.waiting(shop, job.text)
     })
     :jobs => report.jobs(load(records))
+    :undo => storage.undo(records)
   }
 }
 

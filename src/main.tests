@@ -346,6 +346,25 @@ test "a description can't drop what the records mention" with scenarios {
   })
 }
 
+test "undo takes back a slip, and the plan that followed it" with scenarios {
+  in_shop(() => {
+    given(["add d1 phone-a", "add d2 phone-a", "need 7 phone-a port", "plan"])
+    before = output("plan")
+    given(["failed d1 port", "plan", "plan", "list"])
+    expect output("undo") == "Undid: plan\nJob 7 no longer has d2's port. To pick again, run plan."
+    expect output("undo") == "Undid: failed d1 port"
+    expect output("plan") == before
+  })
+}
+
+test "the last five changes can be undone" with scenarios {
+  in_shop(() => {
+    for n in 0..7 { given(["add d{n} phone-a"]) }
+    for n in reverse 2..7 { expect output("undo") == "Undid: add d{n} phone-a" }
+    expect refused("undo") == "there's nothing more to undo"
+  })
+}
+
 // Job 7 has been promised the only battery, and job 8 is waiting for the display.
 fn in_busy_shop(scene: fn()) {
   in_shop(() => {

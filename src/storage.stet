@@ -1,9 +1,18 @@
 // Keeps the shop's records in one JSON file.
 import io
 import json { Json }
+import printf
+import ./refusal { refusal }
+import ./report
 import ./shop { Shop }
 
-data Records { shop: Shop }
+// Each change that can be undone keeps a whole copy of the shop.
+const undo_depth = 5
+
+// The shop as it was before `command` changed it.
+data Snapshot { command: Text, shop: Shop }
+
+data Records { shop: Shop, past: List<Snapshot> = [] }
 
 Records is Json { is_saved = true }
 
@@ -21,12 +30,38 @@ pub fn load(path: Path) -> Shop {
   decode(saved).shop
 }
 
-// Saves what `apply` does to the shop, unless it fails, and returns its message. Other runs wait.
+// Saves what `apply` does to the shop, unless it fails. Returns its message, and a warning for each
+// promise that has suffered.
 pub fn change<E>(path: Path, apply: pure fn(edit Shop) -> Text fails E) -> Text {
+  command = printf.replace_control_chars(Env.args().map(argument => "{argument}").join(" "))
+  update(path, (edit records) => {
+    before = copy records.shop
+    message = apply(edit records.shop)
+    if records.shop != before {
+      if records.past.size >= undo_depth { _ = records.past.remove(0) }
+      records.past.push(Snapshot { command, shop: before })
+    }
+
+    message
+  })
+}
+
+pub fn undo(path: Path) -> Text {
+  update(path, (edit records) => {
+    snapshot = records.past.pop() else fail refusal("there's nothing more to undo")
+    records.shop = snapshot.shop
+    "Undid: {snapshot.command}\n"
+  })
+}
+
+// Other runs wait from the read to the save.
+fn update<E>(path: Path, apply: pure fn(edit Records) -> Text fails E) -> Text {
   var message = ""
   io.update(path, contents => {
     var records = decode(contents)
-    message = apply(edit records.shop)
+    before = copy records.shop
+    message = apply(edit records)
+    message.add(report.bad_news(before, records.shop))
     json.encode(records).into_bytes()
   })
 
