@@ -1,3 +1,5 @@
+import random
+import ./bench { Bench }
 import ./description
 
 // Takes a description's parts, with semicolons for line breaks.
@@ -66,4 +68,23 @@ test "a long run of choices still ends, with a route that loses one part for eac
   for n in 0..12 { parts.add(";part a{n};destroys b{n};part b{n};after a{n}") }
   device = device_of(parts)
   expect find(device, 0, []).map(steps => device.spoiled_by(steps).size) == 12
+}
+
+test "a route is found whenever there is one, and no order of removals spoils less" (seed: u32) {
+  var rng = random.new(seed)
+  whole = Bench.random(edit rng, 7)
+  device = Device(description.parse(whole.description("m")))
+  spared = device.ids().filter(_ => rng.below(4) == 0)
+  for target in device.ids() {
+    least = whole.least_loss(target, spared.map(id => Int(id)))
+    steps = find(device, target, spared) else {
+      expect least is none
+      continue
+    }
+
+    var opened = copy whole
+    opened.follow(steps.map(id => Int(id)))
+    expect steps.last() == target and not spared.any(id => opened.pieces[id].is_broken)
+    expect whole.all().count(n => whole.is_useful(n) and not opened.is_useful(n)) == least
+  }
 }

@@ -1,0 +1,120 @@
+// A slow, plain model of a device on the bench, for other tests to compare with. It calls none of
+// the program's code: parts hang from one another, and a removal snaps one link.
+import random { Rng }
+
+pub data Piece {
+  assembly: Int?,
+  is_in_place: Bool,
+  is_consumable: Bool,
+  group: Int,
+  after: List<Int>,
+  destroys: List<Int>,
+  is_attached: Bool = true,
+  is_gone: Bool = false,
+  is_broken: Bool = false,
+  has_failed: Bool = false,
+}
+
+// Part n is named pn, and fits the group gn for its `group`.
+pub data Bench { pieces: List<Piece> }
+
+pub fn Bench.random(edit rng: Rng, size: Int) -> Bench {
+  // A part only waits for parts that are earlier in this order, so there's no circle.
+  var order = List.filled_by(size, n => n)
+  rng.shuffle(edit order)
+  var pieces = List<Piece>()
+  for n in 0..size {
+    earlier = order[..order.find(n) else panic("it's a permutation")]
+    assembly: Int? = if n > 0 and rng.below(3) == 0 { Int(rng.below(n)) } else { none }
+    pieces.push(Piece {
+      assembly,
+      is_in_place: assembly is some(outer) and (not earlier.has(outer) or rng.below(3) == 0),
+      is_consumable: rng.below(8) == 0,
+      group: rng.below(4),
+      after: earlier.filter(_ => rng.below(4) == 0),
+      destroys: order.filter(_ => rng.below(5) == 0),
+    })
+  }
+
+  Bench { pieces }
+}
+
+pub fn Bench.description(self, name: Str) -> Text {
+  var text = "model {name}\n"
+  for n, piece in @pieces {
+    text.add("part p{n}\nfits g{piece.group}\n")
+    if piece.assembly is some(outer) { text.add("inside p{outer}\n") }
+    if piece.is_in_place { text.add("in-place\n") }
+    if piece.is_consumable { text.add("consumable\n") }
+    for other in piece.after { text.add("after p{other}\n") }
+    for other in piece.destroys { text.add("destroys p{other}\n") }
+  }
+
+  text
+}
+
+pub fn Bench.all(self) -> List<Int> { List.filled_by(@pieces.size, n => n) }
+
+// Returns the loose part that this one hangs from, or -1 for the device's body.
+fn Bench.root(self, n: Int) -> Int {
+  if not @pieces[n].is_attached { return n }
+  @root(@pieces[n].assembly else return -1)
+}
+
+fn Bench.hangs_from(self, n: Int, top: Int) -> Bool {
+  n == top
+    or (@pieces[n].is_attached and @pieces[n].assembly is some(outer) and @hangs_from(outer, top))
+}
+
+pub fn Bench.contents(self, top: Int) -> List<Int> { @all().filter(n => @hangs_from(n, top)) }
+
+pub fn Bench.is_useful(self, n: Int) -> Bool {
+  piece = @pieces[n]
+  not (piece.is_gone or piece.is_broken or piece.has_failed or piece.is_consumable)
+}
+
+// Returns false, and does nothing, if another part is in the way.
+pub fn Bench.remove(edit self, n: Int) -> Bool {
+  piece = copy @pieces[n]
+  if not piece.is_attached { return true }
+  var blockers = copy piece.after
+  if piece.assembly is some(outer) and not piece.is_in_place { blockers.push(outer) }
+  if blockers.any(other => @pieces[other].is_attached and @root(other) == @root(n)) { return false }
+  for victim in piece.destroys {
+    if @root(victim) == @root(n) { @pieces[victim].is_broken = true }
+  }
+
+  @pieces[n].is_attached = false
+  true
+}
+
+pub fn Bench.follow(edit self, steps: [Int]) {
+  for step in steps { expect @remove(step) }
+}
+
+pub fn Bench.carry_off(edit self, top: Int) {
+  for n in @contents(top) {
+    @pieces[n].is_attached = false
+    @pieces[n].is_gone = true
+  }
+}
+
+// Tries every order of removals. Returns the fewest useful parts that have to be broken to free the
+// target while the spared ones stay whole, or none if that can't be done.
+pub fn Bench.least_loss(self, target: Int, spared: [Int]) -> Int? {
+  var seen = Set<Bench>(), pending: List<Bench> = [self], losses = List<Int>()
+  while pending.pop() is some(bench) {
+    if not seen.add(bench) or spared.any(n => bench.pieces[n].is_broken) { continue }
+    if not bench.pieces[target].is_attached {
+      losses.push(@all().count(n => @is_useful(n) and not bench.is_useful(n)))
+      continue
+    }
+
+    for n in @all() {
+      var next = copy bench
+      if next.remove(n) { pending.push(next) }
+    }
+  }
+
+  losses.min()
+}

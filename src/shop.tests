@@ -1,0 +1,145 @@
+// Runs a shop through random days, and follows its advice on the benches of bench.tests.
+import random { Rng }
+import ./bench { Bench }
+import ./description
+
+const parts_in_model = 6
+const donor_count = 3
+const job_count = 5
+
+// Donor n is named dn, is of model m0 or m1 by turns, and lies on bench n.
+data World { shop: Shop, benches: List<Bench> }
+
+fn World.random(edit rng: Rng) -> World {
+  designs = [Bench.random(edit rng, parts_in_model), Bench.random(edit rng, parts_in_model)]
+  var shop = Shop {}
+  for n, design in designs { shop.describe(description.parse(design.description("m{n}"))) }
+  for n in 0..donor_count { shop.add_donor("d{n}", "m{n % 2}") }
+  World { shop, benches: List.filled_by(donor_count, n => designs[n % 2]) }
+}
+
+fn ints(ids: [PartId]) -> List<Int> { ids.map(id => Int(id)) }
+
+fn carry_out(edit on: Bench, removal: Removal) {
+  on.follow(ints(removal.steps))
+  expect not on.pieces[removal.part].is_attached
+  on.carry_off(removal.part)
+  for id in removal.takes { on.carry_off(id) }
+}
+
+// Does one thing that a technician might. The shop may refuse it.
+fn World.act(edit self, edit rng: Rng) {
+  at = rng.below(donor_count)
+  part = rng.below(parts_in_model)
+  job = rng.below(job_count)
+  (donor_name, part_name, job_name) = ("d{at}", "p{part}", "j{job}")
+  match rng.below(20) {
+    0 => @shop.record(donor_name, [part_name], :passed)
+    1 => {
+      @shop.record(donor_name, [part_name], :failed)
+      @benches[at].pieces[part].has_failed = true
+    }
+    2 => {
+      @shop.record(donor_name, [part_name], :destroyed)
+      @benches[at].pieces[part].is_broken = true
+    }
+    3 => {
+      @shop.record(donor_name, [part_name], :missing)
+      @benches[at].carry_off(part)
+    }
+    4 => {
+      removal = @shop.unpromised_removal(donor_name, part_name)
+      expect ints(removal.takes) == @benches[at].contents(part)
+      @shop.pull(donor_name, part_name)
+      carry_out(edit @benches[at], removal)
+    }
+    5 => {
+      removal = @shop.removal(donor_name, part_name)
+      @shop.set_aside(donor_name, part_name)
+      @benches[at].follow(ints(removal.steps))
+    }
+    6 => @shop.release(job_name, [])
+    7 => @shop.cancel(job_name, [])
+    8..=9 => for need in @shop.promised_needs(job_name, []) {
+      source = @shop.donors.find_where(donor => donor.promises.has(need)) else panic("promised")
+      carry_out(edit @benches[source], @shop.donors[source].promises[need])
+      @shop.fulfill(need)
+    }
+    10..=13 => @plan()
+    else => @shop.add_needs(job_name, "m{job % 2}", [part_name])
+  }
+}
+
+fn World.plan(edit self) {
+  before = copy @shop
+  @shop.plan()
+  for at, donor in @shop.donors {
+    for need, promise in before.donors[at].promises { expect donor.promises.get(need) == promise }
+  }
+
+  for request in @shop.requests() {
+    if @shop.source(request.need) is none { @check_nothing_to_offer(request.kind) }
+  }
+}
+
+// A job only goes without if each part that fits is bad, spoken for, or can't be got out safely.
+fn World.check_nothing_to_offer(self, kind: Str) {
+  for at, on in @benches {
+    promises = @shop.donors[at].promises.values()
+    reserved = promises.flat_map(promise => ints(promise.takes))
+    for part in on.all().filter(n => "g{on.pieces[n].group}" == kind and on.is_useful(n)) {
+      contents = on.contents(part)
+      valued = contents.filter(n => not on.pieces[n].is_consumable)
+      is_doomed = promises.any(promise => {
+        var opened = copy on
+        opened.follow(ints(promise.steps))
+        not valued.all(n => opened.is_useful(n))
+      })
+
+      expect is_doomed
+        or contents.any(n => reserved.has(n) or on.pieces[n].has_failed)
+        or not valued.all(n => on.is_useful(n))
+        or on.least_loss(part, valued + reserved.filter(n => on.is_useful(n))) is none
+    }
+  }
+}
+
+fn World.check_records(self) {
+  for at, on in @benches {
+    for n, state in @shop.donors[at].device.states {
+      piece = on.pieces[n]
+      expect (state.place == :fitted, state.place == :gone) == (piece.is_attached, piece.is_gone)
+      expect (state.is_destroyed, state.verdict == :failed) == (piece.is_broken, piece.has_failed)
+    }
+  }
+}
+
+// Does all the promised repairs in a random order, and checks that each gets what it was promised.
+fn World.check_promises(self, edit rng: Rng) {
+  var served = Set<Need>()
+  for at, donor in @shop.donors {
+    var on = copy @benches[at], needs = donor.promises.keys()
+    rng.shuffle(edit needs)
+    for need in needs {
+      promise = donor.promises[need]
+      expect served.add(need)
+      request = @shop.requests().first_where(each => each.need == need) else panic("it's waiting")
+      expect request.kind == "g{on.pieces[promise.part].group}"
+      expect not promise.takes.any(id => on.pieces[id].is_gone or on.pieces[id].has_failed)
+      expect on.contents(promise.part).all(n => ints(promise.takes).has(n))
+      carry_out(edit on, promise)
+      expect promise.takes.all(id => on.pieces[id].is_consumable or not on.pieces[id].is_broken)
+    }
+  }
+}
+
+test "the records match the bench, and every promise can be kept in any order" (seed: u32) {
+  var rng = random.new(seed)
+  var world = World.random(edit rng)
+  for _ in 0..60 {
+    before = copy world.shop
+    world.act(edit rng) catch _refusal { expect world.shop == before }
+    world.check_records()
+    world.check_promises(edit rng)
+  }
+}
