@@ -1,0 +1,39 @@
+#!/bin/sh
+# Runs each kind of command on a shop that's larger than a real one: 100 donors of a model with 80
+# parts, and 300 waiting parts.
+set -eu
+
+{
+  echo 'model laptop'
+  echo 'area left'
+  n=0
+  while [ $n -lt 80 ]; do
+    echo "part p$n"
+    if [ $((n % 4)) = 3 ]; then echo "inside p$((n - 1))"; fi
+    if [ $n -ge 3 ]; then echo "after p$((n - 3))"; fi
+    if [ $((n % 7)) = 0 ] && [ $n -lt 75 ]; then echo "destroys p$((n + 4))"; fi
+    n=$((n + 1))
+  done
+} > laptop.model
+"$PROGRAM" describe laptop.model > out
+
+for n in $(seq 100); do "$PROGRAM" add "d$n" laptop > out; done
+for n in $(seq 100); do
+  "$PROGRAM" need "j$n" laptop "p$((n % 80))" "p$((n * 7 % 80))" p78 > out
+done
+
+"$PROGRAM" water d1 left > out
+"$PROGRAM" plan > first-plan
+"$PROGRAM" plan > second-plan
+cmp first-plan second-plan
+grep -q '^Job j1, p78: from ' first-plan
+
+"$PROGRAM" done j1 > out
+grep -q 'Job j1 is closed' out
+"$PROGRAM" undo > out
+"$PROGRAM" plan > third-plan
+cmp first-plan third-plan
+"$PROGRAM" list > out
+[ "$(wc -l < out)" = 101 ]
+"$PROGRAM" show d100 > out
+[ "$(wc -l < out)" = 82 ]
