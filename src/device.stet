@@ -1,6 +1,8 @@
 // One physical device: where each of its parts is now, and what's known about it.
 //
 // Some methods take `out`, a list of parts, and answer as if those had been taken out too.
+part device_terms
+
 import json { Json }
 import ./model { Model, PartId }
 
@@ -23,6 +25,13 @@ pub type Device {
   pub readonly states: List<State>,
   pub readonly damage: List<Damage> = [],
 } where states.size == model.parts.size
+  // A part that has failed never recovers, and one that's gone never comes back.
+  claim every method {
+    @model == old @model and every id in 0..@states.size {
+      ((old @states)[id].verdict != :failed or @states[id].verdict == :failed)
+        and ((old @states)[id].place != :gone or @states[id].place == :gone)
+    }
+  }
 
 pub Device is Json
 
@@ -55,6 +64,9 @@ pub fn Device.is_useful(self, id: PartId) -> Bool {
 
 // Two parts are joined unless something that holds just one of them has been taken out.
 pub fn Device.are_joined(self, a: PartId, b: PartId, out: [PartId] = []) -> Bool {
+  require a < @states.size, b < @states.size
+  claim result == @together(a, b, out)
+
   @stays_with(a, b, out) and @stays_with(b, a, out)
 }
 
@@ -71,32 +83,46 @@ pub fn Device.is_within(self, id: PartId, assembly: PartId) -> Bool {
 
 // Returns a part and everything that's still inside it.
 pub fn Device.contents(self, assembly: PartId) -> List<PartId> {
+  require assembly < @states.size
+  claim @covers(result, assembly)
+  claim every id in 0..@states.size { result.has(id) == @inside(id, assembly) }
+
   @ids().filter(id => @is_within(id, assembly))
 }
 
 // Says whether nothing that has to come out before this part is still attached to it.
 pub fn Device.is_reachable(self, id: PartId, out: [PartId]) -> Bool {
+  claim result == @unblocked(id, out)
+
   blockers = @model.parts[id].after
   not blockers.any(blocker => @is_fitted(blocker, out) and @are_joined(id, blocker, out))
 }
 
 // Says whether taking out `id` destroys `victim`.
 pub fn Device.destroys(self, id: PartId, victim: PartId, out: [PartId]) -> Bool {
+  claim result == @breaks(id, victim, out)
+
   @model.parts[id].destroys.has(victim) and @is_fitted(id, out) and @are_joined(id, victim, out)
 }
 
 // Says whether taking out the parts in `steps`, in that order, destroys `victim`.
 pub fn Device.steps_destroy(self, steps: [PartId], victim: PartId) -> Bool {
+  claim result == @ruins(steps, victim)
+
   any at in 0..steps.size { @destroys(steps[at], victim, steps[..at]) }
 }
 
 // Says whether the steps leave all of these parts whole, apart from consumables.
 pub fn Device.steps_spare(self, steps: [PartId], ids: [PartId]) -> Bool {
+  claim result == @spares(steps, ids)
+
   ids.all(id => @model.parts[id].is_consumable or not @steps_destroy(steps, id))
 }
 
 // Says whether the steps follow the removal order, and end with `target` out.
 pub fn Device.steps_free(self, steps: [PartId], target: PartId) -> Bool {
+  claim result == @frees(steps, target)
+
   not @is_fitted(target, steps)
     and every at in 0..steps.size { @is_reachable(steps[at], steps[..at]) }
 }
@@ -107,6 +133,14 @@ pub fn Device.spoiled_by(self, steps: [PartId]) -> List<PartId> {
 
 // Takes out the parts in `steps`, in that order, and sets them aside.
 pub fn Device.take_apart(edit self, steps: [PartId]) {
+  claim @comes_from(old self)
+  claim every id in 0..@states.size {
+    @states[id].verdict == (old @states)[id].verdict
+      and (@states[id].place == :gone) == ((old @states)[id].place == :gone)
+      and @states[id].is_destroyed
+        == ((old @states)[id].is_destroyed or (old self).ruins(steps, id))
+  }
+
   @states = List.filled_by(@states.size, id => State {
     place: if @is_fitted(id) and steps.has(id) { :loose } else { @states[id].place },
     verdict: @states[id].verdict,
@@ -124,10 +158,21 @@ pub fn Device.mark_failed(edit self, id: PartId) { @states[id].verdict = :failed
 pub fn Device.mark_destroyed(edit self, id: PartId) { @states[id].is_destroyed = true }
 
 pub fn Device.mark_gone(edit self, ids: [PartId]) {
+  claim @comes_from(old self)
+  claim every id in 0..@states.size {
+    @states[id]
+      == if ids.has(id) { State { ..(old @states)[id], place: :gone } } else { (old @states)[id] }
+  }
+
   for id in ids { @states[id].place = :gone }
 }
 
-pub fn Device.add_damage(edit self, take damage: Damage) { @damage.push_unique(damage) }
+pub fn Device.add_damage(edit self, take damage: Damage) {
+  claim @damage.has(old damage) and every known in old @damage { @damage.has(known) }
+  claim @states == old @states
+
+  @damage.push_unique(damage)
+}
 
 // Returns this device under a corrected description, which has to have all of the old one's parts.
 pub fn Device.revised(self, take model: Model) -> Device {

@@ -1,6 +1,6 @@
 // A device that's kept for its parts, and the promises that have been made from it.
 import json { Json }
-import ./device { Damage, Device }
+import ./device { Damage, Device, still_covers, still_frees, still_spares }
 import ./model { Model, PartId }
 import ./route
 
@@ -34,6 +34,35 @@ pub type Donor {
   pub readonly device: Device,
   pub readonly promises: Map<Need, Removal> = Map(),
 }
+  claim every _, promise in @promises { is_in_range(@device, promise) }
+
+  // A physical part is promised to only one job, and an assembly's promise covers all that's in it.
+  // allow(slow-guard): a donor has at most one promise for each of its parts.
+  claim every need, promise in @promises {
+    every other_need, other in @promises {
+      need == other_need or not promise.takes.any(id => other.takes.has(id))
+    }
+  }
+  // allow(slow-guard): it's bounded by the parts of one device.
+  claim every _, promise in @promises { @device.covers(promise.takes, promise.part) }
+
+  // No promised part is gone, has failed a test or, unless it's a consumable, is destroyed.
+  claim every _, promise in @promises {
+    every id in promise.takes {
+      state = @device.states[id]
+      state.place != :gone
+        and state.verdict != :failed
+        and (not state.is_destroyed or @device.model.parts[id].is_consumable)
+    }
+  }
+
+  // The promised steps follow the removal order, and destroy no promised part.
+  // allow(slow-guard): it's bounded by the parts of one device.
+  claim every _, promise in @promises { @device.frees(promise.steps, promise.part) }
+  // allow(slow-guard): it's bounded by the parts of one device.
+  claim every _, promise in @promises {
+    every _, other in @promises { @device.spares(promise.steps, other.takes) }
+  }
 
 pub Donor is Json
 
@@ -78,6 +107,9 @@ pub fn Donor.explain(self, part: PartId, obstacle: Obstacle) -> Text {
 
 // Returns a need that one of these parts is promised for.
 pub fn Donor.holder(self, ids: [PartId]) -> Need? {
+  claim (result is none)
+    == every _, promise in @promises { not ids.any(id => promise.takes.has(id)) }
+
   for need, promise in @promises {
     if ids.any(id => promise.takes.has(id)) { return need }
   }
@@ -87,6 +119,8 @@ pub fn Donor.holder(self, ids: [PartId]) -> Need? {
 
 // Returns a need whose parts these steps would destroy.
 pub fn Donor.endangered_by(self, steps: [PartId]) -> Need? {
+  claim (result is none) == every _, promise in @promises { @device.spares(steps, promise.takes) }
+
   for need, promise in @promises {
     if not @device.steps_spare(steps, promise.takes) { return need }
   }
@@ -96,6 +130,8 @@ pub fn Donor.endangered_by(self, steps: [PartId]) -> Need? {
 
 // Returns a need whose steps would destroy one of these parts.
 fn Donor.threat_to(self, ids: [PartId]) -> Need? {
+  claim (result is none) == every _, promise in @promises { @device.spares(promise.steps, ids) }
+
   for need, promise in @promises {
     if not @device.steps_spare(promise.steps, ids) { return need }
   }
@@ -141,9 +177,15 @@ pub fn Donor.promise(edit self, need: Need, take removal: Removal) {
   @promises[need] = removal
 }
 
+fn is_in_range(device: Device, removal: Removal) -> Bool {
+  removal.part < device.states.size
+    and device.has_parts(removal.takes)
+    and device.has_parts(removal.steps)
+}
+
 // Says whether the steps can be followed, and yield the part and all that's in it in good order.
 fn is_workable(device: Device, removal: Removal) -> Bool {
-  device.has_parts([removal.part] + removal.takes + removal.steps)
+  is_in_range(device, removal)
     and removal.takes.has(removal.part)
     and device.contents(removal.part).all(id => removal.takes.has(id))
     and removal.takes.all(id => device.is_sound(id))
@@ -159,6 +201,14 @@ pub fn Donor.release(edit self, should_release: fn(Need) -> Bool) {
 pub fn Donor.fulfill(edit self, need: Need) {
   require @promises.has(need)
 
+  // The job gets the part and all that's still inside it, and every other promise stands.
+  claim every id in 0..@device.states.size {
+    if (old @device).inside(id, (old @promises)[need].part) { @device.states[id].place == :gone }
+  }
+
+  claim not @promises.has(need)
+  claim every other, kept in old @promises { other == need or @promises.get(other) == kept }
+
   promise = copy @promises[need]
   @promises.retain((other, _) => other != need)
   @pull(promise)
@@ -167,19 +217,32 @@ pub fn Donor.fulfill(edit self, need: Need) {
 pub fn Donor.pull(edit self, removal: Removal) {
   require @holder(removal.takes) is none
   require @endangered_by(removal.steps) is none
+  require @device.contents(removal.part).all(id => removal.takes.has(id))
+
+  // Taking an assembly takes all that's still inside it, and every promise stands.
+  claim every id in 0..@device.states.size {
+    if (old @device).inside(id, removal.part) { @device.states[id].place == :gone }
+  }
+
+  claim @promises == old @promises
 
   @device.take_apart(removal.steps)
   @device.mark_gone(removal.takes)
+  proof steps_stay_good(@device, old @device, @promises)
 }
 
 pub fn Donor.set_aside(edit self, steps: [PartId]) {
   require @endangered_by(steps) is none
+  claim @promises == old @promises
 
   @device.take_apart(steps)
+  proof steps_stay_good(@device, old @device, @promises)
 }
 
 // Bad news about a part withdraws the promise that it belongs to.
 pub fn Donor.record(edit self, id: PartId, finding: Finding) {
+  claim if finding == :failed { @device.states[id].verdict == :failed }
+
   match finding {
     :passed => @device.mark_passed(id)
     :failed => @device.mark_failed(id)
@@ -187,12 +250,40 @@ pub fn Donor.record(edit self, id: PartId, finding: Finding) {
     :missing => @device.mark_gone(@device.contents(id))
   }
 
+  proof steps_stay_good(@device, old @device, @promises)
   @promises.retain((_, promise) => promise.takes.all(taken => @device.is_sound(taken)))
 }
 
-pub fn Donor.add_damage(edit self, take damage: Damage) { @device.add_damage(damage) }
+pub fn Donor.add_damage(edit self, take damage: Damage) {
+  @device.add_damage(damage)
+  proof steps_stay_good(@device, old @device, @promises)
+}
 
 // The steps that were promised may be wrong under the new description, so no promise is kept.
 pub fn Donor.revised(self, take model: Model) -> Donor {
   Donor { name: @name, device: @device.revised(model) }
+}
+
+// Taking parts out of a device can't make a promise's steps impossible, or more harmful.
+proof fn steps_stay_good(now: Device, before: Device, promises: Map<Need, Removal>) {
+  require now.comes_from(before)
+  require every _, promise in promises { before.covers(promise.takes, promise.part) }
+  require every _, promise in promises { before.frees(promise.steps, promise.part) }
+  require every _, promise in promises {
+    every _, other in promises { before.spares(promise.steps, other.takes) }
+  }
+
+  claim every _, promise in promises { now.covers(promise.takes, promise.part) } by {
+    still_covers(now, before, promise.takes, promise.part)
+  }
+
+  claim every _, promise in promises { now.frees(promise.steps, promise.part) } by {
+    still_frees(now, before, promise.steps, promise.part)
+  }
+
+  claim every _, promise in promises {
+    every _, other in promises { now.spares(promise.steps, other.takes) }
+  } by {
+    still_spares(now, before, promise.steps, other.takes)
+  }
 }

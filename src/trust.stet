@@ -18,11 +18,13 @@ table nearby_loss(cause: Cause) -> Int {
 
 pub fn is_doubtful(trust: Trust) -> Bool { trust < 50 }
 
+pub fn of(device: Device, id: PartId) -> Trust { given(device, device.damage, id) }
+
 // An assembly is exposed to whatever reached a part that's still inside it.
-pub fn of(device: Device, id: PartId) -> Trust {
+fn given(device: Device, damage: [Damage], id: PartId) -> Trust {
   contents = device.contents(id)
-  water = loss(device.model, device.damage, :water, contents)
-  impact = loss(device.model, device.damage, :impact, contents)
+  water = loss(device.model, damage, :water, contents)
+  impact = loss(device.model, damage, :impact, contents)
   before_damage(device, id) - water - impact
 }
 
@@ -55,4 +57,12 @@ fn is_near(model: Model, id: PartId, damage: Damage) -> Bool {
   damaged = damage.area else return true
   areas = model.parts[id].areas
   areas.is_empty() or areas.any(area => model.are_neighbors(area, damaged))
+}
+
+// Logging damage never raises the trust in any part.
+pub proof fn damage_never_helps(device: Device, id: PartId, more: [Damage]) {
+  require every known in device.damage { more.has(known) }
+  claim if of(device, id) returns before and given(device, more, id) returns after {
+    after <= before
+  }
 }
