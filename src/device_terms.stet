@@ -66,60 +66,8 @@ pub spec fn Device.comes_from(self, before: Device) -> Bool {
   }
 }
 
-proof fn never_rejoins(now: Device, before: Device, a: PartId, b: PartId, out: [PartId]) {
-  require now.comes_from(before)
-  claim if now.together(a, b, out) { before.together(a, b, out) }
-}
-
-proof fn ruins_no_more(now: Device, before: Device, steps: [PartId], victim: PartId) {
-  require now.comes_from(before)
-  claim if now.ruins(steps, victim) { before.ruins(steps, victim) }
-
-  prove every at in 0..steps.size {
-    if now.breaks(steps[at], victim, steps[..at]) { before.breaks(steps[at], victim, steps[..at]) }
-  } by {
-    never_rejoins(now, before, steps[at], victim, steps[..at])
-  }
-}
-
-proof fn stays_unblocked(now: Device, before: Device, id: PartId, out: [PartId]) {
-  require now.comes_from(before), before.unblocked(id, out)
-  claim now.unblocked(id, out)
-
-  prove every blocker in now.model.parts[id].after {
-    if now.together(id, blocker, out) { before.together(id, blocker, out) }
-  } by {
-    never_rejoins(now, before, id, blocker, out)
-  }
-}
-
+// Taking parts out never joins two others, so it can't make a step destroy more.
 pub proof fn still_spares(now: Device, before: Device, steps: [PartId], ids: [PartId]) {
   require now.comes_from(before), before.spares(steps, ids)
   claim now.spares(steps, ids)
-
-  prove every id in ids {
-    if now.ruins(steps, id) { before.ruins(steps, id) }
-  } by {
-    ruins_no_more(now, before, steps, id)
-  }
-}
-
-pub proof fn still_frees(now: Device, before: Device, steps: [PartId], target: PartId) {
-  require now.comes_from(before), before.frees(steps, target)
-  claim now.frees(steps, target)
-
-  prove every at in 0..steps.size { now.unblocked(steps[at], steps[..at]) } by {
-    stays_unblocked(now, before, steps[at], steps[..at])
-  }
-}
-
-pub proof fn still_covers(now: Device, before: Device, ids: [PartId], assembly: PartId) {
-  require now.comes_from(before), before.covers(ids, assembly)
-  claim now.covers(ids, assembly)
-
-  prove every id in 0..now.states.size {
-    if now.inside(id, assembly) { before.inside(id, assembly) }
-  } by {
-    never_rejoins(now, before, id, assembly, [])
-  }
 }

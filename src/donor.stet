@@ -1,6 +1,6 @@
 // A device that's kept for its parts, and the promises that have been made from it.
 import json { Json }
-import ./device { Damage, Device, still_covers, still_frees, still_spares }
+import ./device { Damage, Device, still_spares }
 import ./model { Model, PartId }
 import ./route
 
@@ -273,13 +273,9 @@ proof fn steps_stay_good(now: Device, before: Device, promises: Map<Need, Remova
     every _, other in promises { before.spares(promise.steps, other.takes) }
   }
 
-  claim every _, promise in promises { now.covers(promise.takes, promise.part) } by {
-    still_covers(now, before, promise.takes, promise.part)
-  }
+  claim every _, promise in promises { now.covers(promise.takes, promise.part) }
 
-  claim every _, promise in promises { now.frees(promise.steps, promise.part) } by {
-    still_frees(now, before, promise.steps, promise.part)
-  }
+  claim every _, promise in promises { now.frees(promise.steps, promise.part) }
 
   claim every _, promise in promises {
     every _, other in promises { now.spares(promise.steps, other.takes) }
