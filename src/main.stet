@@ -85,12 +85,12 @@ fn record(records: Path, donor_name: Name, parts: [Name], finding: Finding) -> T
 }
 
 fn steps(shop: Shop, donor_name: Str, part_name: Str) -> Text {
-  report.steps(shop.donor(donor_name).device, shop.unpromised_removal(donor_name, part_name))
+  report.steps(shop.donor(donor_name), shop.unpromised_removal(donor_name, part_name))
 }
 
 fn open(edit shop: Shop, donor_name: Str, part_name: Str) -> Text {
   removal = shop.removal(donor_name, part_name)
-  logged = report.steps_to_set_aside(shop.donor(donor_name).device, removal)
+  logged = report.steps_to_set_aside(shop.donor(donor_name), removal)
   shop.set_aside(donor_name, part_name)
   "Logged as set aside in {donor_name}:\n{logged}"
 }

@@ -77,7 +77,9 @@ pub fn donor(donor: Donor) -> Text {
 }
 
 // Words each step that's still to be done.
-fn removing(device: Device, steps: [PartId]) -> List<Text> {
+fn removing(donor: Donor, removal: Removal) -> List<Text> {
+  device = donor.device
+  steps = removal.steps
   var lines = List<Text>()
   for at, id in steps {
     if not device.is_fitted(id) { continue }
@@ -90,6 +92,8 @@ fn removing(device: Device, steps: [PartId]) -> List<Text> {
 
     var line = "Remove {part.name}."
     if not victims.is_empty() { line.add(" This destroys {device.model.names_of(victims)}.") }
+    set_aside = device.contents(id).filter(inner => not removal.takes.has(inner))
+    if donor.holder(set_aside) is some(need) { line.add(" Keep it safe for job {need.job}.") }
     lines.push(line)
   }
 
@@ -110,12 +114,12 @@ fn numbered(lines: [Text]) -> Text {
   text
 }
 
-pub fn steps(device: Device, removal: Removal) -> Text {
-  numbered(removing(device, removal.steps) + [taking(device, removal)])
+pub fn steps(donor: Donor, removal: Removal) -> Text {
+  numbered(removing(donor, removal) + [taking(donor.device, removal)])
 }
 
-pub fn steps_to_set_aside(device: Device, removal: Removal) -> Text {
-  numbered(removing(device, removal.steps))
+pub fn steps_to_set_aside(donor: Donor, removal: Removal) -> Text {
+  numbered(removing(donor, removal))
 }
 
 pub fn waiting(shop: Shop, job_name: Str) -> Text {
@@ -152,7 +156,7 @@ fn promised(source: Donor, need: Need) -> Text {
   if trust.is_doubtful(score) { notes.add(", doubtful") }
   lacking = source.lacking(promise)
   if not lacking.is_empty() { notes.add("; lacks {device.model.names_of(lacking)}") }
-  "Job {need.job}, {need.part}: from {source.name} ({notes})\n" + steps(device, promise)
+  "Job {need.job}, {need.part}: from {source.name} ({notes})\n" + steps(source, promise)
 }
 
 fn unserved(shop: Shop, request: Request) -> Text {
@@ -170,7 +174,7 @@ fn unserved(shop: Shop, request: Request) -> Text {
 
 pub fn fulfilling(shop: Shop, need: Need) -> Text {
   source = shop.source(need) else panic("the need is promised")
-  "Logged in {source.name}:\n" + steps(source.device, source.promises[need])
+  "Logged in {source.name}:\n" + steps(source, source.promises[need])
 }
 
 // Tells the technician what a command has done to the promises that waiting jobs had.
