@@ -258,9 +258,9 @@ test "a job that's done takes its parts, and shortens the steps for the next" wi
     expect output("done 8") == """
       Logged in d1:
         1. Remove screws.
-        2. Remove display. This destroys seal. Keep it safe for job 8.
+        2. Remove display. This destroys seal. Keep display safe for job 8.
         3. Remove battery.
-        4. Remove antenna. Keep it safe for job 7.
+        4. Remove antenna. Keep antenna safe for job 7.
         5. Remove port.
         6. Take port.
       Logged in d1:

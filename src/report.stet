@@ -93,7 +93,10 @@ fn removing(donor: Donor, removal: Removal) -> List<Text> {
     var line = "Remove {part.name}."
     if not victims.is_empty() { line.add(" This destroys {device.model.names_of(victims)}.") }
     set_aside = device.contents(id).filter(inner => not removal.takes.has(inner))
-    if donor.holder(set_aside) is some(need) { line.add(" Keep it safe for job {need.job}.") }
+    if donor.holder(set_aside) is some(need) {
+      line.add(" Keep {part.name} safe for job {need.job}.")
+    }
+
     lines.push(line)
   }
 
