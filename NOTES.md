@@ -19,3 +19,23 @@
 6. Logging water or impact damage never raises the trust in a part.
 7. What I've logged isn't lost: a command is saved whole or not at all, even if the power fails or
    someone else runs one at the same moment.
+
+## Other rules that a user would notice
+- Only `plan` makes promises. A promise keeps its part and its steps until the job is done, released
+  or canceled, the donor is scrapped, or something in it fails, breaks or goes missing. New damage
+  only brings a warning.
+- To serve a later job, a plan may move one promise that it has just made, but never from a trusted
+  part to a doubtful one. It doesn't try moving several at once, so it can miss a way to serve all.
+- The search for the least harmful route gives up after about 1,000 attempts, and uses the best so
+  far. That route is still safe.
+- A job is for one model, and waits for each of its parts once. It closes when it has them all.
+- A part with no `fits` only suits the same place in the same model.
+- A part with no area counts as near any damage. Only the closest damage of each cause counts, and
+  an assembly is as exposed as the worst part inside it.
+- An assembly's pass doesn't count for the parts inside it.
+- A failed or destroyed part is still in the way until it's removed. Nothing is ever put back in.
+- A part that's lifted out of a promised assembly still goes to that assembly's job.
+- `pull` and `open` log the steps that `steps` would suggest. If more was lost, log it with `broke`.
+  Neither may destroy a promised part, and `pull` may not take one.
+- Correcting a model withdraws the promises from its donors and to its jobs. It can't drop a part or
+  an area that the records mention. A new part counts as present, unless its assembly is gone.

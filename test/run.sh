@@ -20,3 +20,20 @@ check 0 usage --help
 check 2 'no such file or folder' describe missing.model
 check 0 'Described phone-a' describe "$examples/phone-a.model"
 check 0 phone-a models
+
+# The day at the bench in README.md.
+check 0 'Added d1' add d1 phone-a
+check 0 'Added d2' add d2 phone-a
+check 0 'water at bottom' water d1 bottom
+check 0 'passed in d2' passed d2 antenna
+check 0 'waiting for antenna' need 1041 phone-a antenna
+check 0 'waiting for port' need 1042 phone-a port
+check 0 'Keep antenna safe for job 1041' plan
+check 1 'promised to job 1041' pull d2 antenna
+check 0 'Job 1042 is closed' done 1042
+check 0 'antenna     set aside   passed      100    1041' show d2
+
+# Runs at the same moment all get saved.
+for n in 3 4 5 6 7 8 9; do "$PROGRAM" add "d$n" phone-a > /dev/null & done
+wait
+[ "$("$PROGRAM" list | wc -l)" = 10 ]
