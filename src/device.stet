@@ -25,13 +25,7 @@ pub type Device {
   pub readonly states: List<State>,
   pub readonly damage: List<Damage> = [],
 } where states.size == model.parts.size
-  // A part that has failed never recovers, and one that's gone never comes back.
-  claim every method {
-    @model == old @model and every id in 0..@states.size {
-      ((old @states)[id].verdict != :failed or @states[id].verdict == :failed)
-        and ((old @states)[id].place != :gone or @states[id].place == :gone)
-    }
-  }
+  claim every method { @remembers(old self) }
 
 pub Device is Json
 

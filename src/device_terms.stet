@@ -66,6 +66,14 @@ pub spec fn Device.comes_from(self, before: Device) -> Bool {
   }
 }
 
+// Every part that had failed still has, and every part that was gone still is.
+pub spec fn Device.remembers(self, before: Device) -> Bool {
+  @model == before.model and every id in 0..@states.size {
+    (before.states[id].verdict != :failed or @states[id].verdict == :failed)
+      and (before.states[id].place != :gone or @states[id].place == :gone)
+  }
+}
+
 // Taking parts out never joins two others, so it can't make a step destroy more.
 pub proof fn still_spares(now: Device, before: Device, steps: [PartId], ids: [PartId]) {
   require now.comes_from(before), before.spares(steps, ids)

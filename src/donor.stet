@@ -64,6 +64,9 @@ pub type Donor {
     every _, other in @promises { @device.spares(promise.steps, other.takes) }
   }
 
+  // Nothing that's done to a donor brings back a part that has failed or is gone.
+  claim every method { @device.remembers(old @device) }
+
 pub Donor is Json
 
 pub fn Donor.new(name: Str, take model: Model) -> Donor { Donor { name, device: Device(model) } }

@@ -18,7 +18,12 @@ table nearby_loss(cause: Cause) -> Int {
 
 pub fn is_doubtful(trust: Trust) -> Bool { trust < 50 }
 
-pub fn of(device: Device, id: PartId) -> Trust { given(device, device.damage, id) }
+pub fn of(device: Device, id: PartId) -> Trust {
+  // This ties the score that a user sees to `damage_never_helps`.
+  claim result == given(device, device.damage, id)
+
+  given(device, device.damage, id)
+}
 
 // An assembly is exposed to whatever reached a part that's still inside it.
 fn given(device: Device, damage: [Damage], id: PartId) -> Trust {
