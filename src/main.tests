@@ -275,6 +275,23 @@ test "a job that's done takes its parts, and shortens the steps for the next" wi
   })
 }
 
+test "a part that's set aside is kept for just the jobs whose parts it holds" with scenarios {
+  in_shop(() => {
+    lid =
+      "part lid;destroys mic;part mic;inside lid;in-place;part cam;inside lid;part led;inside lid"
+    write_file("m.model", "model m;{lid};part board;after lid".replace(";", "\n"))
+    given(["describe m.model", "add d1 m", "need 7 m mic", "need 8 m cam", "need 9 m led", "plan"])
+    expect output("pull d1 board") == """
+      Logged in d1:
+        1. Remove mic. Keep mic safe for job 7.
+        2. Remove lid. Keep lid safe for jobs 8, 9.
+        3. Remove board.
+        4. Take board.
+      """
+    expect output("open d1 cam").ends_with("1. Remove cam. Keep cam safe for job 8.")
+  })
+}
+
 test "only what was promised can be done" with scenarios {
   in_shop(() => {
     given(["add d1 phone-a", "failed d1 port", "need 7 phone-a port camera coil"])

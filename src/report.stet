@@ -76,10 +76,9 @@ pub fn donor(donor: Donor) -> Text {
   damage(donor) + unicode.format_table([heading] + rows, [])
 }
 
-// Words each step that's still to be done.
-fn removing(donor: Donor, removal: Removal) -> List<Text> {
+// Words each step that's still to be done. The parts in `taken` are leaving the donor.
+fn removing(donor: Donor, steps: [PartId], taken: [PartId]) -> List<Text> {
   device = donor.device
-  steps = removal.steps
   var lines = List<Text>()
   for at, id in steps {
     if not device.is_fitted(id) { continue }
@@ -92,15 +91,24 @@ fn removing(donor: Donor, removal: Removal) -> List<Text> {
 
     var line = "Remove {part.name}."
     if not victims.is_empty() { line.add(" This destroys {device.model.names_of(victims)}.") }
-    set_aside = device.contents(id).filter(inner => not removal.takes.has(inner))
-    if donor.holder(set_aside) is some(need) {
-      line.add(" Keep {part.name} safe for job {need.job}.")
+    set_aside = device.contents(id).filter(inner => {
+      device.are_joined(inner, id, steps[..at]) and not taken.has(inner)
+    })
+
+    holders = jobs_holding(donor, set_aside)
+    if not holders.is_empty() {
+      noun = if holders.size == 1 { "job" } else { "jobs" }
+      line.add(" Keep {part.name} safe for {noun} {holders.join(", ")}.")
     }
 
     lines.push(line)
   }
 
   lines
+}
+
+fn jobs_holding(donor: Donor, ids: [PartId]) -> List<Text> {
+  Set.of(ids.filter_map(id => donor.holder([id])?.job)).keys().sorted()
 }
 
 fn taking(device: Device, removal: Removal) -> Text {
@@ -118,11 +126,11 @@ fn numbered(lines: [Text]) -> Text {
 }
 
 pub fn steps(donor: Donor, removal: Removal) -> Text {
-  numbered(removing(donor, removal) + [taking(donor.device, removal)])
+  numbered(removing(donor, removal.steps, removal.takes) + [taking(donor.device, removal)])
 }
 
 pub fn steps_to_set_aside(donor: Donor, removal: Removal) -> Text {
-  numbered(removing(donor, removal))
+  numbered(removing(donor, removal.steps, []))
 }
 
 pub fn waiting(shop: Shop, job_name: Str) -> Text {
