@@ -37,5 +37,7 @@
 - A part that's lifted out of a promised assembly still goes to that assembly's job.
 - `pull` and `open` log the steps that `steps` would suggest. If more was lost, log it with `broke`.
   Neither may destroy a promised part, and `pull` may not take one.
+- `steps`, `pull` and `open` only destroy the part that was asked for, or something in it, if it
+  couldn't come out whole anyway. If just a promise prevents that, they refuse.
 - Correcting a model withdraws the promises from its donors and to its jobs. It can't drop a part or
   an area that the records mention. A new part counts as present, unless its assembly is gone.

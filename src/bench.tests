@@ -13,6 +13,14 @@ pub data Piece {
   is_gone: Bool = false,
   is_broken: Bool = false,
   has_failed: Bool = false,
+  has_passed: Bool = false,
+}
+
+pub fn Piece.condition(self) -> Str {
+  if @is_broken { return "destroyed" }
+  if @has_failed { return "failed" }
+  if @has_passed { return "passed" }
+  if @is_consumable { "consumable" } else { "untested" }
 }
 
 // Part n is named pn, and fits the group gn for its `group`.
@@ -71,6 +79,21 @@ pub fn Bench.contents(self, top: Int) -> List<Int> { @all().filter(n => @hangs_f
 pub fn Bench.is_useful(self, n: Int) -> Bool {
   piece = @pieces[n]
   not (piece.is_gone or piece.is_broken or piece.has_failed or piece.is_consumable)
+}
+
+// A broken consumable doesn't spoil the assembly that it's in.
+pub fn Bench.is_sound(self, n: Int) -> Bool {
+  piece = @pieces[n]
+  not (piece.is_gone or piece.has_failed) and (piece.is_consumable or not piece.is_broken)
+}
+
+fn Bench.has_failed_assembly(self, n: Int) -> Bool {
+  @pieces[n].assembly is some(outer) and (@pieces[outer].has_failed or @has_failed_assembly(outer))
+}
+
+// These are the figures in README.md.
+pub fn Bench.trust(self, n: Int) -> Int {
+  if @pieces[n].has_passed { 100 } else if @has_failed_assembly(n) { 60 } else { 80 }
 }
 
 // Returns false, and does nothing, if another part is in the way.

@@ -3,6 +3,7 @@ import server/scenarios {
   CommandResult, check_all_or_nothing, check_concurrent, read_file, run_command, start_command,
   write_file,
 }
+import ./technician
 
 const phone_a: [u8] = embed "../examples/phone-a.model"
 const phone_b: [u8] = embed "../examples/phone-b.model"
@@ -380,6 +381,11 @@ test "the last five changes can be undone" with scenarios {
     for n in reverse 2..7 { expect output("undo") == "Undid: add d{n} phone-a" }
     expect refused("undo") == "there's nothing more to undo"
   })
+}
+
+test "a technician who does what's printed finds just what the records say" (seed: u32)
+    with scenarios {
+  scenarios.run(main, autostart: false, () => technician.work_a_day(seed, 60))
 }
 
 // Job 7 has been promised the only battery, and job 8 is waiting for the display.

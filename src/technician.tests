@@ -1,0 +1,379 @@
+// A technician who types random commands, and does just what they print on the benches of
+// bench.tests. It sees only the output and the exit code, and calls none of the program's code.
+import random { Rng }
+import server/scenarios { run_command, write_file }
+import ./bench { Bench }
+
+const parts_in_model = 6
+const model_count = 2
+const donor_count = 3
+const job_count = 4
+
+// What some printed steps say to do. `takes` is in order, and is empty if nothing leaves the donor.
+data Sheet { steps: List<Int>, target: Int, takes: List<Int> }
+
+// `sheet` is what the plan printed when it made the promise.
+data Promise { job: Int, part: Int, donor: Int, sheet: Sheet }
+
+data Job { number: Int, parts: List<Int> }
+
+// Donor n is named dn and lies on bench n. It's of model m0 or m1 by turns, and so is job jn.
+data World {
+  designs: List<Bench>,
+  benches: Map<Int, Bench> = Map(),
+  jobs: List<Job> = [],
+  promises: List<Promise> = [],
+}
+
+// Returns what a command prints, or none if it's refused.
+fn attempt(command: Str) -> Text? {
+  result = run_command(command)
+  if result.exit_code == 1 { return none }
+  expect (command, result.exit_code, result.stderr) == (command, 0, "")
+  result.stdout
+}
+
+fn output(command: Str) -> Text { attempt(command) else panic("{command} was refused") }
+
+// Runs a command that has to be carried out if it's valid, and refused if it isn't.
+fn output_if(is_valid: Bool, command: Str) -> Text? {
+  printed = attempt(command)
+  expect (command, printed is not none) == (command, is_valid)
+  printed
+}
+
+// Reads the 3 in "p3." or "d3".
+fn number_in(word: Str) -> Int {
+  word[1..].trim_chars(ascii_set(".,:")).to_int() else panic("{word} isn't a name")
+}
+
+fn names(prefix: Str, numbers: [Int]) -> Text { numbers.map(n => "{prefix}{n}").join(", ") }
+
+// Returns the indented lines, without their numbers.
+fn instructions(printed: Str) -> List<Text> {
+  var lines = List<Text>()
+  for line in printed.lines().filter(line => line.starts_with("  ")) {
+    lines.push(line.strip_prefix("  {lines.size + 1}. ") else panic("{line} is out of order"))
+  }
+
+  lines
+}
+
+fn Sheet.read(printed: Str) -> Sheet {
+  var sheet = Sheet { steps: [], target: -1, takes: [] }
+  for line in instructions(printed) {
+    parts = line.words().filter(word => word.starts_with("p")).map(word => number_in(word))
+    sheet.target = parts[0]
+    if line.starts_with("Take ") {
+      sheet.takes = parts.sorted()
+    } else {
+      sheet.steps.push(parts[0])
+    }
+  }
+
+  sheet
+}
+
+fn World.promises_from(self, donor: Int) -> List<Promise> {
+  @promises.filter(promise => promise.donor == donor)
+}
+
+fn World.reserved(self, donor: Int) -> List<Int> {
+  @promises_from(donor).flat_map(promise => promise.sheet.takes)
+}
+
+fn World.jobs_holding(self, donor: Int, parts: [Int]) -> List<Int> {
+  holders = @promises_from(donor).filter(promise => promise.sheet.takes.any(n => parts.has(n)))
+  Set.of(holders.map(promise => promise.job)).keys().sorted()
+}
+
+fn World.has_part(self, donor: Int, part: Int) -> Bool {
+  @benches.get(donor) is some(on) and on.pieces.get(part) is some(piece) and not piece.is_gone
+}
+
+// Does what the steps say, and checks that they tell the technician all that happens.
+fn World.follow(edit self, donor: Int, printed: Str) {
+  sheet = Sheet.read(printed)
+  var on = copy @benches[donor], told = List<Text>()
+  was_set_aside = not on.pieces[sheet.target].is_attached
+  for step in sheet.steps {
+    before = copy on
+    expect on.pieces[step].is_attached
+    on.follow([step])
+    broken = on.pieces[step].destroys.filter(
+      n => on.pieces[n].is_broken and not before.pieces[n].is_broken
+    )
+    holders = @jobs_holding(donor, on.contents(step).filter(n => not sheet.takes.has(n)))
+    var line = "Remove p{step}."
+    if not broken.is_empty() { line.add(" This destroys {names("p", broken)}.") }
+    if holders.size == 1 { line.add(" Keep p{step} safe for job j{holders[0]}.") }
+    if holders.size > 1 {
+      line.add(" Keep p{step} safe for jobs {names("j", holders)}.")
+    }
+
+    told.push(line)
+  }
+
+  expect not on.pieces[sheet.target].is_attached
+  expect @reserved(donor).all(n => on.is_sound(n))
+  if not sheet.takes.is_empty() {
+    inner = on.all().filter(n => n != sheet.target and sheet.takes.has(n))
+    var line = "Take p{sheet.target}"
+    if was_set_aside { line.add(" (already set aside)") }
+    if not inner.is_empty() { line.add(", with {names("p", inner)}") }
+    told.push(line + ".")
+    carry_off(edit on, sheet)
+  }
+
+  expect instructions(printed) == told
+  @benches[donor] = on
+}
+
+fn carry_off(edit on: Bench, sheet: Sheet) {
+  for n in sheet.takes {
+    expect not on.pieces[n].is_gone and on.contents(n).all(inner => sheet.takes.has(inner))
+  }
+
+  for n in sheet.takes { on.carry_off(n) }
+}
+
+fn World.log(edit self, finding: Str, donor: Int, part: Int) {
+  is_here = @has_part(donor, part)
+  is_bad =
+    is_here and (@benches[donor].pieces[part].has_failed or @benches[donor].pieces[part].is_broken)
+  is_valid = is_here and not (finding == "passed" and is_bad)
+  _ = output_if(is_valid, "{finding} d{donor} p{part}") else return
+  edit on = @benches[donor]
+  match finding {
+    "passed" => on.pieces[part].has_passed = true
+    "failed" => on.pieces[part].has_failed = true
+    "broke" => on.pieces[part].is_broken = true
+    else => on.carry_off(part)
+  }
+
+  bad = on.all().filter(n => not on.is_sound(n))
+  @promises.retain(each => each.donor != donor or not each.sheet.takes.any(n => bad.has(n)))
+}
+
+// Says whether no order of removals frees this part and spares all that's promised. A part that
+// could come out whole, but for a promise, has to come out whole.
+fn World.is_walled_in(self, donor: Int, part: Int) -> Bool {
+  on = @benches[donor]
+  whole = on.contents(part).filter(n => on.is_useful(n))
+  var spared = @reserved(donor).filter(n => on.is_useful(n))
+  if on.least_loss(part, whole) is not none { spared.extend(whole) }
+  on.least_loss(part, spared) is none
+}
+
+// Follows what `steps` prints, and then logs that.
+fn World.pull(edit self, donor: Int, part: Int) {
+  is_free =
+    @has_part(donor, part) and @jobs_holding(donor, @benches[donor].contents(part)).is_empty()
+  shown = output_if(is_free and not @is_walled_in(donor, part), "steps d{donor} p{part}")
+  expect attempt("pull d{donor} p{part}") == shown.map(steps => "Logged in d{donor}:\n{steps}")
+  printed = shown else return
+  sheet = Sheet.read(printed)
+  expect sheet.target == part and sheet.takes == @benches[donor].contents(part).sorted()
+  @follow(donor, printed)
+}
+
+fn World.open(edit self, donor: Int, part: Int) {
+  is_fitted = @has_part(donor, part) and @benches[donor].pieces[part].is_attached
+  printed =
+    output_if(is_fitted and not @is_walled_in(donor, part), "open d{donor} p{part}") else return
+  sheet = Sheet.read(printed)
+  expect sheet.target == part and sheet.takes.is_empty()
+  @follow(donor, printed)
+}
+
+fn World.need(edit self, job: Int, part: Int) {
+  model = job % model_count
+  is_valid = @designs[model].pieces.get(part) is some(piece) and not piece.is_consumable
+  _ = output_if(is_valid, "need j{job} m{model} p{part}") else return
+  if @waiting_parts(job).is_empty() { @jobs.push(Job { number: job, parts: [] }) }
+  for edit each in @jobs {
+    if each.number == job { each.parts.push_unique(part) }
+  }
+}
+
+fn World.waiting_parts(self, job: Int) -> List<Int> {
+  @jobs.filter(each => each.number == job).flat_map(each => each.parts)
+}
+
+fn World.withdraw(edit self, job: Int, parts: [Int]) {
+  @promises.retain(promise => promise.job != job or not parts.has(promise.part))
+}
+
+fn World.stop_waiting(edit self, job: Int, parts: [Int]) {
+  @withdraw(job, parts)
+  for edit each in @jobs {
+    if each.number == job { each.parts.retain(part => not parts.has(part)) }
+  }
+
+  @jobs.retain(each => not each.parts.is_empty())
+}
+
+// Runs `release`, `cancel` or `done`. It's for this part if the job is waiting for it, and
+// otherwise for the whole job.
+fn World.wind_up(edit self, verb: Str, job: Int, part: Int) {
+  var parts = @waiting_parts(job), command = "{verb} j{job}"
+  if parts.has(part) {
+    parts = [part]
+    command.add(" p{part}")
+  }
+
+  promised = parts.flat_map(n => @promises.filter(each => each.job == job and each.part == n))
+  is_valid = if verb == "done" { not promised.is_empty() } else { not parts.is_empty() }
+  printed = output_if(is_valid, command) else return
+  match verb {
+    "release" => @withdraw(job, parts)
+    "cancel" => @stop_waiting(job, parts)
+    else => @finish(promised, printed)
+  }
+}
+
+fn World.finish(edit self, promised: [Promise], printed: Str) {
+  sections = printed.split_text("Logged in ").list()
+  expect sections.size == promised.size + 1
+  for at, promise in promised {
+    section = sections[at + 1]
+    expect section.starts_with("d{promise.donor}:")
+    @check_unchanged(promise, Sheet.read(section))
+    @follow(promise.donor, section)
+    @stop_waiting(promise.job, [promise.part])
+  }
+}
+
+// A promise keeps its parts and its steps, apart from the steps that have been done since.
+fn World.check_unchanged(self, promise: Promise, now: Sheet) {
+  steps = promise.sheet.steps.filter(n => @benches[promise.donor].pieces[n].is_attached)
+  expect now == Sheet { ..promise.sheet, steps }
+}
+
+fn World.plan(edit self) {
+  printed = output("plan")
+  if @jobs.is_empty() { return }
+  needs = @jobs.flat_map(job => job.parts.map(part => (job.number, part)))
+  sections = printed.split_text("\n\n").list()
+  expect sections.size == needs.size
+  var served = List<(Int, Text)>()
+  for at, (job, part) in needs {
+    answer = sections[at].strip_prefix("Job j{job}, p{part}: ") else panic("it's out of order")
+    if answer.starts_with("no donor has one to offer") { continue }
+    donor = number_in(answer.words().list()[1])
+    @accept(Promise { job, part, donor, sheet: Sheet.read(answer) })
+    served.push((donor, answer))
+  }
+
+  // Any of these repairs could be done first.
+  for (donor, steps) in served {
+    var trial = copy self
+    trial.follow(donor, steps)
+  }
+}
+
+fn World.accept(edit self, offer: Promise) {
+  if @promises.first_where(each => each.job == offer.job and each.part == offer.part)
+      is some(made) {
+    expect offer.donor == made.donor
+    return @check_unchanged(made, offer.sheet)
+  }
+
+  on = @benches[offer.donor]
+  wanted = @designs[offer.job % model_count].pieces[offer.part]
+  expect on.is_useful(offer.sheet.target) and on.pieces[offer.sheet.target].group == wanted.group
+  expect offer.sheet.takes == on.contents(offer.sheet.target).sorted()
+  @promises.push(offer)
+}
+
+// Does all the repairs in a random order, from the sheets that were first printed for them.
+fn World.check_old_sheets(self, edit rng: Rng) {
+  var benches = copy @benches, promises = copy @promises
+  rng.shuffle(edit promises)
+  for promise in promises {
+    edit on = benches[promise.donor]
+    on.follow(promise.sheet.steps)
+    expect not on.pieces[promise.sheet.target].is_attached
+    expect promise.sheet.takes.all(n => on.is_sound(n))
+    carry_off(edit on, promise.sheet)
+  }
+}
+
+// Returns the lines that begin with `prefix`, with one space between their columns.
+fn rows(printed: Str, prefix: Str) -> List<Text> {
+  printed.lines()
+    .filter(line => line.starts_with(prefix))
+    .map(line => line.words().list().join(" "))
+}
+
+fn World.check_donor(self, donor: Int) {
+  printed = output_if(@benches.has(donor), "show d{donor}") else return
+  expect rows(printed, "p") == @benches[donor].all().map(n => @row_for(donor, n))
+}
+
+fn World.row_for(self, donor: Int, n: Int) -> Text {
+  on = @benches[donor]
+  piece = on.pieces[n]
+  if piece.is_gone { return "p{n} gone" }
+  place = if piece.is_attached {
+    piece.assembly.map(outer => "in p{outer}") else "fitted"
+  } else {
+    "set aside"
+  }
+
+  var row = "p{n} {place} {piece.condition()}"
+  if on.is_useful(n) { row.add(" {on.trust(n)}") }
+  for job in @jobs_holding(donor, [n]) { row.add(" j{job}") }
+  row
+}
+
+fn World.check_jobs(self) {
+  expected = @jobs.flat_map(job => job.parts.map(part => {
+    promise = @promises.first_where(each => each.job == job.number and each.part == part)
+    source = promise.map(each => "d{each.donor}") else "-"
+    "j{job.number} m{job.number % model_count} p{part} {source}"
+  }))
+
+  expect rows(output("jobs"), "j") == expected
+}
+
+// Does one thing that a technician might.
+fn World.act(edit self, edit rng: Rng) {
+  donor = rng.below(donor_count)
+  part = rng.below(parts_in_model)
+  job = rng.below(job_count)
+  match rng.below(20) {
+    0 => @log("passed", donor, part)
+    1 => @log("failed", donor, part)
+    2 => @log("broke", donor, part)
+    3 => @log("missing", donor, part)
+    4 => @pull(donor, part)
+    5 => @open(donor, part)
+    6 => @wind_up("release", job, part)
+    7 => @wind_up("cancel", job, part)
+    8..=9 => @wind_up("done", job, part)
+    10..=13 => @plan()
+    else => @need(job, part)
+  }
+}
+
+pub fn work_a_day(seed: u32, commands: Int) {
+  var rng = random.new(seed), world = World { designs: [] }
+  for model in 0..model_count {
+    world.designs.push(Bench.random(edit rng, parts_in_model))
+    write_file("new.model", world.designs[model].description("m{model}"))
+    _ = output("describe new.model")
+  }
+
+  for donor in 0..donor_count {
+    _ = output("add d{donor} m{donor % model_count}")
+    world.benches[donor] = world.designs[donor % model_count]
+  }
+
+  for _ in 0..commands {
+    world.act(edit rng)
+    world.check_old_sheets(edit rng)
+    world.check_jobs()
+    for donor in 0..donor_count { world.check_donor(donor) }
+  }
+}
