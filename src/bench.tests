@@ -7,6 +7,7 @@ pub data Piece {
   is_in_place: Bool,
   is_consumable: Bool,
   group: Int,
+  area: Int?,
   after: List<Int>,
   destroys: List<Int>,
   is_attached: Bool = true,
@@ -23,8 +24,16 @@ pub fn Piece.condition(self) -> Str {
   if @is_consumable { "consumable" } else { "untested" }
 }
 
+// The areas a0, a1 and a2 lie in a row.
+pub fn random_area(edit rng: Rng) -> Int? {
+  if rng.below(4) > 0 { rng.below(3) } else { none }
+}
+
+// With no area, it's all over.
+pub data Mishap { is_water: Bool, area: Int? }
+
 // Part n is named pn, and fits the group gn for its `group`.
-pub data Bench { pieces: List<Piece> }
+pub data Bench { pieces: List<Piece>, mishaps: List<Mishap> = [] }
 
 pub fn Bench.random(edit rng: Rng, size: Int) -> Bench {
   // A part only waits for parts that are earlier in this order, so there's no circle.
@@ -39,6 +48,7 @@ pub fn Bench.random(edit rng: Rng, size: Int) -> Bench {
       is_in_place: assembly is some(outer) and (not earlier.has(outer) or rng.below(3) == 0),
       is_consumable: rng.below(8) == 0,
       group: rng.below(4),
+      area: random_area(edit rng),
       after: earlier.filter(_ => rng.below(4) == 0),
       destroys: order.filter(_ => rng.below(5) == 0),
     })
@@ -48,10 +58,11 @@ pub fn Bench.random(edit rng: Rng, size: Int) -> Bench {
 }
 
 pub fn Bench.description(self, name: Str) -> Text {
-  var text = "model {name}\n"
+  var text = "model {name}\narea a0\narea a1\nnext-to a0 a2\narea a2\n"
   for n, piece in @pieces {
     text.add("part p{n}\nfits g{piece.group}\n")
     if piece.assembly is some(outer) { text.add("inside p{outer}\n") }
+    if piece.area is some(area) { text.add("at a{area}\n") }
     if piece.is_in_place { text.add("in-place\n") }
     if piece.is_consumable { text.add("consumable\n") }
     for other in piece.after { text.add("after p{other}\n") }
@@ -91,9 +102,25 @@ fn Bench.has_failed_assembly(self, n: Int) -> Bool {
   @pieces[n].assembly is some(outer) and (@pieces[outer].has_failed or @has_failed_assembly(outer))
 }
 
+fn Bench.area(self, n: Int) -> Int? { @pieces[n].area else @area(try @pieces[n].assembly) }
+
+// A part that has no area is next door to every mishap.
+fn Bench.distance(self, n: Int, mishap: Mishap) -> Int {
+  damaged = mishap.area else return 0
+  area = @area(n) else return 1
+  (area - damaged).abs()
+}
+
+fn Bench.loss(self, top: Int, is_water: Bool, by_distance: [Int]) -> Int {
+  mishaps = @mishaps.filter(mishap => mishap.is_water == is_water)
+  mishaps.flat_map(mishap => @contents(top).map(n => by_distance[@distance(n, mishap)])).max()
+    else 0
+}
+
 // These are the figures in README.md.
 pub fn Bench.trust(self, n: Int) -> Int {
-  if @pieces[n].has_passed { 100 } else if @has_failed_assembly(n) { 60 } else { 80 }
+  start = if @pieces[n].has_passed { 100 } else if @has_failed_assembly(n) { 60 } else { 80 }
+  start - @loss(n, true, [35, 20, 0]) - @loss(n, false, [25, 10, 0])
 }
 
 // Returns false, and does nothing, if another part is in the way.

@@ -2,7 +2,7 @@
 // bench.tests. It sees only the output and the exit code, and calls none of the program's code.
 import random { Rng }
 import server/scenarios { run_command, write_file }
-import ./bench { Bench }
+import ./bench { Bench, Mishap }
 
 const parts_in_model = 6
 const model_count = 2
@@ -135,6 +135,24 @@ fn carry_off(edit on: Bench, sheet: Sheet) {
   }
 
   for n in sheet.takes { on.carry_off(n) }
+}
+
+fn World.add(edit self, donor: Int) {
+  _ = output_if(not @benches.has(donor), "add d{donor} m{donor % model_count}") else return
+  @benches[donor] = @designs[donor % model_count]
+}
+
+fn World.scrap(edit self, donor: Int) {
+  _ = output_if(@benches.has(donor), "scrap d{donor}") else return
+  _ = @benches.swap_remove(donor)
+  @promises.retain(promise => promise.donor != donor)
+}
+
+fn World.damage(edit self, donor: Int, mishap: Mishap) {
+  var command = "{if mishap.is_water { "water" } else { "impact" }} d{donor}"
+  if mishap.area is some(area) { command.add(" a{area}") }
+  _ = output_if(@benches.has(donor), command) else return
+  @benches[donor].mishaps.push_unique(mishap)
 }
 
 fn World.log(edit self, finding: Str, donor: Int, part: Int) {
@@ -342,7 +360,7 @@ fn World.act(edit self, edit rng: Rng) {
   donor = rng.below(donor_count)
   part = rng.below(parts_in_model)
   job = rng.below(job_count)
-  match rng.below(20) {
+  match rng.below(32) {
     0 => @log("passed", donor, part)
     1 => @log("failed", donor, part)
     2 => @log("broke", donor, part)
@@ -351,8 +369,12 @@ fn World.act(edit self, edit rng: Rng) {
     5 => @open(donor, part)
     6 => @wind_up("release", job, part)
     7 => @wind_up("cancel", job, part)
-    8..=9 => @wind_up("done", job, part)
-    10..=13 => @plan()
+    8..=10 => @wind_up("done", job, part)
+    11..=12 =>
+      @damage(donor, Mishap { is_water: rng.below(2) == 0, area: bench.random_area(edit rng) })
+    13 => @scrap(donor)
+    14..=16 => @add(donor)
+    17..=22 => @plan()
     else => @need(job, part)
   }
 }
@@ -365,13 +387,22 @@ pub fn work_a_day(seed: u32, commands: Int) {
     _ = output("describe new.model")
   }
 
-  for donor in 0..donor_count {
-    _ = output("add d{donor} m{donor % model_count}")
-    world.benches[donor] = world.designs[donor % model_count]
-  }
+  for donor in 0..donor_count { world.add(donor) }
 
+  // The world before each of the day's last five changes. What's undone never happened.
+  var past = List<World>()
   for _ in 0..commands {
-    world.act(edit rng)
+    if rng.below(16) == 0 {
+      for _ in 0..rng.between(1, 3) {
+        world = past.pop() else break
+        _ = output("undo")
+      }
+    } else {
+      before = copy world
+      world.act(edit rng)
+      if world != before { past = past.last_items(4) + [before] }
+    }
+
     world.check_old_sheets(edit rng)
     world.check_jobs()
     for donor in 0..donor_count { world.check_donor(donor) }
