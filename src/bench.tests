@@ -7,6 +7,7 @@ pub data Piece {
   is_in_place: Bool,
   is_consumable: Bool,
   group: Int,
+  has_group: Bool = true,
   area: Int?,
   after: List<Int>,
   destroys: List<Int>,
@@ -32,8 +33,9 @@ pub fn random_area(edit rng: Rng) -> Int? {
 // With no area, it's all over.
 pub data Mishap { is_water: Bool, area: Int? }
 
-// Part n is named pn, and fits the group gn for its `group`.
-pub data Bench { pieces: List<Piece>, mishaps: List<Mishap> = [] }
+// Part n is named pn, and if it has a group, fits the group gn for its `group`. `listing` is the
+// order that the parts are described in, with each assembly before its contents.
+pub data Bench { pieces: List<Piece>, listing: List<Int>, mishaps: List<Mishap> = [] }
 
 pub fn Bench.random(edit rng: Rng, size: Int) -> Bench {
   // A part only waits for parts that are earlier in this order, so there's no circle.
@@ -54,13 +56,52 @@ pub fn Bench.random(edit rng: Rng, size: Int) -> Bench {
     })
   }
 
-  Bench { pieces }
+  Bench { pieces, listing: order.sorted() }
+}
+
+// Here a part's name doesn't give its position, and some parts fit no group.
+pub fn Bench.scrambled(edit rng: Rng, size: Int) -> Bench {
+  plain = Bench.random(edit rng, size)
+  var listing = plain.all(), pieces = copy plain.pieces
+  rng.shuffle(edit listing)
+  for at, piece in plain.pieces {
+    pieces[listing[at]] = Piece {
+      ..piece,
+      assembly: piece.assembly.map(outer => listing[outer]),
+      has_group: rng.below(4) > 0,
+      after: piece.after.map(other => listing[other]),
+      destroys: piece.destroys.map(other => listing[other]),
+    }
+  }
+
+  Bench { pieces, listing }
+}
+
+// Returns this device, now that it turns out to have been built to `design`.
+pub fn Bench.rebuilt(self, design: Bench) -> Bench {
+  var now = Bench { ..design, mishaps: @mishaps }
+  for n in design.listing {
+    has_lost_assembly = now.pieces[n].assembly is some(outer) and now.pieces[outer].is_gone
+    was = @pieces.get(n) else Piece { ..design.pieces[n], is_gone: has_lost_assembly }
+    now.pieces[n] = Piece {
+      ..design.pieces[n],
+      is_attached: was.is_attached and not has_lost_assembly,
+      is_gone: was.is_gone,
+      is_broken: was.is_broken,
+      has_failed: was.has_failed,
+      has_passed: was.has_passed,
+    }
+  }
+
+  now
 }
 
 pub fn Bench.description(self, name: Str) -> Text {
   var text = "model {name}\narea a0\narea a1\nnext-to a0 a2\narea a2\n"
-  for n, piece in @pieces {
-    text.add("part p{n}\nfits g{piece.group}\n")
+  for n in @listing {
+    piece = @pieces[n]
+    text.add("part p{n}\n")
+    if piece.has_group { text.add("fits g{piece.group}\n") }
     if piece.assembly is some(outer) { text.add("inside p{outer}\n") }
     if piece.area is some(area) { text.add("at a{area}\n") }
     if piece.is_in_place { text.add("in-place\n") }

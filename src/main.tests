@@ -385,7 +385,7 @@ test "the last five changes can be undone" with scenarios {
 
 test "a technician who does what's printed finds just what the records say" (seed: u32)
     with scenarios {
-  scenarios.run(main, autostart: false, () => technician.work_a_day(seed, 60))
+  scenarios.run(main, autostart: false, () => technician.work_a_day(seed, 100))
 }
 
 // Job 7 has been promised the only battery, and job 8 is waiting for the display.

@@ -4,7 +4,8 @@ import random { Rng }
 import server/scenarios { run_command, write_file }
 import ./bench { Bench, Mishap }
 
-const parts_in_model = 6
+const min_parts = 5
+const max_parts = 7
 const model_count = 2
 const donor_count = 3
 const job_count = 4
@@ -117,7 +118,7 @@ fn World.follow(edit self, donor: Int, printed: Str) {
   expect not on.pieces[sheet.target].is_attached
   expect @reserved(donor).all(n => on.is_sound(n))
   if not sheet.takes.is_empty() {
-    inner = on.all().filter(n => n != sheet.target and sheet.takes.has(n))
+    inner = on.listing.filter(n => n != sheet.target and sheet.takes.has(n))
     var line = "Take p{sheet.target}"
     if was_set_aside { line.add(" (already set aside)") }
     if not inner.is_empty() { line.add(", with {names("p", inner)}") }
@@ -135,6 +136,17 @@ fn carry_off(edit on: Bench, sheet: Sheet) {
   }
 
   for n in sheet.takes { on.carry_off(n) }
+}
+
+fn World.correct(edit self, model: Int, design: Bench) {
+  donors = @benches.keys().filter(donor => donor % model_count == model)
+  waited_for = @jobs.filter(job => job.number % model_count == model).flat_map(job => job.parts)
+  mentioned = donors.flat_map(donor => @benches[donor].all()) + waited_for
+  write_file("new.model", design.description("m{model}"))
+  _ = output_if(mentioned.all(n => n < design.pieces.size), "describe new.model") else return
+  @designs[model] = design
+  for donor in donors { @benches[donor] = @benches[donor].rebuilt(design) }
+  @promises.retain(promise => not donors.has(promise.donor) and promise.job % model_count != model)
 }
 
 fn World.add(edit self, donor: Int) {
@@ -298,10 +310,16 @@ fn World.accept(edit self, offer: Promise) {
   }
 
   on = @benches[offer.donor]
-  wanted = @designs[offer.job % model_count].pieces[offer.part]
-  expect on.is_useful(offer.sheet.target) and on.pieces[offer.sheet.target].group == wanted.group
+  expect on.is_useful(offer.sheet.target) and @fits(offer)
   expect offer.sheet.takes == on.contents(offer.sheet.target).sorted()
   @promises.push(offer)
+}
+
+fn World.fits(self, offer: Promise) -> Bool {
+  wanted = @designs[offer.job % model_count].pieces[offer.part]
+  offered = @benches[offer.donor].pieces[offer.sheet.target]
+  (offer.job % model_count == offer.donor % model_count and offer.part == offer.sheet.target)
+    or (wanted.has_group and offered.has_group and wanted.group == offered.group)
 }
 
 // Does all the repairs in a random order, from the sheets that were first printed for them.
@@ -326,7 +344,7 @@ fn rows(printed: Str, prefix: Str) -> List<Text> {
 
 fn World.check_donor(self, donor: Int) {
   printed = output_if(@benches.has(donor), "show d{donor}") else return
-  expect rows(printed, "p") == @benches[donor].all().map(n => @row_for(donor, n))
+  expect rows(printed, "p") == @benches[donor].listing.map(n => @row_for(donor, n))
 }
 
 fn World.row_for(self, donor: Int, n: Int) -> Text {
@@ -355,12 +373,17 @@ fn World.check_jobs(self) {
   expect rows(output("jobs"), "j") == expected
 }
 
+fn random_design(edit rng: Rng) -> Bench {
+  size = rng.between(min_parts, max_parts)
+  Bench.scrambled(edit rng, size)
+}
+
 // Does one thing that a technician might.
 fn World.act(edit self, edit rng: Rng) {
   donor = rng.below(donor_count)
-  part = rng.below(parts_in_model)
+  part = rng.below(max_parts)
   job = rng.below(job_count)
-  match rng.below(32) {
+  match rng.below(34) {
     0 => @log("passed", donor, part)
     1 => @log("failed", donor, part)
     2 => @log("broke", donor, part)
@@ -374,7 +397,8 @@ fn World.act(edit self, edit rng: Rng) {
       @damage(donor, Mishap { is_water: rng.below(2) == 0, area: bench.random_area(edit rng) })
     13 => @scrap(donor)
     14..=16 => @add(donor)
-    17..=22 => @plan()
+    17 => @correct(rng.below(model_count), random_design(edit rng))
+    18..=23 => @plan()
     else => @need(job, part)
   }
 }
@@ -382,7 +406,7 @@ fn World.act(edit self, edit rng: Rng) {
 pub fn work_a_day(seed: u32, commands: Int) {
   var rng = random.new(seed), world = World { designs: [] }
   for model in 0..model_count {
-    world.designs.push(Bench.random(edit rng, parts_in_model))
+    world.designs.push(random_design(edit rng))
     write_file("new.model", world.designs[model].description("m{model}"))
     _ = output("describe new.model")
   }
