@@ -31,7 +31,7 @@ pub spec fn Device.covers(self, ids: [PartId], assembly: PartId) -> Bool {
   }
 }
 
-spec fn Device.breaks(self, id: PartId, victim: PartId, out: [PartId]) -> Bool {
+pub spec fn Device.breaks(self, id: PartId, victim: PartId, out: [PartId]) -> Bool {
   @attached(id, out) and @model.parts[id].destroys.has(victim) and @together(id, victim, out)
 }
 
@@ -47,7 +47,7 @@ pub spec fn Device.spares(self, steps: [PartId], ids: [PartId]) -> Bool {
   }
 }
 
-spec fn Device.unblocked(self, id: PartId, out: [PartId]) -> Bool {
+pub spec fn Device.unblocked(self, id: PartId, out: [PartId]) -> Bool {
   @has(id) and every blocker in @model.parts[id].after {
     not (@attached(blocker, out) and @together(id, blocker, out))
   }

@@ -13,9 +13,18 @@ const extra_attempts = 1000
 // A guess at which parts can be saved, and which have to be lost.
 data Attempt { spared: List<PartId>, given_up: List<PartId> }
 
+// The steps follow the removal order, end with `target` out and destroy nothing in `spared`.
+pub spec fn is_route(device: Device, steps: [PartId], target: PartId, spared: [PartId]) -> Bool {
+  (every id in steps { id < device.states.size })
+    and device.frees(steps, target)
+    and every id in spared { not device.ruins(steps, id) }
+}
+
 // Returns steps that free `target` and destroy nothing in `must_spare`, or none if there aren't
 // any. Of all such routes, it picks one that spoils the fewest useful parts.
 pub fn find(device: Device, target: PartId, must_spare: [PartId]) -> List<PartId>? {
+  claim if result is some(found) { is_route(device, found, target, must_spare) }
+
   var best = try sparing(device, target, must_spare)
   var fewest = device.spoiled_by(best).size
   unavoidable =
@@ -24,6 +33,11 @@ pub fn find(device: Device, target: PartId, must_spare: [PartId]) -> List<PartId
   // The first dive tries to spare each part in turn, which takes two attempts a part at most.
   var attempts: List<Attempt> = [Attempt { spared: must_spare, given_up: unavoidable }]
   for _ in 0..2 * device.states.size + extra_attempts {
+    invariant is_route(device, best, target, must_spare)
+    invariant every each in attempts {
+      every id in must_spare { each.spared.has(id) }
+    }
+
     attempt = attempts.pop() else break
     if attempt.given_up.size >= fewest { continue }
     steps = sparing(device, target, attempt.spared) else continue
@@ -43,18 +57,28 @@ pub fn find(device: Device, target: PartId, must_spare: [PartId]) -> List<PartId
 
 // Takes out all that's safe to take until the target is free, and then drops what didn't help.
 fn sparing(device: Device, target: PartId, spared: [PartId]) -> List<PartId>? {
+  claim if result is some(found) { is_route(device, found, target, spared) }
+
   var steps = List<PartId>(), waiting = parts_involved(device, target)
   if not device.is_fitted(target) { return steps }
   while not is_safe(device, target, steps, spared) {
+    invariant all_harmless(device, steps, spared)
+
     ready = waiting.filter(id => is_safe(device, id, steps, spared))
     if ready.is_empty() { return none }
     waiting.retain(id => not ready.has(id))
+    proof can_all_follow(device, steps, ready, spared)
     steps.extend(ready)
   }
 
+  proof can_all_follow(device, steps, [target], spared)
   steps.push(target)
   for at in reverse 0..steps.size - 1 {
+    invariant at < steps.size and steps[steps.size - 1] == target
+    invariant all_harmless(device, steps, spared)
+
     shorter = steps[..at] + steps[at + 1..]
+    prove every earlier in 0..at { shorter[..earlier] == steps[..earlier] }
     if is_safe_from(device, shorter, at, spared) { steps = shorter }
   }
 
@@ -73,11 +97,47 @@ fn parts_involved(device: Device, target: PartId) -> List<PartId> {
 
 // Says whether `id` can come out after the parts in `out`, and leave the spared ones whole.
 fn is_safe(device: Device, id: PartId, out: [PartId], spared: [PartId]) -> Bool {
+  claim result == harmless(device, id, out, spared)
+
   victims = device.model.parts[id].destroys
   device.is_reachable(id, out)
     and not victims.any(victim => spared.has(victim) and device.destroys(id, victim, out))
 }
 
 fn is_safe_from(device: Device, steps: [PartId], first: Size, spared: [PartId]) -> Bool {
+  claim result == every at in first..steps.size { harmless(device, steps[at], steps[..at], spared) }
+
   every at in first..steps.size { is_safe(device, steps[at], steps[..at], spared) }
+}
+
+spec fn harmless(device: Device, id: PartId, out: [PartId], spared: [PartId]) -> Bool {
+  opaque
+  device.unblocked(id, out) and every victim in spared { not device.breaks(id, victim, out) }
+}
+
+spec fn all_harmless(device: Device, steps: [PartId], spared: [PartId]) -> Bool {
+  every at in 0..steps.size { harmless(device, steps[at], steps[..at], spared) }
+}
+
+proof fn stays_harmless(
+  device: Device,
+  id: PartId,
+  out: [PartId],
+  more: [PartId],
+  spared: [PartId],
+) {
+  require harmless(device, id, out, spared), every each in out { more.has(each) }
+  claim harmless(device, id, more, spared)
+}
+
+// Parts that could each come out next can all come out, one after another.
+proof fn can_all_follow(device: Device, steps: [PartId], ready: [PartId], spared: [PartId]) {
+  require all_harmless(device, steps, spared)
+  require every id in ready { harmless(device, id, steps, spared) }
+  claim all_harmless(device, steps + ready, spared)
+
+  longer = steps + ready
+  prove every at in 0..longer.size { harmless(device, longer[at], longer[..at], spared) } by {
+    stays_harmless(device, longer[at], steps[..min(at, steps.size)], longer[..at], spared)
+  }
 }
