@@ -113,14 +113,6 @@ pub fn Device.steps_spare(self, steps: [PartId], ids: [PartId]) -> Bool {
   ids.all(id => @model.parts[id].is_consumable or not @steps_destroy(steps, id))
 }
 
-// Says whether the steps follow the removal order, and end with `target` out.
-pub fn Device.steps_free(self, steps: [PartId], target: PartId) -> Bool {
-  claim result == @frees(steps, target)
-
-  not @is_fitted(target, steps)
-    and every at in 0..steps.size { @is_reachable(steps[at], steps[..at]) }
-}
-
 pub fn Device.spoiled_by(self, steps: [PartId]) -> List<PartId> {
   @ids().filter(id => @is_useful(id) and @steps_destroy(steps, id))
 }

@@ -110,8 +110,7 @@ pub fn Donor.explain(self, part: PartId, obstacle: Obstacle) -> Text {
 
 // Returns a need that one of these parts is promised for.
 pub fn Donor.holder(self, ids: [PartId]) -> Need? {
-  claim (result is none)
-    == every _, promise in @promises { not ids.any(id => promise.takes.has(id)) }
+  claim (result is none) == @are_unpromised(ids)
 
   for need, promise in @promises {
     if ids.any(id => promise.takes.has(id)) { return need }
@@ -142,12 +141,54 @@ fn Donor.threat_to(self, ids: [PartId]) -> Need? {
   none
 }
 
+// The steps follow the removal order, end with the part out and destroy no promised part. What's
+// taken includes all that's still inside the part.
+pub spec fn Donor.can_follow(self, removal: Removal) -> Bool {
+  is_in_range(@device, removal)
+    and @device.frees(removal.steps, removal.part)
+    and @device.covers(removal.takes, removal.part)
+    and every _, promise in @promises { @device.spares(removal.steps, promise.takes) }
+}
+
+// The removal can be followed, and takes this part with nothing but what's inside it.
+pub spec fn Donor.gets_out(self, removal: Removal, part: PartId) -> Bool {
+  removal.part == part
+    and @can_follow(removal)
+    and every id in removal.takes { @device.inside(id, part) }
+}
+
+pub spec fn Donor.are_unpromised(self, ids: [PartId]) -> Bool {
+  every _, promise in @promises { not ids.any(id => promise.takes.has(id)) }
+}
+
+// The removal yields good parts that no other job has, whichever repair is done first.
+pub spec fn Donor.can_promise(self, removal: Removal) -> Bool {
+  @can_follow(removal)
+    and @are_unpromised(removal.takes)
+    and (every id in removal.takes { @device.is_sound(id) })
+    and @device.spares(removal.steps, removal.takes)
+    and every _, promise in @promises { @device.spares(promise.steps, removal.takes) }
+}
+
 // Plans a removal that spares `must_spare`, if that's possible. If it isn't, the Obstacle is the
 // promise that's in the way, or :fragile.
 fn Donor.plan(self, part: PartId, must_spare: [PartId]) -> Removal fails Obstacle {
+  proved require @device.has_parts(must_spare)
+  claim if succeeds { @gets_out(result, part) }
+  claim if succeeds {
+    every id in must_spare {
+      not (@device.is_useful(id) and @device.ruins(result.steps, id))
+    }
+  }
+
   reserved = @promises.values().flat_map(promise => promise.takes)
+  prove every _, promise in @promises {
+    every id in promise.takes { reserved.has(id) }
+  }
+
   spared = (must_spare + reserved).filter(id => @device.is_useful(id))
   if route.find(@device, part, spared) is some(steps) {
+    prove every _, promise in @promises { @device.spares(steps, promise.takes) }
     return Removal { part, takes: @device.contents(part), steps }
   }
 
@@ -158,6 +199,8 @@ fn Donor.plan(self, part: PartId, must_spare: [PartId]) -> Removal fails Obstacl
 
 // Plans a removal that could be promised to a job.
 pub fn Donor.offer(self, part: PartId) -> Removal fails Obstacle {
+  claim if succeeds { @gets_out(result, part) and @can_promise(result) }
+
   if not @device.is_here(part) { fail Obstacle.gone }
   takes = @device.contents(part)
   if takes.first_where(id => not @device.is_sound(id)) is some(bad) { fail Obstacle.unsound(bad) }
@@ -168,14 +211,13 @@ pub fn Donor.offer(self, part: PartId) -> Removal fails Obstacle {
 
 // Plans a removal for a part that the technician chose, even if it's bad or can't come out whole.
 pub fn Donor.removal(self, part: PartId) -> Removal fails Obstacle {
+  claim if succeeds { @gets_out(result, part) }
+
   @plan(part, @device.contents(part)) catch Obstacle.fragile { @plan(part, []) }
 }
 
 pub fn Donor.promise(edit self, need: Need, take removal: Removal) {
-  require is_workable(@device, removal)
-  require @holder(removal.takes) is none
-  require @endangered_by(removal.steps) is none
-  require @threat_to(removal.takes) is none
+  proved require @can_promise(removal)
 
   @promises[need] = removal
 }
@@ -184,16 +226,6 @@ fn is_in_range(device: Device, removal: Removal) -> Bool {
   removal.part < device.states.size
     and device.has_parts(removal.takes)
     and device.has_parts(removal.steps)
-}
-
-// Says whether the steps can be followed, and yield the part and all that's in it in good order.
-fn is_workable(device: Device, removal: Removal) -> Bool {
-  is_in_range(device, removal)
-    and removal.takes.has(removal.part)
-    and device.contents(removal.part).all(id => removal.takes.has(id))
-    and removal.takes.all(id => device.is_sound(id))
-    and device.steps_free(removal.steps, removal.part)
-    and device.steps_spare(removal.steps, removal.takes)
 }
 
 pub fn Donor.release(edit self, should_release: fn(Need) -> Bool) {
@@ -218,9 +250,7 @@ pub fn Donor.fulfill(edit self, need: Need) {
 }
 
 pub fn Donor.pull(edit self, removal: Removal) {
-  require @holder(removal.takes) is none
-  require @endangered_by(removal.steps) is none
-  require @device.contents(removal.part).all(id => removal.takes.has(id))
+  proved require @can_follow(removal), @are_unpromised(removal.takes)
 
   // Taking an assembly takes all that's still inside it, and every promise stands.
   claim every id in 0..@device.states.size {
@@ -235,7 +265,7 @@ pub fn Donor.pull(edit self, removal: Removal) {
 }
 
 pub fn Donor.set_aside(edit self, steps: [PartId]) {
-  require @endangered_by(steps) is none
+  proved require every _, promise in @promises { @device.spares(steps, promise.takes) }
   claim @promises == old @promises
 
   @device.take_apart(steps)

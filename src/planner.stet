@@ -72,11 +72,22 @@ fn make_room(edit donors: List<Donor>, request: Request, movable: [Request]) -> 
   false
 }
 
+spec fn is_open(donors: [Donor], choice: Choice) -> Bool {
+  opaque
+  choice.donor < donors.size and donors[choice.donor].can_promise(choice.removal)
+}
+
 // A tie goes to the donor that was logged first.
 fn best_choice(donors: [Donor], kind: Str) -> Choice? {
+  claim if result is some(choice) { is_open(donors, choice) }
+
   var choices = List<Choice>()
   for index, donor in donors {
+    invariant every choice in choices { is_open(donors, choice) }
+
     for part in donor.device.model.parts_of_kind(kind) {
+      invariant every choice in choices { is_open(donors, choice) }
+
       removal = donor.offer(part) catch _obstacle { continue }
       choices.push(Choice { donor: index, cost: cost_of(donor, removal), removal })
     }

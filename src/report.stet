@@ -126,10 +126,19 @@ fn numbered(lines: [Text]) -> Text {
 }
 
 pub fn steps(donor: Donor, removal: Removal) -> Text {
+  proved require donor.can_follow(removal)
+
+  // The technician is never told to take a part that belongs to another promise.
+  proved require every _, promise in donor.promises {
+    promise == removal or not removal.takes.any(id => promise.takes.has(id))
+  }
+
   numbered(removing(donor, removal.steps, removal.takes) + [taking(donor.device, removal)])
 }
 
 pub fn steps_to_set_aside(donor: Donor, removal: Removal) -> Text {
+  proved require donor.can_follow(removal)
+
   numbered(removing(donor, removal.steps, []))
 }
 
