@@ -66,6 +66,20 @@ pub spec fn Device.comes_from(self, before: Device) -> Bool {
   }
 }
 
+// The parts in `taken` are gone, the rest of the steps' parts are set aside, what the steps destroy
+// is destroyed, and nothing else has changed.
+pub spec fn Device.is_left_by(self, before: Device, steps: [PartId], taken: [PartId]) -> Bool {
+  @model == before.model and @damage == before.damage and every id in 0..@states.size {
+    was = before.states[id]
+    is_lifted = was.place == :fitted and steps.has(id)
+    @states[id] == State {
+      place: if taken.has(id) { :gone } else if is_lifted { :loose } else { was.place },
+      verdict: was.verdict,
+      is_destroyed: was.is_destroyed or before.ruins(steps, id),
+    }
+  }
+}
+
 // Every part that had failed still has, and every part that was gone still is.
 pub spec fn Device.remembers(self, before: Device) -> Bool {
   @model == before.model and every id in 0..@states.size {

@@ -1,8 +1,9 @@
 // A device that's kept for its parts, and the promises that have been made from it.
 import json { Json }
-import ./device { Damage, Device, still_spares }
+import ./device { Damage, Device, State, still_spares }
 import ./model { Model, PartId }
 import ./route
+import ./trust
 
 // Something that the technician has found out about one part.
 pub type Finding = passed | failed | destroyed | missing
@@ -241,6 +242,7 @@ pub fn Donor.fulfill(edit self, need: Need) {
     if (old @device).inside(id, (old @promises)[need].part) { @device.states[id].place == :gone }
   }
 
+  claim @device.is_left_by(old @device, (old @promises)[need].steps, (old @promises)[need].takes)
   claim not @promises.has(need)
   claim every other, kept in old @promises { other == need or @promises.get(other) == kept }
 
@@ -259,6 +261,9 @@ pub fn Donor.pull(edit self, removal: Removal) {
 
   claim @promises == old @promises
 
+  // A part that's outside the removal stays as it was.
+  claim @device.is_left_by(old @device, removal.steps, removal.takes)
+
   @device.take_apart(removal.steps)
   @device.mark_gone(removal.takes)
   proof steps_stay_good(@device, old @device, @promises)
@@ -267,6 +272,7 @@ pub fn Donor.pull(edit self, removal: Removal) {
 pub fn Donor.set_aside(edit self, steps: [PartId]) {
   proved require every _, promise in @promises { @device.spares(steps, promise.takes) }
   claim @promises == old @promises
+  claim @device.is_left_by(old @device, steps, [])
 
   @device.take_apart(steps)
   proof steps_stay_good(@device, old @device, @promises)
@@ -275,6 +281,20 @@ pub fn Donor.set_aside(edit self, steps: [PartId]) {
 // Bad news about a part withdraws the promise that it belongs to.
 pub fn Donor.record(edit self, id: PartId, finding: Finding) {
   claim if finding == :failed { @device.states[id].verdict == :failed }
+  claim if finding == :destroyed { @device.states[id].is_destroyed }
+
+  // A missing assembly takes what's still inside it. No other part's record changes.
+  claim every other, was in (old @device).states {
+    if finding == :missing and (old @device).inside(other, id) {
+      @device.states[other] == State { ..was, place: :gone }
+    } else {
+      other == id or @device.states[other] == was
+    }
+  }
+
+  claim every need, promise in old @promises {
+    if promise.takes.all(taken => @device.is_sound(taken)) { @promises.get(need) == promise }
+  }
 
   match finding {
     :passed => @device.mark_passed(id)
@@ -288,6 +308,16 @@ pub fn Donor.record(edit self, id: PartId, finding: Finding) {
 }
 
 pub fn Donor.add_damage(edit self, take damage: Damage) {
+  claim @device.damage.has(old damage) and @device.states == (old @device).states
+  claim @promises == old @promises
+
+  // This is about the very scores that `show` and `plan` use.
+  claim every id in 0..@device.states.size {
+    if trust.of(old @device, id) returns before and trust.of(@device, id) returns after {
+      after <= before
+    }
+  }
+
   @device.add_damage(damage)
   proof steps_stay_good(@device, old @device, @promises)
 }
