@@ -4,7 +4,7 @@
 part device_terms
 
 import json { Json }
-import ./model { Model, PartId }
+import ./model { Model, Part, PartId }
 
 // A loose part has been taken out and set aside, and is still kept with its donor. The parts inside
 // a loose assembly are still fitted, to that assembly.
@@ -163,29 +163,27 @@ pub fn Device.add_damage(edit self, take damage: Damage) {
 // Returns this device under a corrected description, which has to have all of the old one's parts.
 pub fn Device.revised(self, take model: Model) -> Device {
   require @model.parts.all(part => model.find_part(part.name) is not none)
+  claim result.model == old model and result.corrects(self)
+  claim result.recalls(self)
 
-  states = model.parts.map(part => {
-    has_lost_assembly = part.assemblies.last() is some(outer) and @has_lost(model, outer)
-    match @state_named(part.name) {
+  var states = List<State>()
+  for at, part in model.parts {
+    invariant states.size == at
+    invariant every id in 0..at { @carries_over(model.parts[id], states[id], states) }
+
+    // An assembly is described above its parts, so its state is settled by now.
+    has_lost_assembly = part.assemblies.last() is some(outer) and states[outer].place == :gone
+    states.push(match @state_named(part.name) {
       some(state) if state.place == :fitted and has_lost_assembly => State {
         ..state,
         place: :loose,
       }
       some(state) => state
       none => State { place: if has_lost_assembly { :gone } else { :fitted } }
-    }
-  })
+    })
+  }
 
   Device { model, states, damage: copy @damage }
 }
 
 fn Device.state_named(self, name: Str) -> State? { @states[try @model.find_part(name)] }
-
-// Says whether a part of the revised model is gone. A new part is gone if its assembly is.
-fn Device.has_lost(self, revised: Model, id: PartId) -> Bool {
-  for outer in reverse revised.parts[id].assemblies + [id] {
-    if @state_named(revised.parts[outer].name) is some(state) { return state.place == :gone }
-  }
-
-  false
-}

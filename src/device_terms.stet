@@ -80,11 +80,44 @@ pub spec fn Device.is_left_by(self, before: Device, steps: [PartId], taken: [Par
   }
 }
 
-// Every part that had failed still has, and every part that was gone still is.
+// Every part that had failed still has, and every part that was gone or destroyed still is.
 pub spec fn Device.remembers(self, before: Device) -> Bool {
   @model == before.model and every id in 0..@states.size {
     (before.states[id].verdict != :failed or @states[id].verdict == :failed)
       and (before.states[id].place != :gone or @states[id].place == :gone)
+      and (not before.states[id].is_destroyed or @states[id].is_destroyed)
+  }
+}
+
+// It's `before` under another description. No part is dropped, and each keeps its record.
+pub spec fn Device.corrects(self, before: Device) -> Bool {
+  opaque
+  @damage == before.damage
+    and (every part in before.model.parts { @model.find_part(part.name) is not none })
+    and every id, part in @model.parts { before.carries_over(part, @states[id], @states) }
+}
+
+// `state` is right for this part of a corrected model, whose parts now have `states`. Nothing is
+// left fitted to an assembly that's gone: a known part is set aside, and a new one went with it.
+spec fn Device.carries_over(self, part: Part, state: State, states: [State]) -> Bool {
+  assembly = part.assemblies.last()
+  if assembly is some(outer) and outer >= states.size { return false }
+  is_orphan = assembly is some(outer) and states[outer].place == :gone
+  known = @model.parts.find_where(each => each.name == part.name)
+    else return state == State { place: if is_orphan { :gone } else { :fitted } }
+  was = @states[known]
+  state == if is_orphan and was.place == :fitted { State { ..was, place: :loose } } else { was }
+}
+
+// This is `remembers` by the parts' names, so that it can hold across a correction.
+pub spec fn Device.recalls(self, before: Device) -> Bool {
+  opaque
+  every part in before.model.parts {
+    before.state_named(part.name) is some(was)
+      and @state_named(part.name) is some(now)
+      and (was.verdict != :failed or now.verdict == :failed)
+      and (was.place != :gone or now.place == :gone)
+      and (not was.is_destroyed or now.is_destroyed)
   }
 }
 

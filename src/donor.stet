@@ -65,7 +65,7 @@ pub type Donor {
     every _, other in @promises { @device.spares(promise.steps, other.takes) }
   }
 
-  // Nothing that's done to a donor brings back a part that has failed or is gone.
+  // Nothing that's done to a donor brings back a part that has failed, is gone or is destroyed.
   claim every method { @device.remembers(old @device) }
 
 pub Donor is Json
@@ -324,6 +324,10 @@ pub fn Donor.add_damage(edit self, take damage: Damage) {
 
 // The steps that were promised may be wrong under the new description, so no promise is kept.
 pub fn Donor.revised(self, take model: Model) -> Donor {
+  claim result.name == @name and result.promises.is_empty()
+  claim result.device.model == old model
+  claim result.device.corrects(@device) and result.device.recalls(@device)
+
   Donor { name: @name, device: @device.revised(model) }
 }
 
