@@ -219,6 +219,10 @@ pub fn Donor.removal(self, part: PartId) -> Removal fails Obstacle {
 
 pub fn Donor.promise(edit self, need: Need, take removal: Removal) {
   proved require @can_promise(removal)
+  claim @promises.get(need) == old removal
+  claim every other: Need {
+    other == need or @promises.get(other) == (old @promises).get(other)
+  }
 
   @promises[need] = removal
 }
@@ -229,8 +233,12 @@ fn is_in_range(device: Device, removal: Removal) -> Bool {
     and device.has_parts(removal.steps)
 }
 
-pub fn Donor.release(edit self, should_release: fn(Need) -> Bool) {
-  @promises.retain((need, _) => not should_release(need))
+pub fn Donor.release(edit self, needs: [Need]) {
+  claim every need: Need {
+    @promises.get(need) == if needs.has(need) { none } else { (old @promises).get(need) }
+  }
+
+  @promises.retain((need, _) => not needs.has(need))
 }
 
 // Logs that the steps that were promised for this need have been followed.

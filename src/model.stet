@@ -48,12 +48,24 @@ pub fn Model.holds(self, assembly: PartId, id: PartId) -> Bool {
 }
 
 // Parts are interchangeable if their kinds are equal. A part that names no group only fits its own
-// place in its own model. No name has a space, so that kind can't be mistaken for a group.
-pub fn Model.kind(self, id: PartId) -> Text { @parts[id].fits else "{@name} {@parts[id].name}" }
+// place in its own model.
+pub type Kind = group(Text) | own(model: Text, part: Text)
 
-// Leaves out consumables, which aren't worth offering.
-pub fn Model.parts_of_kind(self, kind: Str) -> List<PartId> {
-  @ids().filter(id => not @parts[id].is_consumable and @kind(id) == kind)
+pub fn Model.kind(self, id: PartId) -> Kind {
+  if @parts[id].fits is some(group) { :group(group) } else { :own(@name, @parts[id].name) }
+}
+
+// A consumable isn't worth offering, so it supplies nothing.
+pub fn Model.supplies(self, id: PartId, kind: Kind) -> Bool {
+  part = @parts.get(id) else return false
+  not part.is_consumable and match kind {
+    :group(group) => part.fits == group
+    :own(model, name) => part.fits is none and @name == model and part.name == name
+  }
+}
+
+pub fn Model.parts_of_kind(self, kind: Kind) -> List<PartId> {
+  @ids().filter(id => @supplies(id, kind))
 }
 
 // Lists these parts for a message.

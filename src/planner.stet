@@ -1,10 +1,9 @@
 // Chooses the donor for each part that a repair is waiting for.
 import ./donor { Donor, Need, Removal }
-import ./model { PartId }
+import ./model { Kind, PartId }
 import ./trust
 
-// `kind` is what Model.kind gives for the part that's needed.
-pub data Request { need: Need, kind: Text }
+pub data Request { need: Need, kind: Kind }
 
 // `donor` is a position in the list of donors.
 data Choice { donor: Size, removal: Removal, cost: Cost }
@@ -21,18 +20,72 @@ data Cost {
 
 Cost is Ordered
 
+// No need has a promise from two donors.
+pub spec fn promise_once(donors: [Donor]) -> Bool {
+  every at, donor in donors {
+    every need, _ in donor.promises {
+      every earlier in 0..at { not donors[earlier].promises.has(need) }
+    }
+  }
+}
+
+// Only the promises have changed, and each new one is for a part that one of the requests asks for.
+pub spec fn only_answer(now: [Donor], before: [Donor], requests: [Request]) -> Bool {
+  now.size == before.size and every at, donor in now {
+    donor.name == before[at].name
+      and donor.device == before[at].device
+      and every need, promise in donor.promises {
+        before[at].promises.get(need) == promise or any request in requests {
+          request.need == need and donor.device.model.supplies(promise.part, request.kind)
+        }
+      }
+  }
+}
+
+// Every promise stands, unless it's for one of the `movable` requests.
+pub spec fn keep_promises(now: [Donor], before: [Donor], movable: [Request]) -> Bool {
+  now.size == before.size and every at, donor in before {
+    every need, promise in donor.promises {
+      now[at].promises.get(need) == promise or any request in movable { request.need == need }
+    }
+  }
+}
+
+fn is_served(donors: [Donor], need: Need) -> Bool { donors.any(donor => donor.promises.has(need)) }
+
 // Promises a part for each request that it can, earliest first. Promises from earlier plans stand.
 pub fn plan(edit donors: List<Donor>, requests: [Request]) {
-  var waiting =
-    requests.filter(request => not donors.any(donor => donor.promises.has(request.need)))
+  claim if promise_once(old donors) { promise_once(donors) }
+  claim only_answer(donors, old donors, requests)
+  claim keep_promises(donors, old donors, [])
+
+  var waiting = requests.filter(request => not is_served(donors, request.need))
   var served = List<Request>()
 
   // Making room for one request can free a part for an earlier one, so go on until nothing changes.
   loop {
-    var unserved = List<Request>(), sold_out = Set<Text>()
+    invariant if promise_once(old donors) { promise_once(donors) }
+    invariant only_answer(donors, old donors, requests)
+    invariant keep_promises(donors, old donors, [])
+    invariant every each in waiting { requests.has(each) and not is_served(old donors, each.need) }
+    invariant every each in served { requests.has(each) and not is_served(old donors, each.need) }
+
+    var unserved = List<Request>(), sold_out = Set<Kind>()
     for request in waiting {
+      invariant if promise_once(old donors) { promise_once(donors) }
+      invariant only_answer(donors, old donors, requests)
+      invariant keep_promises(donors, old donors, [])
+      invariant every each in unserved {
+        requests.has(each) and not is_served(old donors, each.need)
+      }
+
+      invariant every each in served { requests.has(each) and not is_served(old donors, each.need) }
+
+      if is_served(donors, request.need) { continue }  // It was asked for twice.
+      spec before = donors
       if not sold_out.has(request.kind)
           and (serve(edit donors, request) or make_room(edit donors, request, served)) {
+        proof earlier_promises_stand(donors, before, old donors, served)
         served.push(request)
       } else {
         sold_out.add(request.kind)
@@ -47,6 +100,15 @@ pub fn plan(edit donors: List<Donor>, requests: [Request]) {
 
 // Returns false, and changes nothing, if none of these donors has a part to offer.
 fn serve(edit donors: [Donor], request: Request, allows_doubtful: Bool = true) -> Bool {
+  claim only_answer(donors, old donors, [request])
+  claim keep_promises(donors, old donors, [request])
+  claim is_served(old donors, request.need) or keep_promises(donors, old donors, [])
+  claim if promise_once(old donors) and not is_served(old donors, request.need) {
+    promise_once(donors)
+  }
+
+  claim result or identical(donors, old donors)
+
   choice = best_choice(donors, request.kind) else return false
   if choice.cost.is_doubtful and not allows_doubtful { return false }
   donors[choice.donor].promise(request.need, choice.removal)
@@ -56,14 +118,30 @@ fn serve(edit donors: [Donor], request: Request, allows_doubtful: Bool = true) -
 // Serves a request by moving one of the `movable` ones to another part. That one is never left
 // without a part, or given a doubtful one in place of a trusted one.
 fn make_room(edit donors: List<Donor>, request: Request, movable: [Request]) -> Bool {
+  proved require not is_served(donors, request.need)
+  claim result or identical(donors, old donors)
+  claim if promise_once(old donors) { promise_once(donors) }
+  claim only_answer(donors, old donors, movable + [request])
+  claim keep_promises(donors, old donors, movable)
+
   for other in reverse movable {
+    invariant identical(donors, old donors)
+
     at = donors.find_where(donor => donor.promises.has(other.need)) else panic("it was served")
     if donors[at].device.model.parts_of_kind(request.kind).is_empty() { continue }
     before = copy donors[at]
     was_doubtful = trust.is_doubtful(trust.of(before.device, before.promises[other.need].part))
-    donors[at].release(need => need == other.need)
-    if serve(edit donors[at..at + 1], request) and serve(edit donors, other, was_doubtful) {
-      return true
+    donors[at].release([other.need])
+    prove if promise_once(old donors) { promise_once(donors) and not is_served(donors, other.need) }
+    if best_choice(donors[at..at + 1], request.kind) is some(choice) {
+      donors[at].promise(request.need, choice.removal)
+      prove if promise_once(old donors) {
+        promise_once(donors) and not is_served(donors, other.need)
+      }
+
+      prove only_answer(donors, old donors, [request])
+      prove keep_promises(donors, old donors, [other])
+      if serve(edit donors, other, was_doubtful) { return true }
     }
 
     donors[at] = before
@@ -72,21 +150,23 @@ fn make_room(edit donors: List<Donor>, request: Request, movable: [Request]) -> 
   false
 }
 
-spec fn is_open(donors: [Donor], choice: Choice) -> Bool {
+spec fn is_open(donors: [Donor], choice: Choice, kind: Kind) -> Bool {
   opaque
-  choice.donor < donors.size and donors[choice.donor].can_promise(choice.removal)
+  choice.donor < donors.size
+    and donors[choice.donor].can_promise(choice.removal)
+    and donors[choice.donor].device.model.supplies(choice.removal.part, kind)
 }
 
 // A tie goes to the donor that was logged first.
-fn best_choice(donors: [Donor], kind: Str) -> Choice? {
-  claim if result is some(choice) { is_open(donors, choice) }
+fn best_choice(donors: [Donor], kind: Kind) -> Choice? {
+  claim if result is some(choice) { is_open(donors, choice, kind) }
 
   var choices = List<Choice>()
   for index, donor in donors {
-    invariant every choice in choices { is_open(donors, choice) }
+    invariant every choice in choices { is_open(donors, choice, kind) }
 
     for part in donor.device.model.parts_of_kind(kind) {
-      invariant every choice in choices { is_open(donors, choice) }
+      invariant every choice in choices { is_open(donors, choice, kind) }
 
       removal = donor.offer(part) catch _obstacle { continue }
       choices.push(Choice { donor: index, cost: cost_of(donor, removal), removal })
@@ -114,4 +194,11 @@ fn assemblies_broken_up(donor: Donor, part: PartId) -> Int {
   device.model.parts[part].assemblies.count(outer => {
     device.is_within(part, outer) and device.contents(outer).all(id => device.is_sound(id))
   })
+}
+
+// Moving only this plan's promises leaves those from earlier plans alone.
+proof fn earlier_promises_stand(now: [Donor], before: [Donor], first: [Donor], served: [Request]) {
+  require keep_promises(before, first, []), keep_promises(now, before, served)
+  require every request in served { not is_served(first, request.need) }
+  claim keep_promises(now, first, [])
 }

@@ -9,7 +9,7 @@ fn donor_of(name: Str, parts: Str) -> Donor {
 // Plans one job for each of these groups, and returns the donor that each one gets.
 fn picks(take donors: List<Donor>, groups: [Str]) -> Text {
   requests = List.filled_by(groups.size, job => {
-    Request { need: Need { job: "{job}", part: groups[job] }, kind: groups[job] }
+    Request { need: Need { job: "{job}", part: groups[job] }, kind: :group(groups[job]) }
   })
 
   plan(edit donors, requests)
@@ -89,4 +89,11 @@ test "an earlier job takes a dearer route, if that saves a part for a later one"
 
 test "a consumable is never offered" {
   expect picks([donor_of("a", "{clean};consumable")], ["cell"]) == "-"
+}
+
+test "a need that's asked for twice is served once" {
+  var donors: List<Donor> = [donor_of("a", clean), donor_of("b", clean)]
+  request = Request { need: Need { job: "1", part: "cell" }, kind: :group("cell") }
+  plan(edit donors, [request, request])
+  expect donors.map(donor => donor.promises.size) == [1, 0]
 }

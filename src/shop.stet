@@ -193,7 +193,7 @@ fn Shop.needs_of(self, job_name: Str, part_names: [Text]) -> List<Need> {
 // Frees what's promised for these parts. The job goes on waiting for them.
 pub fn Shop.release(edit self, job_name: Str, part_names: [Text]) {
   needs = @needs_of(job_name, part_names)
-  for edit donor in @donors { donor.release(need => needs.has(need)) }
+  for edit donor in @donors { donor.release(needs) }
 }
 
 // Stops waiting for these parts. A job that's waiting for nothing is over.

@@ -2,6 +2,7 @@
 import random { Rng }
 import ./bench { Bench }
 import ./description
+import ./model { Kind }
 
 const parts_in_model = 6
 const donor_count = 3
@@ -83,11 +84,11 @@ fn World.plan(edit self) {
 }
 
 // A job only goes without if each part that fits is bad, spoken for, or can't be got out safely.
-fn World.check_nothing_to_offer(self, kind: Str) {
+fn World.check_nothing_to_offer(self, kind: Kind) {
   for at, on in @benches {
     promises = @shop.donors[at].promises.values()
     reserved = promises.flat_map(promise => ints(promise.takes))
-    for part in on.all().filter(n => "g{on.pieces[n].group}" == kind and on.is_useful(n)) {
+    for part in on.all().filter(n => kind == :group("g{on.pieces[n].group}") and on.is_useful(n)) {
       contents = on.contents(part)
       valued = contents.filter(n => not on.pieces[n].is_consumable)
       is_doomed = promises.any(promise => {
@@ -124,7 +125,7 @@ fn World.check_promises(self, edit rng: Rng) {
       promise = donor.promises[need]
       expect served.add(need)
       request = @shop.requests().first_where(each => each.need == need) else panic("it's waiting")
-      expect request.kind == "g{on.pieces[promise.part].group}"
+      expect request.kind == :group("g{on.pieces[promise.part].group}")
       expect not promise.takes.any(id => on.pieces[id].is_gone or on.pieces[id].has_failed)
       expect on.contents(promise.part).all(n => ints(promise.takes).has(n))
       carry_out(edit on, promise)
