@@ -126,3 +126,8 @@ pub proof fn still_spares(now: Device, before: Device, steps: [PartId], ids: [Pa
   require now.comes_from(before), before.spares(steps, ids)
   claim now.spares(steps, ids)
 }
+
+proof fn remembering_recalls(now: Device, before: Device) {
+  about now.recalls(before)
+  claim if now.remembers(before) { now.recalls(before) }
+}

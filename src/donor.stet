@@ -68,6 +68,11 @@ pub type Donor {
   // Nothing that's done to a donor brings back a part that has failed, is gone or is destroyed.
   claim every method { @device.remembers(old @device) }
 
+  // Only `promise` makes or alters a promise.
+  claim every method except [promise] {
+    every need, kept in @promises { (old @promises).get(need) == kept }
+  }
+
 pub Donor is Json
 
 pub fn Donor.new(name: Str, take model: Model) -> Donor { Donor { name, device: Device(model) } }

@@ -8,6 +8,9 @@ import ./technician
 const phone_a: [u8] = embed "../examples/phone-a.model"
 const phone_b: [u8] = embed "../examples/phone-b.model"
 
+// The program's first build saved this. Job 7 is promised part a of d1, and d2 is untouched.
+const early_records: [u8] = embed "golden/first-build.json"
+
 // Runs a test's commands on a machine where phone-a has been described.
 fn in_shop(scene: fn()) {
   scenarios.run(main, autostart: false, files: [("a.model", phone_a), ("b.model", phone_b)], () => {
@@ -74,6 +77,24 @@ test "damaged records are reported and left alone" with scenarios {
     expect result.exit_code == 2
     expect result.stderr.starts_with("donors: donors.json can't be read as records: ")
     expect read_file("donors.json") == damaged
+  })
+}
+
+test "early records still load, but not once they're edited to break the shop's rules"
+    with scenarios {
+  in_shop(() => {
+    write_file("donors.json", early_records)
+    expect output("plan").starts_with("Job 7, a: from d1")
+
+    saved = early_records.utf8_lossy()
+    promise = `[[{"job":"7","part":"a"},{"part":0,"takes":[0],"steps":[0]}]]`
+    promised_twice =
+      saved.replace(`"promises":[]}],"jobs":[{`, `"promises":` + promise + `}],"jobs":[{`)
+    not_waiting = saved.replace(`"parts":["a"]`, `"parts":["b"]`)
+    misfit = saved.replace(`0,"takes":[0],"steps":[0]`, `1,"takes":[1],"steps":[1]`)
+    write_file("donors.json", each(promised_twice, not_waiting, misfit))
+    result = run_command("plan")
+    expect result.exit_code == 2 and result.stderr.contains(`"shop": breaks a rule`)
   })
 }
 

@@ -22,8 +22,8 @@ Cost is Ordered
 
 // No need has a promise from two donors.
 pub spec fn promise_once(donors: [Donor]) -> Bool {
-  every at, donor in donors {
-    every need, _ in donor.promises {
+  every at in 0..donors.size {
+    every need, _ in donors[at].promises {
       every earlier in 0..at { not donors[earlier].promises.has(need) }
     }
   }

@@ -1,4 +1,5 @@
 // All that the shop has on record, and the changes that can be made to it.
+import json { Json }
 import ./device { Cause, Damage }
 import ./donor { Donor, Finding, Need, Obstacle, Removal }
 import ./model { Model, PartId }
@@ -9,7 +10,71 @@ import ./refusal { Refusal, refusal }
 pub data Job { name: Text, model: Text, parts: List<Text> }
 
 // The jobs are in the order that they came in.
-pub data Shop { models: List<Model> = [], donors: List<Donor> = [], jobs: List<Job> = [] }
+pub type Shop {
+  pub readonly models: List<Model> = [],
+  pub readonly donors: List<Donor> = [],
+  pub readonly jobs: List<Job> = [],
+}
+  // A name means just one model, donor or job.
+  // allow(slow-guard): a shop has dozens of donors and jobs.
+  claim every at in 0..@models.size {
+    every earlier in 0..at { @models[earlier].name != @models[at].name }
+  }
+  // allow(slow-guard): a shop has dozens of donors and jobs.
+  claim every at in 0..@donors.size {
+    every earlier in 0..at { @donors[earlier].name != @donors[at].name }
+  }
+  // allow(slow-guard): a shop has dozens of donors and jobs.
+  claim every at in 0..@jobs.size {
+    every earlier in 0..at { @jobs[earlier].name != @jobs[at].name }
+  }
+
+  // No donor is taken apart by a description that has since been corrected.
+  // allow(slow-guard): a shop has dozens of donors and jobs.
+  claim every donor in @donors { @models.has(donor.device.model) }
+
+  // A waiting part has at most one promise in the whole shop.
+  // allow(slow-guard): a shop has dozens of donors and jobs.
+  claim planner.promise_once(@donors)
+
+  // Each promise is for a job that's still waiting for that part, and the promised part fits.
+  // allow(slow-guard): a shop has dozens of donors and jobs.
+  claim every donor in @donors {
+    every need, promise in donor.promises {
+      is_wanted(need, donor.device.model, promise.part, @jobs, @models)
+    }
+  }
+
+  // No change, not even a correction, brings back a part that has failed, is gone or is destroyed.
+  claim every method {
+    every now in @donors {
+      every was in old @donors { now.name != was.name or now.device.recalls(was.device) }
+    }
+  }
+
+// A job is waiting for this need, and part `id` of a `source` device would meet it.
+spec fn is_wanted(need: Need, source: Model, id: PartId, jobs: [Job], models: [Model]) -> Bool {
+  any job in jobs {
+    job.name == need.job and job.parts.has(need.part) and any model in models {
+      model.name == job.model and can_replace(source, id, model, need.part)
+    }
+  }
+}
+
+// A donor's part can replace the one with this name in the model that's being repaired. This
+// doesn't use Model.kind or Model.supplies, so that it checks them.
+spec fn can_replace(source: Model, id: PartId, repaired: Model, part_name: Str) -> Bool {
+  opaque
+  offered = source.parts.get(id) else return false
+  is_same_place = source.name == repaired.name and offered.name == part_name
+  not offered.is_consumable
+    and (offered.fits is not none or is_same_place)
+    and any wanted in repaired.parts { wanted.name == part_name and wanted.fits == offered.fits }
+}
+
+pub Shop is Json
+
+pub fn Shop.new() -> Shop { Shop {} }
 
 pub fn Job.needs(self) -> List<Need> { @parts.map(part => Need { job: @name, part }) }
 
@@ -17,16 +82,18 @@ pub fn Shop.model(self, name: Str) -> read Model {
   @models.first_where(model => model.name == name) else fail refusal("there's no model {name}")
 }
 
-pub fn Shop.donor(self, name: Str) -> edit Donor fails Refusal {
-  @donors.first_where(donor => donor.name == name) else fail refusal("there's no donor {name}")
+pub fn Shop.donor(self, name: Str) -> read Donor { @donors[@donor_index(name)] }
+
+fn Shop.donor_index(self, name: Str) -> Size {
+  @donors.find_where(donor => donor.name == name) else fail refusal("there's no donor {name}")
 }
 
-pub fn Shop.job(self, name: Str) -> edit Job fails Refusal {
-  @jobs.first_where(job => job.name == name) else fail refusal("there's no waiting job {name}")
+fn Shop.job_index(self, name: Str) -> Size {
+  @jobs.find_where(job => job.name == name) else fail refusal("there's no waiting job {name}")
 }
 
 // Returns the donor that has promised a part for this need.
-pub fn Shop.source(self, need: Need) -> edit Donor? {
+pub fn Shop.source(self, need: Need) -> read Donor? {
   @donors.first_where(donor => donor.promises.has(need))
 }
 
@@ -42,16 +109,50 @@ fn remaining_part(donor: Donor, name: Str) -> PartId {
 
 // Adds a model, or corrects the one that has its name.
 pub fn Shop.describe(edit self, model: Model) {
+  claim if succeeds { @models.has(model) }
+
+  // Every donor keeps the record of each of its parts, and every job goes on waiting.
+  claim @jobs == old @jobs
+  claim @donors.size == (old @donors).size and every at, now in @donors {
+    was = (old @donors)[at]
+    now.name == was.name and (now.device == was.device or now.device.corrects(was.device))
+  }
+
   at = @models.find_where(known => known.name == model.name) else return @models.push(model)
   if @models[at] == model { return }
   @check_revision(model)
-  @models[at] = model
-  for edit donor in @donors {
-    if donor.device.model.name == model.name { donor = donor.revised(model) }
-  }
 
   // What fits these jobs may have changed, even in a donor of another model.
-  for job in @jobs.filter(job => job.model == model.name) { @release(job.name, []) }
+  affected = @jobs.filter(job => job.model == model.name).flat_map(job => job.needs())
+  prove every job in @jobs {
+    if job.model == model.name {
+      every part in job.parts { affected.has(Need { job: job.name, part }) }
+    }
+  }
+
+  @withdraw(affected)
+
+  @models[at] = model
+  revise_donors(edit @donors, model)
+}
+
+fn revise_donors(edit donors: [Donor], model: Model) {
+  claim every at, now in donors { is_revision(now, (old donors)[at], model) }
+
+  for edit donor in donors {
+    if donor.device.model.name == model.name { donor = donor.revised(model) }
+  }
+}
+
+// A donor of this model keeps its records and loses its promises. Any other is left alone.
+spec fn is_revision(now: Donor, was: Donor, model: Model) -> Bool {
+  opaque
+  if was.device.model.name != model.name { return identical(now, was) }
+  now.name == was.name
+    and now.promises.is_empty()
+    and now.device.model == model
+    and now.device.corrects(was.device)
+    and now.device.recalls(was.device)
 }
 
 // Refuses a description that drops something that the records mention.
@@ -89,7 +190,8 @@ pub fn Shop.scrap(edit self, name: Str) {
 }
 
 pub fn Shop.record(edit self, donor_name: Str, part_names: [Text], finding: Finding) {
-  edit donor = @donor(donor_name)
+  at = @donor_index(donor_name)
+  edit donor = @donors[at]
   ids = part_names.map(name => remaining_part(donor, name))
   for id in ids {
     state = donor.device.states[id]
@@ -104,7 +206,8 @@ pub fn Shop.record(edit self, donor_name: Str, part_names: [Text], finding: Find
 
 // With no areas, the damage is all over the donor.
 pub fn Shop.add_damage(edit self, donor_name: Str, cause: Cause, areas: [Text]) {
-  edit donor = @donor(donor_name)
+  at = @donor_index(donor_name)
+  edit donor = @donors[at]
   if areas.first_where(area => not donor.device.model.has_area(area)) is some(unknown) {
     fail refusal("{donor.device.model.name} has no area {unknown}")
   }
@@ -137,7 +240,7 @@ fn blocked(donor: Donor, part: PartId, obstacle: Obstacle) -> Refusal {
 
 pub fn Shop.pull(edit self, donor_name: Str, part_name: Str) {
   removal = @unpromised_removal(donor_name, part_name)
-  @donor(donor_name).pull(removal)
+  @donors[@donor_index(donor_name)].pull(removal)
 }
 
 // Takes a part out, and keeps it with its donor.
@@ -147,7 +250,7 @@ pub fn Shop.set_aside(edit self, donor_name: Str, part_name: Str) {
     fail refusal("{donor_name}'s {part_name} is already set aside")
   }
 
-  @donor(donor_name).set_aside(steps)
+  @donors[@donor_index(donor_name)].set_aside(steps)
 }
 
 // Starts a job, or adds parts to one. Naming a part that it's already waiting for changes nothing.
@@ -163,16 +266,39 @@ pub fn Shop.add_needs(edit self, job_name: Str, model_name: Str, part_names: [Te
     @jobs.push(Job { name: job_name, model: model_name, parts: [] })
   }
 
-  edit job = @job(job_name)
+  edit job = @jobs[@job_index(job_name)]
   if job.model != model_name { fail refusal("job {job_name} is for a {job.model}") }
   for name in part_names { job.parts.push_unique(name) }
 }
 
 pub fn Shop.requests(self) -> List<Request> {
-  @jobs.flat_map(job => {
+  claim if succeeds {
+    every request in result { is_right(request, @jobs, @models) }
+  }
+
+  var requests = List<Request>()
+  for job in @jobs {
+    invariant every request in requests { is_right(request, @jobs, @models) }
+
     model = @model(job.model)
-    job.needs().map(need => Request { kind: model.kind(part_named(model, need.part)), need })
-  })
+    for need in job.needs() {
+      invariant every request in requests { is_right(request, @jobs, @models) }
+
+      requests.push(Request { kind: model.kind(part_named(model, need.part)), need })
+    }
+  }
+
+  requests
+}
+
+// Any part that's of the request's kind is one that a waiting job wants.
+spec fn is_right(request: Request, jobs: [Job], models: [Model]) -> Bool {
+  opaque
+  every source: Model {
+    every id: PartId {
+      if source.supplies(id, request.kind) { is_wanted(request.need, source, id, jobs, models) }
+    }
+  }
 }
 
 pub fn Shop.plan(edit self) {
@@ -182,7 +308,7 @@ pub fn Shop.plan(edit self) {
 
 // Returns the job's needs for these parts, or all of its needs if no part is named.
 fn Shop.needs_of(self, job_name: Str, part_names: [Text]) -> List<Need> {
-  job = @job(job_name)
+  job = @jobs[@job_index(job_name)]
   if part_names.first_where(name => not job.parts.has(name)) is some(name) {
     fail refusal("job {job_name} isn't waiting for {name}")
   }
@@ -192,14 +318,24 @@ fn Shop.needs_of(self, job_name: Str, part_names: [Text]) -> List<Need> {
 
 // Frees what's promised for these parts. The job goes on waiting for them.
 pub fn Shop.release(edit self, job_name: Str, part_names: [Text]) {
-  needs = @needs_of(job_name, part_names)
+  @withdraw(@needs_of(job_name, part_names))
+}
+
+fn Shop.withdraw(edit self, needs: [Need]) {
+  claim planner.only_answer(@donors, old @donors, [])
+  claim every donor in @donors {
+    every need in needs { not donor.promises.has(need) }
+  }
+
   for edit donor in @donors { donor.release(needs) }
 }
 
 // Stops waiting for these parts. A job that's waiting for nothing is over.
 pub fn Shop.cancel(edit self, job_name: Str, part_names: [Text]) {
   @release(job_name, part_names)
-  @job(job_name).parts.retain(name => not (part_names.is_empty() or part_names.has(name)))
+  @jobs[@job_index(job_name)].parts.retain(
+    name => not (part_names.is_empty() or part_names.has(name))
+  )
   @jobs.retain(job => not job.parts.is_empty())
 }
 
@@ -217,7 +353,7 @@ pub fn Shop.promised_needs(self, job_name: Str, part_names: [Text]) -> List<Need
 
 // Logs that the steps for one of the `promised_needs` have been followed.
 pub fn Shop.fulfill(edit self, need: Need) {
-  edit donor = @source(need) else panic("the need is promised")
-  donor.fulfill(need)
+  at = @donors.find_where(donor => donor.promises.has(need)) else panic("the need is promised")
+  @donors[at].fulfill(need)
   @cancel(need.job, [need.part])
 }

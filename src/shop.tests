@@ -13,7 +13,7 @@ data World { shop: Shop, benches: List<Bench> }
 
 fn World.random(edit rng: Rng) -> World {
   designs = [Bench.random(edit rng, parts_in_model), Bench.random(edit rng, parts_in_model)]
-  var shop = Shop {}
+  var shop = Shop()
   for n, design in designs { shop.describe(description.parse(design.description("m{n}"))) }
   for n in 0..donor_count { shop.add_donor("d{n}", "m{n % 2}") }
   World { shop, benches: List.filled_by(donor_count, n => designs[n % 2]) }

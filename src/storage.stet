@@ -21,12 +21,12 @@ pub data Unreadable { reason: Text }
 
 // `contents` is none if nothing has been saved yet.
 fn decode(contents: [u8]?) -> Records {
-  saved = contents else return Records { shop: Shop {} }
+  saved = contents else return Records { shop: Shop() }
   json.decode_saved<Records>(saved) catch e { fail Unreadable { reason: "{e}" } }
 }
 
 pub fn load(path: Path) -> Shop {
-  saved = io.read(path) catch io.Error { reason: :missing, .. } { return Shop {} }
+  saved = io.read(path) catch io.Error { reason: :missing, .. } { return Shop() }
   decode(saved).shop
 }
 
