@@ -12,6 +12,9 @@ import ./report
 import ./shop { Shop }
 import ./storage { change, load }
 
+// The only way to write is io.update, which takes turns with other runs and saves all or nothing.
+claim never uses files except [files.read, io.update]
+
 // Remembers what's left in your donor devices, and picks which one to take each part from.
 data Options {
   file: cli.File?,  // the shop's records (default: $DONORS_FILE, or else donors.json)

@@ -238,13 +238,35 @@ fn blocked(donor: Donor, part: PartId, obstacle: Obstacle) -> Refusal {
   refusal(donor.explain(part, obstacle))
 }
 
+// This removal has been logged in the donor with this name, and no other device has changed.
+spec fn logs(now: [Donor], before: [Donor], name: Str, steps: [PartId], taken: [PartId]) -> Bool {
+  now.size == before.size and every at, was in before {
+    device = now[at].device
+    if was.name == name {
+      device.is_left_by(was.device, steps, taken)
+    } else {
+      device == was.device
+    }
+  }
+}
+
 pub fn Shop.pull(edit self, donor_name: Str, part_name: Str) {
+  // What's logged is the removal that `steps` prints.
+  claim if succeeds {
+    shown = (old self).unpromised_removal(donor_name, part_name)
+    logs(@donors, old @donors, donor_name, shown.steps, shown.takes)
+  }
+
   removal = @unpromised_removal(donor_name, part_name)
   @donors[@donor_index(donor_name)].pull(removal)
 }
 
 // Takes a part out, and keeps it with its donor.
 pub fn Shop.set_aside(edit self, donor_name: Str, part_name: Str) {
+  claim if succeeds {
+    logs(@donors, old @donors, donor_name, (old self).removal(donor_name, part_name).steps, [])
+  }
+
   steps = @removal(donor_name, part_name).steps
   if steps.is_empty() {
     fail refusal("{donor_name}'s {part_name} is already set aside")
@@ -302,6 +324,8 @@ spec fn is_right(request: Request, jobs: [Job], models: [Model]) -> Bool {
 }
 
 pub fn Shop.plan(edit self) {
+  claim planner.keep_promises(@donors, old @donors, [])
+
   requests = @requests()
   planner.plan(edit @donors, requests)
 }
@@ -353,6 +377,15 @@ pub fn Shop.promised_needs(self, job_name: Str, part_names: [Text]) -> List<Need
 
 // Logs that the steps for one of the `promised_needs` have been followed.
 pub fn Shop.fulfill(edit self, need: Need) {
+  claim every source in old @donors {
+    if source.promises.get(need) is some(promise) {
+      logs(@donors, old @donors, source.name, promise.steps, promise.takes)
+    }
+  }
+
+  // The job can't be given this part a second time.
+  claim every job in @jobs { job.name != need.job or not job.parts.has(need.part) }
+
   at = @donors.find_where(donor => donor.promises.has(need)) else panic("the need is promised")
   @donors[at].fulfill(need)
   @cancel(need.job, [need.part])
