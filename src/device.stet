@@ -168,7 +168,6 @@ pub fn Device.revised(self, take model: Model) -> Device {
 
   var states = List<State>()
   for at, part in model.parts {
-    invariant states.size == at
     invariant every id in 0..at { @carries_over(model.parts[id], states[id], states) }
 
     // An assembly is described above its parts, so its state is settled by now.

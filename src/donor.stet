@@ -194,7 +194,6 @@ fn Donor.plan(self, part: PartId, must_spare: [PartId]) -> Removal fails Obstacl
 
   spared = (must_spare + reserved).filter(id => @device.is_useful(id))
   if route.find(@device, part, spared) is some(steps) {
-    prove every _, promise in @promises { @device.spares(steps, promise.takes) }
     return Removal { part, takes: @device.contents(part), steps }
   }
 

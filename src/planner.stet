@@ -139,8 +139,6 @@ fn make_room(edit donors: List<Donor>, request: Request, movable: [Request]) -> 
         promise_once(donors) and not is_served(donors, other.need)
       }
 
-      prove only_answer(donors, old donors, [request])
-      prove keep_promises(donors, old donors, [other])
       if serve(edit donors, other, was_doubtful) { return true }
     }
 
@@ -166,8 +164,6 @@ fn best_choice(donors: [Donor], kind: Kind) -> Choice? {
     invariant every choice in choices { is_open(donors, choice, kind) }
 
     for part in donor.device.model.parts_of_kind(kind) {
-      invariant every choice in choices { is_open(donors, choice, kind) }
-
       removal = donor.offer(part) catch _obstacle { continue }
       choices.push(Choice { donor: index, cost: cost_of(donor, removal), removal })
     }

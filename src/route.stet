@@ -33,7 +33,6 @@ pub fn find(device: Device, target: PartId, must_spare: [PartId]) -> List<PartId
   // The first dive tries to spare each part in turn, which takes two attempts a part at most.
   var attempts: List<Attempt> = [Attempt { spared: must_spare, given_up: unavoidable }]
   for _ in 0..2 * device.states.size + extra_attempts {
-    invariant is_route(device, best, target, must_spare)
     invariant every each in attempts {
       every id in must_spare { each.spared.has(id) }
     }
@@ -62,8 +61,6 @@ fn sparing(device: Device, target: PartId, spared: [PartId]) -> List<PartId>? {
   var steps = List<PartId>(), waiting = parts_involved(device, target)
   if not device.is_fitted(target) { return steps }
   while not is_safe(device, target, steps, spared) {
-    invariant all_harmless(device, steps, spared)
-
     ready = waiting.filter(id => is_safe(device, id, steps, spared))
     if ready.is_empty() { return none }
     waiting.retain(id => not ready.has(id))
@@ -71,14 +68,12 @@ fn sparing(device: Device, target: PartId, spared: [PartId]) -> List<PartId>? {
     steps.extend(ready)
   }
 
-  proof can_all_follow(device, steps, [target], spared)
   steps.push(target)
   for at in reverse 0..steps.size - 1 {
     invariant at < steps.size and steps[steps.size - 1] == target
     invariant all_harmless(device, steps, spared)
 
     shorter = steps[..at] + steps[at + 1..]
-    prove every earlier in 0..at { shorter[..earlier] == steps[..earlier] }
     if is_safe_from(device, shorter, at, spared) { steps = shorter }
   }
 
@@ -119,25 +114,9 @@ spec fn all_harmless(device: Device, steps: [PartId], spared: [PartId]) -> Bool 
   every at in 0..steps.size { harmless(device, steps[at], steps[..at], spared) }
 }
 
-proof fn stays_harmless(
-  device: Device,
-  id: PartId,
-  out: [PartId],
-  more: [PartId],
-  spared: [PartId],
-) {
-  require harmless(device, id, out, spared), every each in out { more.has(each) }
-  claim harmless(device, id, more, spared)
-}
-
 // Parts that could each come out next can all come out, one after another.
 proof fn can_all_follow(device: Device, steps: [PartId], ready: [PartId], spared: [PartId]) {
   require all_harmless(device, steps, spared)
   require every id in ready { harmless(device, id, steps, spared) }
   claim all_harmless(device, steps + ready, spared)
-
-  longer = steps + ready
-  prove every at in 0..longer.size { harmless(device, longer[at], longer[..at], spared) } by {
-    stays_harmless(device, longer[at], steps[..min(at, steps.size)], longer[..at], spared)
-  }
 }

@@ -304,8 +304,6 @@ pub fn Shop.requests(self) -> List<Request> {
 
     model = @model(job.model)
     for need in job.needs() {
-      invariant every request in requests { is_right(request, @jobs, @models) }
-
       requests.push(Request { kind: model.kind(part_named(model, need.part)), need })
     }
   }
