@@ -19,6 +19,8 @@
 6. Logging water or impact damage never raises the trust in a part.
 7. What I've logged isn't lost: a command is saved whole or not at all, even if the power fails or
    someone else runs one at the same moment.
+8. A waiting part has at most one promise, and each promise is of a part that fits a waiting job.
+9. A removal changes no part outside it, and correcting a model loses nothing that was logged.
 
 ## Other rules that a user would notice
 - Only `plan` makes promises. A promise keeps its part and its steps until the job is done, released
@@ -35,9 +37,11 @@
 - An assembly's pass doesn't count for the parts inside it.
 - A failed or destroyed part is still in the way until it's removed. Nothing is ever put back in.
 - A part that's lifted out of a promised assembly still goes to that assembly's job.
+- A step that sets promised parts aside names each job that they're to be kept for.
 - `pull` and `open` log the steps that `steps` would suggest. If more was lost, log it with `broke`.
   Neither may destroy a promised part, and `pull` may not take one.
 - `steps`, `pull` and `open` only destroy the part that was asked for, or something in it, if it
   couldn't come out whole anyway. If just a promise prevents that, they refuse.
 - Correcting a model withdraws the promises from its donors and to its jobs. It can't drop a part or
   an area that the records mention. A new part counts as present, unless its assembly is gone.
+- Records that were edited by hand to break a rule about promises are refused, and left as they are.
