@@ -188,6 +188,20 @@ test "taking an assembly takes what's still inside it, and nothing else" with sc
   })
 }
 
+test "a donor that lacks its battery still has to be opened to reach what was under it"
+    with scenarios {
+  in_shop(() => {
+    given(["add d1 phone-a", "missing d1 battery", "need 7 phone-a antenna"])
+    expect output("plan") == """
+      Job 7, antenna: from d1 (untested, trust 80)
+        1. Remove screws.
+        2. Remove display. This destroys seal.
+        3. Remove antenna.
+        4. Take antenna.
+      """
+  })
+}
+
 test "a part that can't come out whole can still be pulled" with scenarios {
   in_shop(() => {
     given(["add d1 phone-a"])
