@@ -13,6 +13,8 @@ pub data Piece {
   destroys: List<Int>,
   is_attached: Bool = true,
   is_gone: Bool = false,
+  // It went without being taken out, so whatever lay over it may still be there.
+  left_gap: Bool = false,
   is_broken: Bool = false,
   has_failed: Bool = false,
   has_passed: Bool = false,
@@ -87,6 +89,7 @@ pub fn Bench.rebuilt(self, design: Bench) -> Bench {
       ..design.pieces[n],
       is_attached: was.is_attached and not has_lost_assembly,
       is_gone: was.is_gone,
+      left_gap: was.left_gap,
       is_broken: was.is_broken,
       has_failed: was.has_failed,
       has_passed: was.has_passed,
@@ -164,13 +167,32 @@ pub fn Bench.trust(self, n: Int) -> Int {
   start - @loss(n, true, [35, 20, 0]) - @loss(n, false, [25, 10, 0])
 }
 
+fn Bench.is_blocked(self, n: Int) -> Bool {
+  piece = @pieces[n]
+  var blockers = copy piece.after
+  if piece.assembly is some(outer) and not piece.is_in_place { blockers.push(outer) }
+  blockers.any(other => @pieces[other].is_attached and @root(other) == @root(n))
+}
+
+// A gap is no short cut. Each is filled with a dummy, which falls out once nothing is in its way.
+fn Bench.is_blocked_by_dummy(self, n: Int) -> Bool {
+  if not @pieces.any(piece => piece.left_gap) { return false }
+  gaps = @all().filter(each => @pieces[each].left_gap)
+  var filled = copy self
+  for gap in gaps { filled.pieces[gap].is_attached = true }
+  while gaps.first_where(gap => filled.pieces[gap].is_attached and not filled.is_blocked(gap))
+      is some(free) {
+    filled.pieces[free].is_attached = false
+  }
+
+  filled.is_blocked(n)
+}
+
 // Returns false, and does nothing, if another part is in the way.
 pub fn Bench.remove(edit self, n: Int) -> Bool {
   piece = copy @pieces[n]
   if not piece.is_attached { return true }
-  var blockers = copy piece.after
-  if piece.assembly is some(outer) and not piece.is_in_place { blockers.push(outer) }
-  if blockers.any(other => @pieces[other].is_attached and @root(other) == @root(n)) { return false }
+  if @is_blocked(n) or @is_blocked_by_dummy(n) { return false }
   for victim in piece.destroys {
     if @root(victim) == @root(n) { @pieces[victim].is_broken = true }
   }
@@ -184,7 +206,9 @@ pub fn Bench.follow(edit self, steps: [Int]) {
 }
 
 pub fn Bench.carry_off(edit self, top: Int) {
+  was_attached = @pieces[top].is_attached
   for n in @contents(top) {
+    if was_attached { @pieces[n].left_gap = true }
     @pieces[n].is_attached = false
     @pieces[n].is_gone = true
   }

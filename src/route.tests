@@ -1,4 +1,4 @@
-import random
+import random { Rng }
 import ./bench { Bench }
 import ./description
 
@@ -70,21 +70,39 @@ test "a long run of choices still ends, with a route that loses one part for eac
   expect find(device, 0, []).map(steps => device.spoiled_by(steps).size) == 12
 }
 
-test "a route is found whenever there is one, and no order of removals spoils less" (seed: u32) {
-  var rng = random.new(seed)
-  whole = Bench.random(edit rng, 7)
-  device = Device(description.parse(whole.description("m")))
-  spared = device.ids().filter(_ => rng.below(4) == 0)
-  for target in device.ids() {
-    least = whole.least_loss(target, spared.map(id => Int(id)))
+// Checks the route to each part that's here against trying every order of removals on the bench.
+fn check_routes(device: Device, on: Bench, edit rng: Rng) {
+  here = device.ids().filter(id => device.is_here(id))
+  spared = here.filter(_ => rng.below(4) == 0)
+  for target in here {
+    least = on.least_loss(target, spared.map(id => Int(id)))
     steps = find(device, target, spared) else {
       expect least is none
       continue
     }
 
-    var opened = copy whole
+    var opened = copy on
     opened.follow(steps.map(id => Int(id)))
     expect steps.last() == target and not spared.any(id => opened.pieces[id].is_broken)
-    expect whole.all().count(n => whole.is_useful(n) and not opened.is_useful(n)) == least
+    expect on.all().count(n => on.is_useful(n) and not opened.is_useful(n)) == least
   }
+}
+
+test "a route is found whenever there is one, and no order of removals spoils less" (seed: u32) {
+  var rng = random.new(seed)
+  whole = Bench.random(edit rng, 7)
+  check_routes(Device(description.parse(whole.description("m"))), whole, edit rng)
+}
+
+test "the same goes for a device that came in with parts missing" (seed: u32) {
+  var rng = random.new(seed)
+  var on = Bench.random(edit rng, 7)
+  var device = Device(description.parse(on.description("m")))
+  for _ in 0..rng.between(1, 2) {
+    missing = rng.below(7)
+    on.carry_off(missing)
+    device.mark_gone(device.contents(missing))
+  }
+
+  check_routes(device, on, edit rng)
 }
