@@ -4,6 +4,7 @@
 // whatever else is taken out first. That's why no search is needed to tell whether a route exists.
 import graph
 import ./device { Device }
+import ./gaps
 import ./model { PartId }
 
 // Choosing which parts to lose can take exponential time when saving one costs another. Past this
@@ -58,10 +59,11 @@ pub fn find(device: Device, target: PartId, must_spare: [PartId]) -> List<PartId
 fn sparing(device: Device, target: PartId, spared: [PartId]) -> List<PartId>? {
   claim if result is some(found) { is_route(device, found, target, spared) }
 
-  var steps = List<PartId>(), waiting = parts_involved(device, target)
+  closed = gaps.closed(device)
+  var steps = List<PartId>(), waiting = parts_involved(device, target, closed)
   if not device.is_fitted(target) { return steps }
-  while not is_safe(device, target, steps, spared) {
-    ready = waiting.filter(id => is_safe(device, id, steps, spared))
+  while not is_safe(device, target, steps, spared, closed) {
+    ready = waiting.filter(id => is_safe(device, id, steps, spared, closed))
     if ready.is_empty() { return none }
     waiting.retain(id => not ready.has(id))
     proof can_all_follow(device, steps, ready, spared)
@@ -74,35 +76,47 @@ fn sparing(device: Device, target: PartId, spared: [PartId]) -> List<PartId>? {
     invariant all_harmless(device, steps, spared)
 
     shorter = steps[..at] + steps[at + 1..]
-    if is_safe_from(device, shorter, at, spared) { steps = shorter }
+    if is_safe_from(device, shorter, at, spared, closed) { steps = shorter }
   }
 
   steps
 }
 
 // Returns the fitted parts whose removal could make a difference to the target's.
-fn parts_involved(device: Device, target: PartId) -> List<PartId> {
+fn parts_involved(device: Device, target: PartId, closed: [PartId]) -> List<PartId> {
   involved = graph.reachable([target], id => {
     part = device.model.parts[id]
-    (part.after + part.destroys + part.assemblies).filter(other => device.is_fitted(other))
+    (part.after + part.destroys + part.assemblies).filter(
+      other => device.is_fitted(other) or closed.has(other)
+    )
   })
 
-  involved.keys().sorted()
+  involved.keys().filter(id => device.is_fitted(id)).sorted()
 }
 
 // Says whether `id` can come out after the parts in `out`, and leave the spared ones whole.
-fn is_safe(device: Device, id: PartId, out: [PartId], spared: [PartId]) -> Bool {
-  claim result == harmless(device, id, out, spared)
+// `closed` holds the gaps that were closed before any of those came out.
+fn is_safe(device: Device, id: PartId, out: [PartId], spared: [PartId], closed: [PartId]) -> Bool {
+  claim if result { harmless(device, id, out, spared) }
 
   victims = device.model.parts[id].destroys
   device.is_reachable(id, out)
     and not victims.any(victim => spared.has(victim) and device.destroys(id, victim, out))
+    and not gaps.hide(device, closed, id, out)
 }
 
-fn is_safe_from(device: Device, steps: [PartId], first: Size, spared: [PartId]) -> Bool {
-  claim result == every at in first..steps.size { harmless(device, steps[at], steps[..at], spared) }
+fn is_safe_from(
+  device: Device,
+  steps: [PartId],
+  first: Size,
+  spared: [PartId],
+  closed: [PartId],
+) -> Bool {
+  claim if result {
+    every at in first..steps.size { harmless(device, steps[at], steps[..at], spared) }
+  }
 
-  every at in first..steps.size { is_safe(device, steps[at], steps[..at], spared) }
+  every at in first..steps.size { is_safe(device, steps[at], steps[..at], spared, closed) }
 }
 
 spec fn harmless(device: Device, id: PartId, out: [PartId], spared: [PartId]) -> Bool {
