@@ -38,6 +38,14 @@ test "destroying a part that has failed spoils nothing" {
   expect picks([donor_of("good-coil", glued), dead_coil], ["cell"]) == "dead-coil"
 }
 
+test "a second glass isn't cracked, when one that has to be cracked anyway would do" {
+  parts =
+    "part glass;destroys glass;part coil;fits coil;after glass;part lens;fits lens;after glass"
+  var dead_coil = donor_of("dead-coil", parts)
+  dead_coil.record(1, :failed)
+  expect picks([dead_coil, donor_of("whole", parts)], ["coil", "lens"]) == "whole whole"
+}
+
 test "a doubtful part is the last resort" {
   var wet = donor_of("wet", clean)
   wet.add_damage(Damage { cause: :water, area: none })
