@@ -84,25 +84,36 @@ fn World.plan(edit self) {
 }
 
 // A job only goes without if each part that fits is bad, spoken for, or can't be got out safely.
-fn World.check_nothing_to_offer(self, kind: Kind) {
-  for at, on in @benches {
-    promises = @shop.donors[at].promises.values()
-    reserved = promises.flat_map(promise => ints(promise.takes))
-    for part in on.all().filter(n => kind == :group("g{on.pieces[n].group}") and on.is_useful(n)) {
-      contents = on.contents(part)
-      valued = contents.filter(n => not on.pieces[n].is_consumable)
-      is_doomed = promises.any(promise => {
-        var opened = copy on
-        opened.follow(ints(promise.steps))
-        not valued.all(n => opened.is_useful(n))
-      })
+fn World.check_nothing_to_offer(self, kind: Kind) { expect @options(kind).is_empty() }
 
-      expect is_doomed
-        or contents.any(n => reserved.has(n) or on.pieces[n].has_failed)
-        or not valued.all(n => on.is_useful(n))
-        or on.least_loss(part, valued + reserved.filter(n => on.is_useful(n))) is none
+// Returns a bench on which the parts that the promised steps will break are already worthless.
+fn World.written_down(self, at: Int) -> Bench {
+  var on = copy @benches[at]
+  for _, promise in @shop.donors[at].promises {
+    var opened = copy @benches[at]
+    opened.follow(ints(promise.steps))
+    for n in on.all() {
+      if on.is_useful(n) and not opened.is_useful(n) { on.pieces[n].has_failed = true }
     }
   }
+
+  on
+}
+
+// For each part of this kind that could be offered, returns the least that it adds to the losses.
+fn World.options(self, kind: Kind) -> List<Int> {
+  var losses = List<Int>()
+  for at in 0..donor_count {
+    on = @written_down(at)
+    reserved = @shop.donors[at].promises.values().flat_map(promise => ints(promise.takes))
+    for part in on.all().filter(n => kind == :group("g{on.pieces[n].group}") and on.is_useful(n)) {
+      if on.contents(part).any(n => reserved.has(n) or not on.is_sound(n)) { continue }
+      spared = (on.contents(part) + reserved).filter(n => on.is_useful(n))
+      if on.least_loss(part, spared) is some(loss) { losses.push(loss) }
+    }
+  }
+
+  losses
 }
 
 fn World.check_records(self) {
@@ -142,5 +153,24 @@ test "the records match the bench, and every promise can be kept in any order" (
     world.act(edit rng) catch _refusal { expect world.shop == before }
     world.check_records()
     world.check_promises(edit rng)
+  }
+}
+
+test "no other donor or route would add less to what the promised repairs spoil" (seed: u32) {
+  var rng = random.new(seed)
+  var world = World.random(edit rng)
+  for n in 0..12 {
+    need = Need { job: "j{n}", part: "p{rng.below(parts_in_model)}" }
+    world.shop.add_needs(need.job, "m{n % 2}", [need.part]) catch _consumable { continue }
+    before = copy world
+    world.plan()
+    at = world.shop.donors.find_where(donor => donor.promises.has(need)) else continue
+    request = world.shop.requests().last() else panic("it's waiting")
+
+    on = before.written_down(at)
+    var opened = copy on
+    opened.follow(ints(world.shop.donors[at].promises[need].steps))
+    added = on.all().count(each => on.is_useful(each) and not opened.is_useful(each))
+    expect before.options(request.kind).min() == added
   }
 }
