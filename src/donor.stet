@@ -147,6 +147,11 @@ fn Donor.threat_to(self, ids: [PartId]) -> Need? {
   none
 }
 
+// Returns the useful parts that the promised steps are going to destroy.
+pub fn Donor.doomed(self) -> List<PartId> {
+  @promises.values().flat_map(promise => @device.spoiled_by(promise.steps))
+}
+
 // The steps follow the removal order, end with the part out and destroy no promised part. What's
 // taken includes all that's still inside the part.
 pub spec fn Donor.can_follow(self, removal: Removal) -> Bool {
@@ -193,7 +198,7 @@ fn Donor.plan(self, part: PartId, must_spare: [PartId]) -> Removal fails Obstacl
   }
 
   spared = (must_spare + reserved).filter(id => @device.is_useful(id))
-  if route.find(@device, part, spared) is some(steps) {
+  if route.find(@device, part, spared, @doomed()) is some(steps) {
     return Removal { part, takes: @device.contents(part), steps }
   }
 

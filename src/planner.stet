@@ -11,7 +11,7 @@ data Choice { donor: Size, removal: Removal, cost: Cost }
 // Choices are compared by these fields, in this order. The lowest wins.
 data Cost {
   is_doubtful: Bool,
-  parts_spoiled: Int,
+  parts_spoiled: Int,  // A part that another promise's steps destroy is lost either way.
   parts_lacking: Int,
   assemblies_broken_up: Int,
   distrust: Int,
@@ -174,9 +174,10 @@ fn best_choice(donors: [Donor], kind: Kind) -> Choice? {
 
 fn cost_of(donor: Donor, removal: Removal) -> Cost {
   score = trust.of(donor.device, removal.part)
+  doomed = donor.doomed()
   Cost {
     is_doubtful: trust.is_doubtful(score),
-    parts_spoiled: donor.device.spoiled_by(removal.steps).size,
+    parts_spoiled: donor.device.spoiled_by(removal.steps).count(id => not doomed.has(id)),
     parts_lacking: donor.lacking(removal).size,
     assemblies_broken_up: assemblies_broken_up(donor, removal.part),
     distrust: 100 - score,

@@ -14,6 +14,15 @@ const extra_attempts = 1000
 // A guess at which parts can be saved, and which have to be lost.
 data Attempt { spared: List<PartId>, given_up: List<PartId> }
 
+// How many useful parts a route spoils: first those that weren't doomed anyway, and then all.
+data Loss { added: Int, total: Int }
+
+Loss is Ordered
+
+fn loss_of(spoiled: [PartId], doomed: [PartId]) -> Loss {
+  Loss { added: spoiled.count(id => not doomed.has(id)), total: spoiled.size }
+}
+
 // The steps follow the removal order, end with `target` out and destroy nothing in `spared`.
 pub spec fn is_route(device: Device, steps: [PartId], target: PartId, spared: [PartId]) -> Bool {
   (every id in steps { id < device.states.size })
@@ -22,12 +31,18 @@ pub spec fn is_route(device: Device, steps: [PartId], target: PartId, spared: [P
 }
 
 // Returns steps that free `target` and destroy nothing in `must_spare`, or none if there aren't
-// any. Of all such routes, it picks one that spoils the fewest useful parts.
-pub fn find(device: Device, target: PartId, must_spare: [PartId]) -> List<PartId>? {
+// any. Of all such routes, it picks one with the least Loss. The parts in `doomed` are to be
+// destroyed by other steps.
+pub fn find(
+  device: Device,
+  target: PartId,
+  must_spare: [PartId],
+  doomed: [PartId] = [],
+) -> List<PartId>? {
   claim if result is some(found) { is_route(device, found, target, must_spare) }
 
   var best = try sparing(device, target, must_spare)
-  var fewest = device.spoiled_by(best).size
+  var least = loss_of(device.spoiled_by(best), doomed)
   unavoidable =
     device.spoiled_by(best).filter(id => { sparing(device, target, must_spare + [id]) is none })
 
@@ -39,12 +54,13 @@ pub fn find(device: Device, target: PartId, must_spare: [PartId]) -> List<PartId
     }
 
     attempt = attempts.pop() else break
-    if attempt.given_up.size >= fewest { continue }
+    if loss_of(attempt.given_up, doomed) >= least { continue }
     steps = sparing(device, target, attempt.spared) else continue
     spoiled = device.spoiled_by(steps)
-    if spoiled.size < fewest {
+    loss = loss_of(spoiled, doomed)
+    if loss < least {
       best = steps
-      fewest = spoiled.size
+      least = loss
     }
 
     victim = spoiled.first_where(id => not attempt.given_up.has(id)) else continue

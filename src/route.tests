@@ -62,6 +62,13 @@ test "one part isn't saved at the cost of two, unless it has to be spared" {
   expect route_to(device, "port", ["antenna"]) == "antenna, port"
 }
 
+test "a part that's doomed anyway is the one to lose, but isn't lost for nothing" {
+  device = device_of("part port;destroys flex;part flex;destroys clip;part clip;after flex")
+  expect find(device, 0, [], doomed: [1]) == [0]
+  expect find(device, 0, [], doomed: [2]) == [1, 0]
+  expect find(device_of("part port;destroys flex;part flex"), 0, [], doomed: [1]) == [1, 0]
+}
+
 test "a long run of choices still ends, with a route that loses one part for each" {
   var parts = "part target"
   for n in 0..12 { parts.add(";destroys a{n}") }
