@@ -328,6 +328,21 @@ test "a part that's set aside is kept for just the jobs whose parts it holds" wi
   })
 }
 
+test "nothing is destroyed to get at a part that's already out" with scenarios {
+  in_shop(() => {
+    parts = "part port;destroys flex mic;part flex;destroys clip;part mic;inside flex;part clip;after flex"
+    write_file("m.model", "model m;{parts}".replace(";", "\n"))
+    given(["describe m.model", "add d1 m", "need 7 m port"])
+    expect output("plan").contains("1. Remove flex. This destroys clip.")
+
+    // The flex is no longer worth saving, so the port comes out by a shorter route.
+    given(["failed d1 flex mic", "open d1 port"])
+    expect output("plan").ends_with("trust 80)\n  1. Take port (already set aside).")
+    given(["done 7"])
+    expect output("show d1").contains("clip  fitted   untested")
+  })
+}
+
 test "only what was promised can be done" with scenarios {
   in_shop(() => {
     given(["add d1 phone-a", "failed d1 port", "need 7 phone-a port camera coil"])
