@@ -259,6 +259,10 @@ pub fn Donor.fulfill(edit self, need: Need) {
     if (old @device).inside(id, (old @promises)[need].part) { @device.states[id].place == :gone }
   }
 
+  // Nothing is destroyed for the sake of a part that was already out.
+  claim (old @device).is_fitted((old @promises)[need].part)
+    or every id, was in (old @device).states { @device.states[id].is_destroyed == was.is_destroyed }
+
   claim @device.is_left_by(old @device, (old @promises)[need].steps, (old @promises)[need].takes)
   claim not @promises.has(need)
   claim every other, kept in old @promises { other == need or @promises.get(other) == kept }

@@ -128,6 +128,9 @@ fn numbered(lines: [Text]) -> Text {
 pub fn steps(donor: Donor, removal: Removal) -> Text {
   proved require donor.can_follow(removal)
 
+  // A part that's already out needs no steps.
+  proved require donor.device.is_fitted(removal.part) or removal.steps.is_empty()
+
   // The technician is never told to take a part that belongs to another promise.
   proved require every _, promise in donor.promises {
     promise == removal or not removal.takes.any(id => promise.takes.has(id))

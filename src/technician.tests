@@ -97,6 +97,7 @@ fn World.follow(edit self, donor: Int, printed: Str) {
   sheet = Sheet.read(printed)
   var on = copy @benches[donor], told = List<Text>()
   was_set_aside = not on.pieces[sheet.target].is_attached
+  if was_set_aside { expect sheet.steps.is_empty() }
   for step in sheet.steps {
     before = copy on
     expect on.pieces[step].is_attached
