@@ -26,6 +26,8 @@
 - Only `plan` makes promises. A promise keeps its part and its steps until the job is done, released
   or canceled, the donor is scrapped, or something in it fails, breaks or goes missing. New damage
   only brings a warning.
+- Once a promised part has come out by another route, its remaining steps aren't printed or logged.
+  What they would destroy still isn't offered, in case someone follows the old sheet.
 - To serve a later job, a plan may move one promise that it has just made, but never from a trusted
   part to a doubtful one. It doesn't try moving several at once, so it can miss a way to serve all.
 - The search for the least harmful route gives up after about 1,000 attempts, and uses the best so

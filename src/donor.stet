@@ -147,9 +147,15 @@ fn Donor.threat_to(self, ids: [PartId]) -> Need? {
   none
 }
 
+// Returns what's left to do of a promise. If its part has come out by another route, the promised
+// steps aren't needed. The promise still keeps them, since someone may have them on paper.
+pub fn Donor.outstanding(self, promise: Removal) -> Removal {
+  if @device.is_fitted(promise.part) { promise } else { Removal { ..promise, steps: [] } }
+}
+
 // Returns the useful parts that the promised steps are going to destroy.
 pub fn Donor.doomed(self) -> List<PartId> {
-  @promises.values().flat_map(promise => @device.spoiled_by(promise.steps))
+  @promises.values().flat_map(promise => @device.spoiled_by(@outstanding(promise).steps))
 }
 
 // The steps follow the removal order, end with the part out and destroy no promised part. What's
@@ -161,10 +167,12 @@ pub spec fn Donor.can_follow(self, removal: Removal) -> Bool {
     and every _, promise in @promises { @device.spares(removal.steps, promise.takes) }
 }
 
-// The removal can be followed, and takes this part with nothing but what's inside it.
+// The removal can be followed, and takes this part with nothing but what's inside it. A part that's
+// already out needs no steps.
 pub spec fn Donor.gets_out(self, removal: Removal, part: PartId) -> Bool {
   removal.part == part
     and @can_follow(removal)
+    and (@device.is_fitted(part) or removal.steps.is_empty())
     and every id in removal.takes { @device.inside(id, part) }
 }
 
@@ -263,13 +271,17 @@ pub fn Donor.fulfill(edit self, need: Need) {
   claim (old @device).is_fitted((old @promises)[need].part)
     or every id, was in (old @device).states { @device.states[id].is_destroyed == was.is_destroyed }
 
-  claim @device.is_left_by(old @device, (old @promises)[need].steps, (old @promises)[need].takes)
+  claim @device.is_left_by(
+    old @device,
+    (old self).outstanding((old @promises)[need]).steps,
+    (old @promises)[need].takes,
+  )
   claim not @promises.has(need)
   claim every other, kept in old @promises { other == need or @promises.get(other) == kept }
 
-  promise = copy @promises[need]
+  removal = @outstanding(@promises[need])
   @promises.retain((other, _) => other != need)
-  @pull(promise)
+  @pull(removal)
 }
 
 pub fn Donor.pull(edit self, removal: Removal) {

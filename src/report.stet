@@ -133,7 +133,7 @@ pub fn steps(donor: Donor, removal: Removal) -> Text {
 
   // The technician is never told to take a part that belongs to another promise.
   proved require every _, promise in donor.promises {
-    promise == removal or not removal.takes.any(id => promise.takes.has(id))
+    donor.outstanding(promise) == removal or not removal.takes.any(id => promise.takes.has(id))
   }
 
   numbered(removing(donor, removal.steps, removal.takes) + [taking(donor.device, removal)])
@@ -179,7 +179,8 @@ fn promised(source: Donor, need: Need) -> Text {
   if trust.is_doubtful(score) { notes.add(", doubtful") }
   lacking = source.lacking(promise)
   if not lacking.is_empty() { notes.add("; lacks {device.model.names_of(lacking)}") }
-  "Job {need.job}, {need.part}: from {source.name} ({notes})\n" + steps(source, promise)
+  "Job {need.job}, {need.part}: from {source.name} ({notes})\n"
+    + steps(source, source.outstanding(promise))
 }
 
 fn unserved(shop: Shop, request: Request) -> Text {
@@ -197,7 +198,7 @@ fn unserved(shop: Shop, request: Request) -> Text {
 
 pub fn fulfilling(shop: Shop, need: Need) -> Text {
   source = shop.source(need) else panic("the need is promised")
-  "Logged in {source.name}:\n" + steps(source, source.promises[need])
+  "Logged in {source.name}:\n" + steps(source, source.outstanding(source.promises[need]))
 }
 
 // Tells the technician what a command has done to the promises that waiting jobs had.

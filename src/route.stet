@@ -23,10 +23,12 @@ fn loss_of(spoiled: [PartId], doomed: [PartId]) -> Loss {
   Loss { added: spoiled.count(id => not doomed.has(id)), total: spoiled.size }
 }
 
-// The steps follow the removal order, end with `target` out and destroy nothing in `spared`.
+// The steps follow the removal order, end with `target` out and destroy nothing in `spared`. There
+// are none if it's out already.
 pub spec fn is_route(device: Device, steps: [PartId], target: PartId, spared: [PartId]) -> Bool {
   (every id in steps { id < device.states.size })
     and device.frees(steps, target)
+    and (device.is_fitted(target) or steps.is_empty())
     and every id in spared { not device.ruins(steps, id) }
 }
 

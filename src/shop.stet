@@ -377,7 +377,7 @@ pub fn Shop.promised_needs(self, job_name: Str, part_names: [Text]) -> List<Need
 pub fn Shop.fulfill(edit self, need: Need) {
   claim every source in old @donors {
     if source.promises.get(need) is some(promise) {
-      logs(@donors, old @donors, source.name, promise.steps, promise.takes)
+      logs(@donors, old @donors, source.name, source.outstanding(promise).steps, promise.takes)
     }
   }
 

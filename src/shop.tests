@@ -63,7 +63,9 @@ fn World.act(edit self, edit rng: Rng) {
     7 => @shop.cancel(job_name, [])
     8..=9 => for need in @shop.promised_needs(job_name, []) {
       source = @shop.donors.find_where(donor => donor.promises.has(need)) else panic("promised")
-      carry_out(edit @benches[source], @shop.donors[source].promises[need])
+      var promise = copy @shop.donors[source].promises[need]
+      if not @benches[source].pieces[promise.part].is_attached { promise.steps.clear() }
+      carry_out(edit @benches[source], promise)
       @shop.fulfill(need)
     }
     10..=13 => @plan()

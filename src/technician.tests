@@ -278,9 +278,11 @@ fn World.finish(edit self, promised: [Promise], printed: Str) {
   }
 }
 
-// A promise keeps its parts and its steps, apart from the steps that have been done since.
+// A promise keeps its parts and its steps, apart from the steps that have been done since. None is
+// left once its part is out.
 fn World.check_unchanged(self, promise: Promise, now: Sheet) {
-  steps = promise.sheet.steps.filter(n => @benches[promise.donor].pieces[n].is_attached)
+  pieces = @benches[promise.donor].pieces
+  steps = promise.sheet.steps.filter(n => pieces[n].is_attached and pieces[now.target].is_attached)
   expect now == Sheet { ..promise.sheet, steps }
 }
 
