@@ -366,6 +366,18 @@ test "the technician is told when a job loses its part, and the next plan replac
   })
 }
 
+test "a promised assembly is as exposed as a part that's lifted out, and still goes with it"
+    with scenarios {
+  in_shop(() => {
+    parts = "area top;area low;part case;at top;part cell;inside case;in-place;at low"
+    write_file("m.model", "model m;{parts}".replace(";", "\n"))
+    given(["describe m.model", "add d1 m", "water d1 low", "need 7 m case", "plan", "open d1 cell"])
+    expect output("plan").starts_with("Job 7, case: from d1 (untested, trust 45, doubtful)")
+    expect output("impact d1 low")
+      .ends_with("Trust in d1's case is down to 20. To pick again, release job 7.")
+  })
+}
+
 test "a corrected description keeps what's known, and withdraws the promises" with scenarios {
   in_shop(() => {
     given(["add d1 phone-a", "failed d1 port", "missing d1 display", "need 7 phone-a coil", "plan"])
