@@ -155,16 +155,15 @@ fn Bench.distance(self, n: Int, mishap: Mishap) -> Int {
   (area - damaged).abs()
 }
 
-fn Bench.loss(self, top: Int, is_water: Bool, by_distance: [Int]) -> Int {
+fn Bench.loss(self, parts: [Int], is_water: Bool, by_distance: [Int]) -> Int {
   mishaps = @mishaps.filter(mishap => mishap.is_water == is_water)
-  mishaps.flat_map(mishap => @contents(top).map(n => by_distance[@distance(n, mishap)])).max()
-    else 0
+  mishaps.flat_map(mishap => parts.map(n => by_distance[@distance(n, mishap)])).max() else 0
 }
 
-// These are the figures in README.md.
-pub fn Bench.trust(self, n: Int) -> Int {
+// These are the figures in README.md, for part n when it's handed over with all of `parts`.
+pub fn Bench.trust(self, n: Int, parts: [Int]) -> Int {
   start = if @pieces[n].has_passed { 100 } else if @has_failed_assembly(n) { 60 } else { 80 }
-  start - @loss(n, true, [35, 20, 0]) - @loss(n, false, [25, 10, 0])
+  start - @loss(parts, true, [35, 20, 0]) - @loss(parts, false, [25, 10, 0])
 }
 
 fn Bench.is_blocked(self, n: Int) -> Bool {

@@ -3,7 +3,7 @@ import json { Json }
 import ./device { Damage, Device, State, still_spares }
 import ./model { Model, PartId }
 import ./route
-import ./trust
+import ./trust { Trust }
 
 // Something that the technician has found out about one part.
 pub type Finding = passed | failed | destroyed | missing
@@ -68,6 +68,16 @@ pub type Donor {
   // Nothing that's done to a donor brings back a part that has failed, is gone or is destroyed.
   claim every method { @device.remembers(old @device) }
 
+  // Only a finding can raise the trust in what a job is promised. Moving parts about can't.
+  claim every method except [record] {
+    every _, promise in old @promises {
+      if trust_in(old @device, promise) returns before
+          and trust_in(@device, promise) returns after {
+        after <= before
+      }
+    }
+  }
+
   // Only `promise` makes or alters a promise.
   claim every method except [promise] {
     every need, kept in @promises { (old @promises).get(need) == kept }
@@ -78,6 +88,8 @@ pub Donor is Json
 pub fn Donor.new(name: Str, take model: Model) -> Donor { Donor { name, device: Device(model) } }
 
 pub fn Donor.part_name(self, id: PartId) -> Str { @device.model.parts[id].name }
+
+pub fn trust_in(device: Device, removal: Removal) -> Trust { trust.of(device, removal.part) }
 
 // Returns the parts that a whole assembly would have, and this one doesn't.
 pub fn Donor.lacking(self, removal: Removal) -> List<PartId> {

@@ -1,5 +1,5 @@
 // Chooses the donor for each part that a repair is waiting for.
-import ./donor { Donor, Need, Removal }
+import ./donor { Donor, Need, Removal, trust_in }
 import ./model { Kind, PartId }
 import ./trust
 
@@ -130,7 +130,7 @@ fn make_room(edit donors: List<Donor>, request: Request, movable: [Request]) -> 
     at = donors.find_where(donor => donor.promises.has(other.need)) else panic("it was served")
     if donors[at].device.model.parts_of_kind(request.kind).is_empty() { continue }
     before = copy donors[at]
-    was_doubtful = trust.is_doubtful(trust.of(before.device, before.promises[other.need].part))
+    was_doubtful = trust.is_doubtful(trust_in(before.device, before.promises[other.need]))
     donors[at].release([other.need])
     prove if promise_once(old donors) { promise_once(donors) and not is_served(donors, other.need) }
     if best_choice(donors[at..at + 1], request.kind) is some(choice) {
@@ -173,7 +173,7 @@ fn best_choice(donors: [Donor], kind: Kind) -> Choice? {
 }
 
 fn cost_of(donor: Donor, removal: Removal) -> Cost {
-  score = trust.of(donor.device, removal.part)
+  score = trust_in(donor.device, removal)
   doomed = donor.doomed()
   Cost {
     is_doubtful: trust.is_doubtful(score),

@@ -1,7 +1,7 @@
 // Words the shop's records for the terminal.
 import unicode
 import ./device { Device }
-import ./donor { Donor, Need, Removal }
+import ./donor { Donor, Need, Removal, trust_in }
 import ./model { PartId }
 import ./planner { Request }
 import ./shop { Shop }
@@ -174,7 +174,7 @@ pub fn plan(shop: Shop) -> Text {
 fn promised(source: Donor, need: Need) -> Text {
   device = source.device
   promise = source.promises[need]
-  score = trust.of(device, promise.part)
+  score = trust_in(device, promise)
   var notes = "{condition(device, promise.part)}, trust {score}"
   if trust.is_doubtful(score) { notes.add(", doubtful") }
   lacking = source.lacking(promise)
@@ -206,11 +206,11 @@ pub fn bad_news(before: Shop, after: Shop) -> Text {
   var text = ""
   for need in after.jobs.flat_map(job => job.needs()) {
     was = before.source(need) else continue
-    part = was.promises[need].part
-    name = "{was.name}'s {was.part_name(part)}"
+    promise = was.promises[need]
+    name = "{was.name}'s {was.part_name(promise.part)}"
     if after.source(need) is some(now) {
-      score = trust.of(now.device, now.promises[need].part)
-      if score < trust.of(was.device, part) {
+      score = trust_in(now.device, now.promises[need])
+      if score < trust_in(was.device, promise) {
         text.add("Trust in {name} is down to {score}. To pick again, release job {need.job}.\n")
       }
     } else {

@@ -164,8 +164,19 @@ fn World.scrap(edit self, donor: Int) {
 fn World.damage(edit self, donor: Int, mishap: Mishap) {
   var command = "{if mishap.is_water { "water" } else { "impact" }} d{donor}"
   if mishap.area is some(area) { command.add(" a{area}") }
-  _ = output_if(@benches.has(donor), command) else return
+  printed = output_if(@benches.has(donor), command) else return
+  before = copy self
   @benches[donor].mishaps.push_unique(mishap)
+  warnings = @promises.filter(each => @trust_in(each) < before.trust_in(each)).map(each => {
+    "Trust in d{donor}'s p{each.sheet.target} is down to {@trust_in(each)}. To pick again, release job j{each.job}."
+  })
+
+  expect rows(printed, "Trust").sorted() == warnings.sorted()
+}
+
+// A promise can be trusted as far as all that the job will be handed.
+fn World.trust_in(self, promise: Promise) -> Int {
+  @benches[promise.donor].trust(promise.sheet.target, promise.sheet.takes)
 }
 
 fn World.log(edit self, finding: Str, donor: Int, part: Int) {
@@ -297,7 +308,10 @@ fn World.plan(edit self) {
     answer = sections[at].strip_prefix("Job j{job}, p{part}: ") else panic("it's out of order")
     if answer.starts_with("no donor has one to offer") { continue }
     donor = number_in(answer.words().list()[1])
-    @accept(Promise { job, part, donor, sheet: Sheet.read(answer) })
+    offer = Promise { job, part, donor, sheet: Sheet.read(answer) }
+    @accept(offer)
+    score = @trust_in(offer)
+    expect answer.contains(", trust {score}") and answer.contains(", doubtful") == (score < 50)
     served.push((donor, answer))
   }
 
@@ -364,7 +378,7 @@ fn World.row_for(self, donor: Int, n: Int) -> Text {
   }
 
   var row = "p{n} {place} {piece.condition()}"
-  if on.is_useful(n) { row.add(" {on.trust(n)}") }
+  if on.is_useful(n) { row.add(" {on.trust(n, on.contents(n))}") }
   for job in @jobs_holding(donor, [n]) { row.add(" j{job}") }
   row
 }
