@@ -16,7 +16,8 @@
 4. No suggested removal destroys a part reserved for another repair, in whatever order the
    repairs are done.
 5. The suggested steps follow the model's removal order, even where a part in it is missing.
-6. Logging water or impact damage never raises the trust in a part.
+6. Logging water or impact damage never raises the trust in a part, and taking a donor apart never
+   raises the trust in a promise.
 7. What I've logged isn't lost: a command is saved whole or not at all, even if the power fails or
    someone else runs one at the same moment.
 8. A waiting part has at most one promise, and each promise is of a part that fits a waiting job.
@@ -40,7 +41,8 @@
 - A failed or destroyed part is still in the way until it's removed. Nothing is ever put back in.
 - A missing part is no short cut. Whatever had to come out before it, even just its screws, still
   has to come out to reach what lay under it, unless that's logged as missing too.
-- A part that's lifted out of a promised assembly still goes to that assembly's job.
+- A part that's lifted out of a promised assembly still goes to that assembly's job, and its damage
+  still counts in the promise's trust. `show` scores each part as it lies.
 - A step that sets promised parts aside names each job that they're to be kept for.
 - `pull` and `open` log the steps that `steps` would suggest. If more was lost, log it with `broke`.
   Neither may destroy a promised part, and `pull` may not take one.

@@ -89,7 +89,10 @@ pub fn Donor.new(name: Str, take model: Model) -> Donor { Donor { name, device: 
 
 pub fn Donor.part_name(self, id: PartId) -> Str { @device.model.parts[id].name }
 
-pub fn trust_in(device: Device, removal: Removal) -> Trust { trust.of(device, removal.part) }
+// A part that has been lifted out of a promised assembly counts, since the job still gets it.
+pub fn trust_in(device: Device, removal: Removal) -> Trust {
+  trust.with_contents(device, removal.part, removal.takes)
+}
 
 // Returns the parts that a whole assembly would have, and this one doesn't.
 pub fn Donor.lacking(self, removal: Removal) -> List<PartId> {

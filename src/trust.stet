@@ -20,14 +20,18 @@ pub fn is_doubtful(trust: Trust) -> Bool { trust < 50 }
 
 pub fn of(device: Device, id: PartId) -> Trust {
   // This ties the score that a user sees to `damage_never_helps`.
-  claim result == given(device, device.damage, id)
+  claim result == given(device, device.damage, id, device.contents(id))
 
-  given(device, device.damage, id)
+  given(device, device.damage, id, device.contents(id))
 }
 
-// An assembly is exposed to whatever reached a part that's still inside it.
-fn given(device: Device, damage: [Damage], id: PartId) -> Trust {
-  contents = device.contents(id)
+// Returns the trust in a part that's handed over with `contents`, wherever those are now.
+pub fn with_contents(device: Device, id: PartId, contents: [PartId]) -> Trust {
+  given(device, device.damage, id, contents)
+}
+
+// An assembly is exposed to whatever reached any of its contents.
+fn given(device: Device, damage: [Damage], id: PartId, contents: [PartId]) -> Trust {
   water = loss(device.model, damage, :water, contents)
   impact = loss(device.model, damage, :impact, contents)
   before_damage(device, id) - water - impact
@@ -67,7 +71,8 @@ fn is_near(model: Model, id: PartId, damage: Damage) -> Bool {
 // Logging damage never raises the trust in any part.
 pub proof fn damage_never_helps(device: Device, id: PartId, more: [Damage]) {
   require every known in device.damage { more.has(known) }
-  claim if of(device, id) returns before and given(device, more, id) returns after {
+  claim if of(device, id) returns before
+      and given(device, more, id, device.contents(id)) returns after {
     after <= before
   }
 }
