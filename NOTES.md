@@ -8,6 +8,19 @@
   refused. A slip of the keyboard can be undone straight away.
 - **Is an assembly still offered once a part has been taken from it?** Here it is, and the plan says
   what it lacks. It isn't offered while a failed or destroyed part is inside it.
+- **Does destroying an assembly destroy what's inside it?** Here it doesn't, unless `destroys` names
+  those parts too. So a step may destroy a display whose earpiece is promised to a job.
+- **Should a job that needs an assembly and a part inside it get both from one donor?** Here it
+  needs two, though the assembly comes with that part. With one donor, the second goes without.
+- **Should `steps` and `pull` warn of a failed part?** Here they don't, since the technician chose
+  it. "Take display, with earpiece" doesn't say that the earpiece failed.
+- **Should a plan look ahead?** Here each part is chosen in turn, so a plan can crack two glasses
+  where a later choice for the first part would have cracked one.
+- **Should a promise be planned again when things change?** Here it keeps its steps, for the sake of
+  printed sheets. So it may destroy a good part to save one that has since failed, until released.
+- **Where is a part that a correction puts inside an assembly that's gone?** Here it's set aside and
+  still offered, though it may have left with the assembly. If so, log it as missing.
+- **Can a part be renamed?** Here a misspelled part stays until its donors are scrapped.
 
 ## Rules that must always hold
 1. A physical part is promised to only one job, even when it's inside an assembly.
