@@ -330,8 +330,8 @@ test "a part that's set aside is kept for just the jobs whose parts it holds" wi
 
 test "nothing is destroyed to get at a part that's already out" with scenarios {
   in_shop(() => {
-    parts = "part port;destroys flex mic;part flex;destroys clip;part mic;inside flex;part clip;after flex"
-    write_file("m.model", "model m;{parts}".replace(";", "\n"))
+    flex = "part flex;destroys clip;part mic;inside flex;part clip;after flex"
+    write_file("m.model", "model m;part port;destroys flex mic;{flex}".replace(";", "\n"))
     given(["describe m.model", "add d1 m", "need 7 m port"])
     expect output("plan").contains("1. Remove flex. This destroys clip.")
 

@@ -168,7 +168,8 @@ fn World.damage(edit self, donor: Int, mishap: Mishap) {
   before = copy self
   @benches[donor].mishaps.push_unique(mishap)
   warnings = @promises.filter(each => @trust_in(each) < before.trust_in(each)).map(each => {
-    "Trust in d{donor}'s p{each.sheet.target} is down to {@trust_in(each)}. To pick again, release job j{each.job}."
+    "Trust in d{donor}'s p{each.sheet.target} is down to {@trust_in(each)}."
+      + " To pick again, release job j{each.job}."
   })
 
   expect rows(printed, "Trust").sorted() == warnings.sorted()
