@@ -209,6 +209,35 @@ test "a part that can't come out whole can still be pulled" with scenarios {
   })
 }
 
+test "a bad part can be pulled, but not without a warning" with scenarios {
+  in_shop(() => {
+    given(["add d1 phone-a", "failed d1 battery earpiece", "broke d1 battery display"])
+    expect output("steps d1 display") == """
+        1. Remove screws.
+        2. Remove display. This destroys seal.
+        3. Take display, with earpiece.
+      Warning: display is destroyed.
+      Warning: earpiece failed a test.
+      """
+    expect output("pull d1 battery") == """
+      Logged in d1:
+        1. Remove screws.
+        2. Remove display. This destroys seal.
+        3. Remove battery.
+        4. Take battery.
+      Warning: battery failed a test.
+      """
+  })
+}
+
+test "a consumable brings a warning if it has failed, and not if it's only torn" with scenarios {
+  in_shop(() => {
+    given(["add d1 phone-a", "broke d1 seal", "failed d1 screws"])
+    expect output("pull d1 seal").ends_with("Take seal.")
+    expect output("pull d1 screws").ends_with("Take screws.\nWarning: screws failed a test.")
+  })
+}
+
 test "a plan names a donor and the steps for each repair, or says why it can't" with scenarios {
   in_shop(() => {
     expect output("plan") == "No repairs are waiting."
