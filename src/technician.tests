@@ -128,7 +128,15 @@ fn World.follow(edit self, donor: Int, printed: Str) {
   }
 
   expect instructions(printed) == told
+  expect rows(printed, "Warning") == warnings(@benches[donor], sheet.takes)
   @benches[donor] = on
+}
+
+// Whatever the command, the technician has to hear of each bad part that's handed over.
+fn warnings(on: Bench, taken: [Int]) -> List<Text> {
+  on.listing.filter(n => taken.has(n) and not on.is_sound(n)).map(n => {
+    "Warning: p{n} {if on.pieces[n].has_failed { "failed a test" } else { "is destroyed" }}."
+  })
 }
 
 fn carry_off(edit on: Bench, sheet: Sheet) {
@@ -167,12 +175,12 @@ fn World.damage(edit self, donor: Int, mishap: Mishap) {
   printed = output_if(@benches.has(donor), command) else return
   before = copy self
   @benches[donor].mishaps.push_unique(mishap)
-  warnings = @promises.filter(each => @trust_in(each) < before.trust_in(each)).map(each => {
+  news = @promises.filter(each => @trust_in(each) < before.trust_in(each)).map(each => {
     "Trust in d{donor}'s p{each.sheet.target} is down to {@trust_in(each)}."
       + " To pick again, release job j{each.job}."
   })
 
-  expect rows(printed, "Trust").sorted() == warnings.sorted()
+  expect rows(printed, "Trust").sorted() == news.sorted()
 }
 
 // A promise can be trusted as far as all that the job will be handed.
