@@ -12,8 +12,6 @@
   those parts too. So a step may destroy a display whose earpiece is promised to a job.
 - **Should a job that needs an assembly and a part inside it get both from one donor?** Here it
   needs two, though the assembly comes with that part. With one donor, the second goes without.
-- **Should `steps` and `pull` warn of a failed part?** Here they don't, since the technician chose
-  it. "Take display, with earpiece" doesn't say that the earpiece failed.
 - **Should a plan look ahead?** Here each part is chosen in turn, so a plan can crack two glasses
   where a later choice for the first part would have cracked one.
 - **Should a promise be planned again when things change?** Here it keeps its steps, for the sake of
@@ -35,6 +33,7 @@
    someone else runs one at the same moment.
 8. A waiting part has at most one promise, and each promise is of a part that fits a waiting job.
 9. A removal changes no part outside it, and correcting a model loses nothing that was logged.
+10. `steps` and `pull` never hand over a failed part without saying so.
 
 ## Other rules that a user would notice
 - Only `plan` makes promises. A promise keeps its part and its steps until the job is done, released
@@ -59,6 +58,8 @@
 - A step that sets promised parts aside names each job that they're to be kept for.
 - `pull` and `open` log the steps that `steps` would suggest. If more was lost, log it with `broke`.
   Neither may destroy a promised part, and `pull` may not take one.
+- After their steps, `steps` and `pull` warn of each part taken that has failed or, consumables
+  apart, was already destroyed, in the model's order. A part that's both is said to have failed.
 - `steps`, `pull` and `open` only destroy the part that was asked for, or something in it, if it
   couldn't come out whole anyway. If just a promise prevents that, they refuse.
 - Correcting a model withdraws the promises from its donors and to its jobs. It can't drop a part or

@@ -104,17 +104,18 @@ pub fn Donor.lacking(self, removal: Removal) -> List<PartId> {
   })
 }
 
+// Says what's wrong with a part that's here, but isn't sound.
+pub fn Donor.fault(self, id: PartId) -> Text {
+  if @device.states[id].verdict == :failed { "failed a test" } else { "is destroyed" }
+}
+
 pub fn Donor.explain(self, part: PartId, obstacle: Obstacle) -> Text {
   reason = match obstacle {
     :gone => "is gone"
-    :unsound(bad) => {
-      problem = if @device.states[bad].verdict == :failed {
-        "failed a test"
-      } else {
-        "is destroyed"
-      }
-
-      if bad == part { problem } else { "has {@part_name(bad)} inside, which {problem}" }
+    :unsound(bad) => if bad == part {
+      @fault(bad)
+    } else {
+      "has {@part_name(bad)} inside, which {@fault(bad)}"
     }
     :promised(need) => if @promises[need].takes.has(part) {
       "is promised to job {need.job}"

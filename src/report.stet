@@ -119,6 +119,13 @@ fn taking(device: Device, removal: Removal) -> Text {
   line + "."
 }
 
+fn warnings(donor: Donor, taken: [PartId]) -> Text {
+  taken
+    .filter(id => not donor.device.is_sound(id))
+    .map(id => "Warning: {donor.part_name(id)} {donor.fault(id)}.\n")
+    .join("")
+}
+
 fn numbered(lines: [Text]) -> Text {
   var text = ""
   for index, line in lines { text.add("  {index + 1}. {line}\n") }
@@ -137,6 +144,7 @@ pub fn steps(donor: Donor, removal: Removal) -> Text {
   }
 
   numbered(removing(donor, removal.steps, removal.takes) + [taking(donor.device, removal)])
+    + warnings(donor, removal.takes)
 }
 
 pub fn steps_to_set_aside(donor: Donor, removal: Removal) -> Text {
