@@ -423,9 +423,63 @@ test "a corrected description keeps what's known, and withdraws the promises" wi
     expect output("describe a.model")
       .ends_with("Job 7 no longer has d1's coil. To pick again, run plan.")
     shown = output("show d1")
-    expect shown.contains("port        fitted     failed") and shown.contains("display     gone")
+    expect shown.contains("port        fitted  failed") and shown.contains("display     gone")
     expect shown.contains("frame       fitted") and shown.contains("mesh        gone")
-    expect shown.contains("camera      set aside")
+    expect shown.contains("camera      gone")
+  })
+}
+
+// The lap's lid is pulled from x before the model says what's in it.
+fn in_shop_with_lid_pulled(scene: fn()) {
+  in_shop(() => {
+    flat = "model lap;part lid;part cam;part light;inside cam;part mic;part fan"
+    nested = flat.replace("part cam", "part cam;inside lid").replace("mic", "mic;inside lid")
+    write_file("flat.model", flat.replace(";", "\n"))
+    write_file("nested.model", nested.replace(";", "\n"))
+    given(["describe flat.model", "add x lap", "pull x lid", "open x mic"])
+    scene()
+  })
+}
+
+test "a part that turns out to have left with its assembly is gone, unless it was set aside"
+    with scenarios {
+  in_shop_with_lid_pulled(() => {
+    given(["add y lap"])
+    expect output("describe nested.model") == """
+      Described lap, with 5 parts.
+      Now gone from x: cam, light.
+      """
+    expect output("show x") == """
+      x is a lap. Damage: none.
+      PART   PLACE      CONDITION  TRUST  JOB
+      lid    gone
+      cam    gone
+      light  gone
+      mic    set aside  untested   80
+      fan    fitted     untested   80
+      """
+    given(["scrap y", "need 7 lap cam"])
+    expect output("plan") == "Job 7, cam: no donor has one to offer"
+  })
+}
+
+test "a correction lists the lost parts by donor, before the lost promises" with scenarios {
+  in_shop_with_lid_pulled(() => {
+    given(["add a lap", "missing a lid light", "need 7 lap cam", "plan"])
+    expect output("describe nested.model") == """
+      Described lap, with 5 parts.
+      Now gone from x: cam, light.
+      Now gone from a: cam, mic.
+      Job 7 no longer has x's cam. To pick again, run plan.
+      """
+  })
+}
+
+test "a part that's really still there is kept by undo, open and correcting again" with scenarios {
+  in_shop_with_lid_pulled(() => {
+    given(["describe nested.model", "undo", "open x cam"])
+    expect output("describe nested.model") == "Described lap, with 5 parts."
+    expect output("steps x cam") == "  1. Take cam (already set aside), with light."
   })
 }
 
