@@ -83,11 +83,10 @@ pub fn Bench.scrambled(edit rng: Rng, size: Int) -> Bench {
 pub fn Bench.rebuilt(self, design: Bench) -> Bench {
   var now = Bench { ..design, mishaps: @mishaps }
   for n in design.listing {
-    has_lost_assembly = now.pieces[n].assembly is some(outer) and now.pieces[outer].is_gone
-    was = @pieces.get(n) else Piece { ..design.pieces[n], is_gone: has_lost_assembly }
+    was = @pieces.get(n) else design.pieces[n]
     now.pieces[n] = Piece {
       ..design.pieces[n],
-      is_attached: was.is_attached and not has_lost_assembly,
+      is_attached: was.is_attached,
       is_gone: was.is_gone,
       left_gap: was.left_gap,
       is_broken: was.is_broken,
@@ -95,6 +94,9 @@ pub fn Bench.rebuilt(self, design: Bench) -> Bench {
       has_passed: was.has_passed,
     }
   }
+
+  // What's gone took all that hung from it.
+  for n in now.all().filter(each => now.pieces[each].is_gone) { now.carry_off(n) }
 
   now
 }

@@ -166,6 +166,16 @@ pub fn Device.revised(self, take model: Model) -> Device {
   claim result.model == old model and result.corrects(self)
   claim result.recalls(self)
 
+  // The technician is never sent for a part that left. What's said to be here is fitted to
+  // something that's here, or was really set aside.
+  claim every id, part in result.model.parts {
+    match result.states[id].place {
+      :fitted => not (part.assemblies.last() is some(outer) and not result.is_here(outer))
+      :loose => @state_named(part.name)?.place == :loose
+      :gone => true
+    }
+  }
+
   var states = List<State>()
   for at, part in model.parts {
     invariant every id in 0..at { @carries_over(model.parts[id], states[id], states) }

@@ -97,8 +97,8 @@ pub spec fn Device.corrects(self, before: Device) -> Bool {
     and every id, part in @model.parts { before.carries_over(part, @states[id], @states) }
 }
 
-// `state` is right for this part of a corrected model, whose parts now have `states`. Nothing is
-// left fitted to an assembly that's gone: a known part is set aside, and a new one went with it.
+// `state` is right for this part of a corrected model, whose parts now have `states`. Whatever was
+// fitted to an assembly that's gone went with it, and that includes a part that's new to the model.
 spec fn Device.carries_over(self, part: Part, state: State, states: [State]) -> Bool {
   assembly = part.assemblies.last()
   if assembly is some(outer) and outer >= states.size { return false }
@@ -106,7 +106,7 @@ spec fn Device.carries_over(self, part: Part, state: State, states: [State]) -> 
   known = @model.parts.find_where(each => each.name == part.name)
     else return state == State { place: if is_orphan { :gone } else { :fitted } }
   was = @states[known]
-  state == if is_orphan and was.place == :fitted { State { ..was, place: :loose } } else { was }
+  state == if is_orphan and was.place == :fitted { State { ..was, place: :gone } } else { was }
 }
 
 // This is `remembers` by the parts' names, so that it can hold across a correction.

@@ -533,6 +533,11 @@ test "a technician who does what's printed finds just what the records say" (see
   scenarios.run(main, autostart: false, () => technician.work_a_day(seed, 100))
 }
 
+test "the same goes after corrections to donors that have been stripped" (seed: u32)
+    with scenarios {
+  scenarios.run(main, autostart: false, () => technician.work_a_day(seed, 15, :corrections))
+}
+
 // Job 7 has been promised the only battery, and job 8 is waiting for the display.
 fn in_busy_shop(scene: fn()) {
   in_shop(() => {

@@ -152,9 +152,17 @@ fn World.correct(edit self, model: Int, design: Bench) {
   waited_for = @jobs.filter(job => job.number % model_count == model).flat_map(job => job.parts)
   mentioned = donors.flat_map(donor => @benches[donor].all()) + waited_for
   write_file("new.model", design.description("m{model}"))
-  _ = output_if(mentioned.all(n => n < design.pieces.size), "describe new.model") else return
+  printed = output_if(mentioned.all(n => n < design.pieces.size), "describe new.model") else return
   @designs[model] = design
-  for donor in donors { @benches[donor] = @benches[donor].rebuilt(design) }
+  var losses = List<Text>()
+  for donor in donors {
+    now = @benches[donor].rebuilt(design)
+    lost = design.listing.filter(n => @has_part(donor, n) and now.pieces[n].is_gone)
+    if not lost.is_empty() { losses.push("Now gone from d{donor}: {names("p", lost)}.") }
+    @benches[donor] = now
+  }
+
+  expect rows(printed, "Now gone") == losses
   @promises.retain(promise => not donors.has(promise.donor) and promise.job % model_count != model)
 }
 
@@ -165,7 +173,7 @@ fn World.add(edit self, donor: Int) {
 
 fn World.scrap(edit self, donor: Int) {
   _ = output_if(@benches.has(donor), "scrap d{donor}") else return
-  _ = @benches.swap_remove(donor)
+  @benches.retain((each, _) => each != donor)  // This keeps them oldest first.
   @promises.retain(promise => promise.donor != donor)
 }
 
@@ -432,7 +440,18 @@ fn World.act(edit self, edit rng: Rng) {
   }
 }
 
-pub fn work_a_day(seed: u32, commands: Int) {
+// Takes a few parts out of a donor, and then finds that its model was described wrongly.
+fn World.strip_and_correct(edit self, edit rng: Rng) {
+  donor = rng.below(donor_count)
+  @pull(donor, rng.below(max_parts))
+  @open(donor, rng.below(max_parts))
+  @correct(donor % model_count, Bench.scrambled(edit rng, max_parts))
+}
+
+// An ordinary day has a little of everything. The others begin with what it seldom meets.
+pub type Day = ordinary | corrections
+
+pub fn work_a_day(seed: u32, commands: Int, day: Day = :ordinary) {
   var rng = random.new(seed), world = World { designs: [] }
   for model in 0..model_count {
     world.designs.push(random_design(edit rng))
@@ -441,6 +460,10 @@ pub fn work_a_day(seed: u32, commands: Int) {
   }
 
   for donor in 0..donor_count { world.add(donor) }
+  match day {
+    :ordinary => {}
+    :corrections => for _ in 0..6 { world.strip_and_correct(edit rng) }
+  }
 
   // The world before each of the day's last five changes. What's undone never happened.
   var past = List<World>()
