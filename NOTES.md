@@ -16,8 +16,6 @@
   where a later choice for the first part would have cracked one.
 - **Should a promise be planned again when things change?** Here it keeps its steps, for the sake of
   printed sheets. So it may destroy a good part to save one that has since failed, until released.
-- **Where is a part that a correction puts inside an assembly that's gone?** Here it's set aside and
-  still offered, though it may have left with the assembly. If so, log it as missing.
 - **Can a part be renamed?** Here a misspelled part stays until its donors are scrapped.
 
 ## Rules that must always hold
@@ -34,6 +32,8 @@
 8. A waiting part has at most one promise, and each promise is of a part that fits a waiting job.
 9. A removal changes no part outside it, and correcting a model loses nothing that was logged.
 10. `steps` and `pull` never hand over a failed part without saying so.
+11. A part that's still inside an assembly that's gone is never offered, even if only a correction
+    says that it was in there.
 
 ## Other rules that a user would notice
 - Only `plan` makes promises. A promise keeps its part and its steps until the job is done, released
@@ -64,4 +64,6 @@
   couldn't come out whole anyway. If just a promise prevents that, they refuse.
 - Correcting a model withdraws the promises from its donors and to its jobs. It can't drop a part or
   an area that the records mention. A new part counts as present, unless its assembly is gone.
+- Straight after "Described", `describe` lists the parts that each donor has lost, oldest donor
+  first, in the model's order. A part that's new to the model isn't listed, since no donor had it.
 - Records that were edited by hand to break a rule about promises are refused, and left as they are.

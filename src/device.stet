@@ -183,10 +183,7 @@ pub fn Device.revised(self, take model: Model) -> Device {
     // An assembly is described above its parts, so its state is settled by now.
     has_lost_assembly = part.assemblies.last() is some(outer) and states[outer].place == :gone
     states.push(match @state_named(part.name) {
-      some(state) if state.place == :fitted and has_lost_assembly => State {
-        ..state,
-        place: :loose,
-      }
+      some(state) if state.place == :fitted and has_lost_assembly => State { ..state, place: :gone }
       some(state) => state
       none => State { place: if has_lost_assembly { :gone } else { :fitted } }
     })

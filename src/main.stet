@@ -68,8 +68,10 @@ fn describe(records: Path, file: cli.File) -> Text {
   }
 
   change(records, (edit shop) => {
+    before = copy shop
     shop.describe(model)
     "Described {model.name}, with {model.parts.size.with_noun("part", "parts")}.\n"
+      + report.now_gone(before, shop)
   })
 }
 

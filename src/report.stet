@@ -209,6 +209,25 @@ pub fn fulfilling(shop: Shop, need: Need) -> Text {
   "Logged in {source.name}:\n" + steps(source, source.outstanding(source.promises[need]))
 }
 
+// Lists the parts that each donor had on record, and has lost by a correction to its model.
+pub fn now_gone(before: Shop, after: Shop) -> Text {
+  var text = ""
+  for at, donor in after.donors {
+    was = before.donors[at].device
+    lost = donor.device.ids().filter(id => {
+      not donor.device.is_here(id)
+        and was.model.find_part(donor.part_name(id)) is some(known)
+        and was.is_here(known)
+    })
+
+    if not lost.is_empty() {
+      text.add("Now gone from {donor.name}: {donor.device.model.names_of(lost)}.\n")
+    }
+  }
+
+  text
+}
+
 // Tells the technician what a command has done to the promises that waiting jobs had.
 pub fn bad_news(before: Shop, after: Shop) -> Text {
   var text = ""
