@@ -131,6 +131,12 @@ fn Bench.hangs_from(self, n: Int, top: Int) -> Bool {
     or (@pieces[n].is_attached and @pieces[n].assembly is some(outer) and @hangs_from(outer, top))
 }
 
+// Returns the assemblies that this part is built into, innermost first.
+pub fn Bench.assemblies(self, n: Int) -> List<Int> {
+  outer = @pieces[n].assembly else return []
+  [outer] + @assemblies(outer)
+}
+
 pub fn Bench.contents(self, top: Int) -> List<Int> { @all().filter(n => @hangs_from(n, top)) }
 
 pub fn Bench.is_useful(self, n: Int) -> Bool {

@@ -648,6 +648,11 @@ test "the same goes after corrections to donors that have been stripped" (seed: 
   scenarios.run(main, autostart: false, () => technician.work_a_day(seed, 15, :corrections))
 }
 
+test "the same goes for jobs that wait for assemblies, and for what's in them" (seed: u32)
+    with scenarios {
+  scenarios.run(main, autostart: false, () => technician.work_a_day(seed, 30, :assemblies))
+}
+
 // Job 7 has been promised the only battery, and job 8 is waiting for the display.
 fn in_busy_shop(scene: fn()) {
   in_shop(() => {

@@ -18,6 +18,9 @@ data Promise { job: Int, part: Int, donor: Int, sheet: Sheet }
 
 data Job { number: Int, parts: List<Int> }
 
+// A job's `part` is served by `piece`, which is in the assembly of one of its promises.
+data Included { part: Int, piece: Int, promise: Promise }
+
 // Donor n is named dn and lies on bench n. It's of model m0 or m1 by turns, and so is job jn.
 data World {
   designs: List<Bench>,
@@ -262,6 +265,57 @@ fn World.waiting_parts(self, job: Int) -> List<Int> {
   @jobs.filter(each => each.number == job).flat_map(each => each.parts)
 }
 
+fn World.promise_for(self, job: Int, part: Int) -> Promise? {
+  @promises.first_where(each => each.job == job and each.part == part)
+}
+
+// Goes through a job's parts as they were asked for, but holds each back until its assemblies have
+// had their turn.
+fn World.in_turn(self, job: Int) -> List<Int> {
+  design = @designs[job % model_count]
+  asked = @waiting_parts(job)
+  var order = List<Int>(), held = List<Int>()
+  for part in asked {
+    held.push(part)
+    loop {
+      ready = held.filter(n => design.assemblies(n).all(a => order.has(a) or not asked.has(a)))
+      if ready.is_empty() { break }
+      order.extend(ready)
+      held.retain(n => not ready.has(n))
+    }
+  }
+
+  order
+}
+
+// Returns the pieces in a job's promised assemblies that could serve this part, and aren't `used`.
+fn World.spares_for(self, job: Int, part: Int, used: [Included]) -> List<Included> {
+  promises = @designs[job % model_count].assemblies(part).filter_map(n => @promise_for(job, n))
+  promises.flat_map(promise => {
+    on = @benches[promise.donor]
+    promise.sheet.takes
+      .filter(
+        n => n != promise.sheet.target and not used.any(u => u.promise == promise and u.piece == n)
+      )
+      .filter(n => on.is_useful(n) and @fits(job, part, promise.donor, n))
+      .map(piece => Included { part, piece, promise })
+  })
+}
+
+fn World.included(self, job: Int) -> List<Included> {
+  var used = List<Included>()
+  for part in @in_turn(job).filter(n => @promise_for(job, n) is none) {
+    if @spares_for(job, part, used).first() is some(spare) { used.push(spare) }
+  }
+
+  used
+}
+
+// Returns the promise of the assembly that this part comes with.
+fn World.carrier(self, job: Int, part: Int) -> Promise? {
+  @included(job).first_where(each => each.part == part)?.promise
+}
+
 fn World.withdraw(edit self, job: Int, parts: [Int]) {
   @promises.retain(promise => promise.job != job or not parts.has(promise.part))
 }
@@ -284,7 +338,13 @@ fn World.wind_up(edit self, verb: Str, job: Int, part: Int) {
     command.add(" p{part}")
   }
 
-  promised = parts.flat_map(n => @promises.filter(each => each.job == job and each.part == n))
+  if verb != "cancel" and parts == [part] and @carrier(job, part) is some(assembly) {
+    result = run_command(command)
+    expect result.exit_code == 1 and result.stderr.contains("comes with p{assembly.part}")
+    return
+  }
+
+  promised = parts.filter_map(n => @promise_for(job, n))
   is_valid = if verb == "done" { not promised.is_empty() } else { not parts.is_empty() }
   printed = output_if(is_valid, command) else return
   match verb {
@@ -301,8 +361,9 @@ fn World.finish(edit self, promised: [Promise], printed: Str) {
     section = sections[at + 1]
     expect section.starts_with("d{promise.donor}:")
     @check_unchanged(promise, Sheet.read(section))
+    inner = @included(promise.job).filter(each => each.promise == promise)
     @follow(promise.donor, section)
-    @stop_waiting(promise.job, [promise.part])
+    @stop_waiting(promise.job, [promise.part] + inner.map(each => each.part))
   }
 }
 
@@ -320,16 +381,33 @@ fn World.plan(edit self) {
   needs = @jobs.flat_map(job => job.parts.map(part => (job.number, part)))
   sections = printed.split_text("\n\n").list()
   expect sections.size == needs.size
+  earlier = copy @promises
   var served = List<(Int, Text)>()
   for at, (job, part) in needs {
     answer = sections[at].strip_prefix("Job j{job}, p{part}: ") else panic("it's out of order")
-    if answer.starts_with("no donor has one to offer") { continue }
+    if answer.starts_with("no donor has one to offer") or answer.starts_with("comes with") {
+      continue
+    }
+
     donor = number_in(answer.words().list()[1])
     offer = Promise { job, part, donor, sheet: Sheet.read(answer) }
     @accept(offer)
     score = @trust_in(offer)
     expect answer.contains(", trust {score}") and answer.contains(", doubtful") == (score < 50)
     served.push((donor, answer))
+  }
+
+  for at, (job, part) in needs {
+    if @carrier(job, part) is some(assembly) {
+      expect sections[at].trim() == "Job j{job}, p{part}: comes with p{assembly.part}"
+    } else {
+      expect not sections[at].contains("comes with")
+    }
+  }
+
+  // No part is taken for a job that's getting one anyway.
+  for promise in @promises.filter(each => not earlier.has(each)) {
+    expect @spares_for(promise.job, promise.part, @included(promise.job)).is_empty()
   }
 
   // Any of these repairs could be done first.
@@ -340,22 +418,22 @@ fn World.plan(edit self) {
 }
 
 fn World.accept(edit self, offer: Promise) {
-  if @promises.first_where(each => each.job == offer.job and each.part == offer.part)
-      is some(made) {
+  if @promise_for(offer.job, offer.part) is some(made) {
     expect offer.donor == made.donor
     return @check_unchanged(made, offer.sheet)
   }
 
   on = @benches[offer.donor]
-  expect on.is_useful(offer.sheet.target) and @fits(offer)
+  expect on.is_useful(offer.sheet.target)
+    and @fits(offer.job, offer.part, offer.donor, offer.sheet.target)
   expect offer.sheet.takes == on.contents(offer.sheet.target).sorted()
   @promises.push(offer)
 }
 
-fn World.fits(self, offer: Promise) -> Bool {
-  wanted = @designs[offer.job % model_count].pieces[offer.part]
-  offered = @benches[offer.donor].pieces[offer.sheet.target]
-  (offer.job % model_count == offer.donor % model_count and offer.part == offer.sheet.target)
+fn World.fits(self, job: Int, part: Int, donor: Int, piece: Int) -> Bool {
+  wanted = @designs[job % model_count].pieces[part]
+  offered = @benches[donor].pieces[piece]
+  (job % model_count == donor % model_count and part == piece)
     or (wanted.has_group and offered.has_group and wanted.group == offered.group)
 }
 
@@ -402,7 +480,7 @@ fn World.row_for(self, donor: Int, n: Int) -> Text {
 
 fn World.check_jobs(self) {
   expected = @jobs.flat_map(job => job.parts.map(part => {
-    promise = @promises.first_where(each => each.job == job.number and each.part == part)
+    promise = @promise_for(job.number, part) else @carrier(job.number, part)
     source = promise.map(each => "d{each.donor}") else "-"
     "j{job.number} m{job.number % model_count} p{part} {source}"
   }))
@@ -448,8 +526,17 @@ fn World.strip_and_correct(edit self, edit rng: Rng) {
   @correct(donor % model_count, Bench.scrambled(edit rng, max_parts))
 }
 
+// Asks for a part that has others inside it, if the model has one, and for most of those.
+fn World.need_assembly(edit self, edit rng: Rng, job: Int) {
+  design = copy @designs[job % model_count]
+  assemblies = design.pieces.filter_map(piece => piece.assembly)
+  var parts = design.contents(rng.choice(assemblies) else return)
+  rng.shuffle(edit parts)
+  for part in parts.filter(_ => rng.below(5) > 0) { @need(job, part) }
+}
+
 // An ordinary day has a little of everything. The others begin with what it seldom meets.
-pub type Day = ordinary | corrections
+pub type Day = ordinary | corrections | assemblies
 
 pub fn work_a_day(seed: u32, commands: Int, day: Day = :ordinary) {
   var rng = random.new(seed), world = World { designs: [] }
@@ -463,6 +550,11 @@ pub fn work_a_day(seed: u32, commands: Int, day: Day = :ordinary) {
   match day {
     :ordinary => {}
     :corrections => for _ in 0..6 { world.strip_and_correct(edit rng) }
+    :assemblies => {
+      for donor in 0..donor_count { world.log("missing", donor, rng.below(max_parts)) }
+      for job in 0..job_count { world.need_assembly(edit rng, job) }
+      world.plan()
+    }
   }
 
   // The world before each of the day's last five changes. What's undone never happened.
