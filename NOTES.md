@@ -10,8 +10,6 @@
   what it lacks. It isn't offered while a failed or destroyed part is inside it.
 - **Does destroying an assembly destroy what's inside it?** Here it doesn't, unless `destroys` names
   those parts too. So a step may destroy a display whose earpiece is promised to a job.
-- **Should a job that needs an assembly and a part inside it get both from one donor?** Here it
-  needs two, though the assembly comes with that part. With one donor, the second goes without.
 - **Should a plan look ahead?** Here each part is chosen in turn, so a plan can crack two glasses
   where a later choice for the first part would have cracked one.
 - **Should a promise be planned again when things change?** Here it keeps its steps, for the sake of
@@ -34,6 +32,8 @@
 10. `steps` and `pull` never hand over a failed part without saying so.
 11. A part that's still inside an assembly that's gone is never offered, even if only a correction
     says that it was in there.
+12. A job is only done with a part once it has been handed a sound one that fits, and no physical
+    part serves two needs.
 
 ## Other rules that a user would notice
 - Only `plan` makes promises. A promise keeps its part and its steps until the job is done, released
@@ -43,9 +43,16 @@
   What they would destroy still isn't offered, in case someone follows the old sheet.
 - To serve a later job, a plan may move one promise that it has just made, but never from a trusted
   part to a doubtful one. It doesn't try moving several at once, so it can miss a way to serve all.
+- An assembly is only moved if the parts that came with it are still served, by the new assembly or
+  alone. A part that this plan promised alone is freed again if its assembly comes to bring one.
 - The search for the least harmful route gives up after about 1,000 attempts, and uses the best so
   far. That route is still safe.
 - A job is for one model, and waits for each of its parts once. It closes when it has them all.
+- An inner part keeps its turn in a plan, or if it was asked for before its assembly, goes straight
+  after that. If an assembly brings too few parts, they go to the needs whose turn comes first.
+- An inner part comes with a promised assembly as soon as it has no promise of its own, without
+  another plan. If two of the job's assemblies could bring it, the inner of them does.
+- When an assembly's promise is lost, the warning names just the assembly.
 - A part with no `fits` only suits the same place in the same model.
 - A part with no area counts as near any damage. Only the closest damage of each cause counts, and
   an assembly is as exposed as the worst part inside it.

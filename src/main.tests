@@ -445,7 +445,7 @@ test "a part comes with its assembly from any depth, and serves one need" with s
         1. Remove lid.
         2. Take lid, with cam, lens, right.
       """
-    expect refused("done 7 cam lens") == "job 7's lens comes with lid, so name that too"
+    expect refused("done 7 cam lens") == "job 7's cam comes with lid, so name that too"
     expect output("done 7").ends_with("Job 7 is waiting for right.")
   })
 }

@@ -1,9 +1,16 @@
 // Chooses the donor for each part that a repair is waiting for.
+part inner_parts
+
 import ./donor { Donor, Need, Removal, trust_in }
 import ./model { Kind, PartId }
 import ./trust
 
-pub data Request { need: Need, kind: Kind }
+pub data Request {
+  need: Need,
+  kind: Kind,
+  // The same job's needs for assemblies that its model puts this part inside, outermost first.
+  assemblies: List<Need> = [],
+}
 
 // `donor` is a position in the list of donors.
 data Choice { donor: Size, removal: Removal, cost: Cost }
@@ -51,7 +58,9 @@ pub spec fn keep_promises(now: [Donor], before: [Donor], movable: [Request]) -> 
   }
 }
 
-fn is_served(donors: [Donor], need: Need) -> Bool { donors.any(donor => donor.promises.has(need)) }
+fn is_promised(donors: [Donor], need: Need) -> Bool {
+  donors.any(donor => donor.promises.has(need))
+}
 
 // Promises a part for each request that it can, earliest first. Promises from earlier plans stand.
 pub fn plan(edit donors: List<Donor>, requests: [Request]) {
@@ -59,42 +68,53 @@ pub fn plan(edit donors: List<Donor>, requests: [Request]) {
   claim only_answer(donors, old donors, requests)
   claim keep_promises(donors, old donors, [])
 
-  var waiting = requests.filter(request => not is_served(donors, request.need))
+  waiting = in_turn(requests).filter(request => not is_served(donors, request, requests))
   var served = List<Request>()
+  prove every each in waiting {
+    requests.has(each) and not is_promised(old donors, each.need)
+  }
 
   // Making room for one request can free a part for an earlier one, so go on until nothing changes.
   loop {
     invariant if promise_once(old donors) { promise_once(donors) }
     invariant only_answer(donors, old donors, requests)
     invariant keep_promises(donors, old donors, [])
-    invariant every each in waiting { requests.has(each) and not is_served(old donors, each.need) }
-    invariant every each in served { requests.has(each) and not is_served(old donors, each.need) }
+    invariant every each in served {
+      requests.has(each) and not is_promised(old donors, each.need)
+    }
 
-    var unserved = List<Request>(), sold_out = Set<Kind>()
+    served_before = served.size
+    var sold_out = Set<Kind>()
     for request in waiting {
       invariant if promise_once(old donors) { promise_once(donors) }
       invariant only_answer(donors, old donors, requests)
       invariant keep_promises(donors, old donors, [])
-      invariant every each in unserved {
-        requests.has(each) and not is_served(old donors, each.need)
+      invariant every each in served {
+        requests.has(each) and not is_promised(old donors, each.need)
       }
 
-      invariant every each in served { requests.has(each) and not is_served(old donors, each.need) }
-
-      if is_served(donors, request.need) { continue }  // It was asked for twice.
+      // Its assembly may have been promised since the last pass.
       spec before = donors
+      drop_if_spare(edit donors, request, requests)
+      proof earlier_promises_stand(donors, before, old donors, [request])
+      proof answers_add_up(donors, before, old donors, [], requests)
+      if is_served(donors, request, requests) {
+        served.push_unique(request)
+        continue
+      }
+
+      spec unserved = donors
       if not sold_out.has(request.kind)
-          and (serve(edit donors, request) or make_room(edit donors, request, served)) {
-        proof earlier_promises_stand(donors, before, old donors, served)
-        served.push(request)
+          and (serve(edit donors, request) or make_room(edit donors, request, served, requests)) {
+        proof earlier_promises_stand(donors, unserved, old donors, served)
+        proof answers_add_up(donors, unserved, old donors, served + [request], requests)
+        served.push_unique(request)
       } else {
         sold_out.add(request.kind)
-        unserved.push(request)
       }
     }
 
-    if unserved.size == waiting.size { return }
-    waiting = unserved
+    if served.size == served_before { return }
   }
 }
 
@@ -102,8 +122,8 @@ pub fn plan(edit donors: List<Donor>, requests: [Request]) {
 fn serve(edit donors: [Donor], request: Request, allows_doubtful: Bool = true) -> Bool {
   claim only_answer(donors, old donors, [request])
   claim keep_promises(donors, old donors, [request])
-  claim is_served(old donors, request.need) or keep_promises(donors, old donors, [])
-  claim if promise_once(old donors) and not is_served(old donors, request.need) {
+  claim is_promised(old donors, request.need) or keep_promises(donors, old donors, [])
+  claim if promise_once(old donors) and not is_promised(old donors, request.need) {
     promise_once(donors)
   }
 
@@ -117,35 +137,81 @@ fn serve(edit donors: [Donor], request: Request, allows_doubtful: Bool = true) -
 
 // Serves a request by moving one of the `movable` ones to another part. That one is never left
 // without a part, or given a doubtful one in place of a trusted one.
-fn make_room(edit donors: List<Donor>, request: Request, movable: [Request]) -> Bool {
-  proved require not is_served(donors, request.need)
+fn make_room(
+  edit donors: List<Donor>,
+  request: Request,
+  movable: [Request],
+  requests: [Request],
+) -> Bool {
+  proved require not is_promised(donors, request.need)
   claim result or identical(donors, old donors)
   claim if promise_once(old donors) { promise_once(donors) }
   claim only_answer(donors, old donors, movable + [request])
   claim keep_promises(donors, old donors, movable)
 
+  served = movable + [request]
   for other in reverse movable {
     invariant identical(donors, old donors)
 
-    at = donors.find_where(donor => donor.promises.has(other.need)) else panic("it was served")
+    at = donors.find_where(donor => donor.promises.has(other.need)) else continue
     if donors[at].device.model.parts_of_kind(request.kind).is_empty() { continue }
     before = copy donors[at]
     was_doubtful = trust.is_doubtful(trust_in(before.device, before.promises[other.need]))
     donors[at].release([other.need])
-    prove if promise_once(old donors) { promise_once(donors) and not is_served(donors, other.need) }
+    prove if promise_once(old donors) {
+      promise_once(donors) and not is_promised(donors, other.need)
+    }
+
     if best_choice(donors[at..at + 1], request.kind) is some(choice) {
       donors[at].promise(request.need, choice.removal)
       prove if promise_once(old donors) {
-        promise_once(donors) and not is_served(donors, other.need)
+        promise_once(donors) and not is_promised(donors, other.need)
       }
 
-      if serve(edit donors, other, was_doubtful) { return true }
+      if serve_again(edit donors, other, served, requests, was_doubtful) { return true }
     }
 
     donors[at] = before
   }
 
   false
+}
+
+// Serves a request that has given up its part, and keeps the rest of its job served, since a new
+// assembly may not bring what the old one did. Returns false, and changes nothing, if it can't.
+fn serve_again(
+  edit donors: List<Donor>,
+  moved: Request,
+  served: [Request],
+  requests: [Request],
+  allows_doubtful: Bool,
+) -> Bool {
+  claim result or identical(donors, old donors)
+  claim if promise_once(old donors) { promise_once(donors) }
+  claim only_answer(donors, old donors, served)
+  claim keep_promises(donors, old donors, served)
+
+  // Most moves end here, before the donors are copied.
+  if not is_served(donors, moved, requests) and best_choice(donors, moved.kind) is none {
+    return false
+  }
+
+  var trial = copy donors
+  job_requests = requests.filter(request => request.need.job == moved.need.job)
+  for request in in_turn(job_requests) {
+    invariant if promise_once(donors) { promise_once(trial) }
+    invariant only_answer(trial, donors, served)
+    invariant keep_promises(trial, donors, served)
+
+    if not served.has(request) { continue }
+    drop_if_spare(edit trial, request, requests)
+    if not (is_served(trial, request, requests) or serve(edit trial, request, allows_doubtful)) {
+      return false
+    }
+  }
+
+  donors = trial
+  true
 }
 
 spec fn is_open(donors: [Donor], choice: Choice, kind: Kind) -> Bool {
@@ -196,6 +262,19 @@ fn assemblies_broken_up(donor: Donor, part: PartId) -> Int {
 // Moving only this plan's promises leaves those from earlier plans alone.
 proof fn earlier_promises_stand(now: [Donor], before: [Donor], first: [Donor], served: [Request]) {
   require keep_promises(before, first, []), keep_promises(now, before, served)
-  require every request in served { not is_served(first, request.need) }
+  require every request in served { not is_promised(first, request.need) }
   claim keep_promises(now, first, [])
+}
+
+// Answering a few of the requests, after answering others, still only answers those requests.
+proof fn answers_add_up(
+  now: [Donor],
+  before: [Donor],
+  first: [Donor],
+  few: [Request],
+  requests: [Request],
+) {
+  require only_answer(before, first, requests), only_answer(now, before, few)
+  require every request in few { requests.has(request) }
+  claim only_answer(now, first, requests)
 }

@@ -105,3 +105,51 @@ test "a need that's asked for twice is served once" {
   plan(edit donors, [request, request])
   expect donors.map(donor => donor.promises.size) == [1, 0]
 }
+
+// Plans a display and its earpiece for job 0, and then one job for each of these groups. Returns
+// the donor that each gets, or "with" for a part that comes with the display.
+fn picks_after_screen(take donors: List<Donor>, groups: [Str]) -> Text {
+  display = Request { need: Need { job: "0", part: "display" }, kind: :group("display") }
+  earpiece = Request {
+    need: Need { job: "0", part: "earpiece" },
+    kind: :group("earpiece"),
+    assemblies: [display.need],
+  }
+
+  requests = [display, earpiece] + List.filled_by(groups.size, at => {
+    Request { need: Need { job: "{at + 1}", part: groups[at] }, kind: :group(groups[at]) }
+  })
+
+  plan(edit donors, requests)
+  included = inclusions(donors, requests).map(each => each.need)
+  requests
+    .map(request => {
+      source = donors.first_where(donor => donor.promises.has(request.need))
+      if included.has(request.need) { "with" } else { source?.name else "-" }
+    })
+    .join(" ")
+}
+
+const bare_display = "part display;fits display;part x;after display"
+const lone_earpiece = "part earpiece;fits earpiece"
+
+test "an assembly isn't moved for a later job, if that would cost its own job the part inside it" {
+  // This cell can't come out without destroying the earpiece.
+  whole =
+    donor_of("whole", "{screen};after cell;part cell;fits cell;inside display;destroys earpiece")
+  bare = donor_of("bare", bare_display)
+  var wet = donor_of("wet", lone_earpiece)
+  wet.add_damage(Damage { cause: :water, area: none })
+  expect picks_after_screen([whole, bare], ["cell"]) == "whole with -"
+  expect picks_after_screen([whole, bare, wet], ["cell"]) == "whole with -"
+  expect picks_after_screen([whole, bare, donor_of("lone", lone_earpiece)], ["cell"])
+    == "bare lone whole"
+  expect picks_after_screen([whole, donor_of("screen", screen)], ["cell"]) == "screen with whole"
+}
+
+test "an inner part is freed if its assembly is moved to one that brings it" {
+  bare = donor_of("bare", "{bare_display};part cell;fits cell;inside display")
+  donors = [bare, donor_of("screen", screen), donor_of("lone", lone_earpiece)]
+  expect picks_after_screen(donors, []) == "bare lone"
+  expect picks_after_screen(donors, ["cell", "earpiece"]) == "screen with bare lone"
+}

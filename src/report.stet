@@ -3,7 +3,7 @@ import unicode
 import ./device { Device }
 import ./donor { Donor, Need, Removal, trust_in }
 import ./model { PartId }
-import ./planner { Request }
+import ./planner { Inclusion, Request }
 import ./shop { Shop }
 import ./trust
 
@@ -159,9 +159,16 @@ pub fn waiting(shop: Shop, job_name: Str) -> Text {
   "Job {job_name} is waiting for {job.parts.join(", ")}.\n"
 }
 
+// Returns the need for the assembly that this part comes with.
+fn comes_with(inclusions: [Inclusion], need: Need) -> Need? {
+  inclusions.first_where(each => each.need == need)?.assembly
+}
+
 pub fn jobs(shop: Shop) -> Text {
+  inclusions = shop.inclusions()
   rows = shop.jobs.flat_map(job => job.needs().map(need => {
-    row: List<Text> = [job.name, job.model, need.part, shop.source(need)?.name else "-"]
+    source = shop.source(comes_with(inclusions, need) else need)
+    row: List<Text> = [job.name, job.model, need.part, source?.name else "-"]
     row
   }))
 
@@ -170,9 +177,12 @@ pub fn jobs(shop: Shop) -> Text {
 
 pub fn plan(shop: Shop) -> Text {
   if shop.jobs.is_empty() { return "No repairs are waiting.\n" }
+  inclusions = shop.inclusions()
   shop.requests()
     .map(request => if shop.source(request.need) is some(source) {
       promised(source, request.need)
+    } else if comes_with(inclusions, request.need) is some(assembly) {
+      "Job {request.need.job}, {request.need.part}: comes with {assembly.part}\n"
     } else {
       unserved(shop, request)
     })

@@ -3,7 +3,7 @@ import json { Json }
 import ./device { Cause, Damage }
 import ./donor { Donor, Finding, Need, Obstacle, Removal }
 import ./model { Model, PartId }
-import ./planner { Request }
+import ./planner { Inclusion, Request }
 import ./refusal { Refusal, refusal }
 
 // A waiting repair of a device of this model. `parts` are those that it hasn't been given yet.
@@ -304,7 +304,11 @@ pub fn Shop.requests(self) -> List<Request> {
 
     model = @model(job.model)
     for need in job.needs() {
-      requests.push(Request { kind: model.kind(part_named(model, need.part)), need })
+      id = part_named(model, need.part)
+      assemblies = model.parts[id].assemblies
+        .map(outer => Need { job: job.name, part: model.parts[outer].name })
+        .filter(assembly => job.parts.has(assembly.part))
+      requests.push(Request { need, kind: model.kind(id), assemblies })
     }
   }
 
@@ -320,6 +324,9 @@ spec fn is_right(request: Request, jobs: [Job], models: [Model]) -> Bool {
     }
   }
 }
+
+// Returns the needs that are served by what's inside their jobs' promised assemblies.
+pub fn Shop.inclusions(self) -> List<Inclusion> { planner.inclusions(@donors, @requests()) }
 
 pub fn Shop.plan(edit self) {
   claim planner.keep_promises(@donors, old @donors, [])
@@ -338,9 +345,22 @@ fn Shop.needs_of(self, job_name: Str, part_names: [Text]) -> List<Need> {
   job.needs().filter(need => part_names.is_empty() or part_names.has(need.part))
 }
 
+// The same, without those that come with an assembly. Such a part can't be named without it.
+fn Shop.separate_needs(self, job_name: Str, part_names: [Text]) -> List<Need> {
+  needs = @needs_of(job_name, part_names)
+  included = @inclusions().filter(each => needs.has(each.need))
+  if included.first_where(each => not needs.has(each.assembly)) is some(alone) {
+    fail refusal(
+      "job {job_name}'s {alone.need.part} comes with {alone.assembly.part}, so name that too"
+    )
+  }
+
+  needs.filter(need => not included.any(each => each.need == need))
+}
+
 // Frees what's promised for these parts. The job goes on waiting for them.
 pub fn Shop.release(edit self, job_name: Str, part_names: [Text]) {
-  @withdraw(@needs_of(job_name, part_names))
+  @withdraw(@separate_needs(job_name, part_names))
 }
 
 fn Shop.withdraw(edit self, needs: [Need]) {
@@ -352,18 +372,34 @@ fn Shop.withdraw(edit self, needs: [Need]) {
   for edit donor in @donors { donor.release(needs) }
 }
 
-// Stops waiting for these parts. A job that's waiting for nothing is over.
 pub fn Shop.cancel(edit self, job_name: Str, part_names: [Text]) {
-  @release(job_name, part_names)
-  @jobs[@job_index(job_name)].parts.retain(
-    name => not (part_names.is_empty() or part_names.has(name))
-  )
+  @stop_waiting(@needs_of(job_name, part_names))
+}
+
+// A job that's waiting for nothing is over.
+fn Shop.stop_waiting(edit self, needs: [Need]) {
+  claim planner.only_answer(@donors, old @donors, [])
+  claim every need: Need {
+    is_waiting(@jobs, need) == (is_waiting(old @jobs, need) and not needs.has(need))
+  }
+
+  @withdraw(needs)
+  @jobs = @jobs.map(job => job.without(needs))
   @jobs.retain(job => not job.parts.is_empty())
 }
 
+fn Job.without(self, needs: [Need]) -> Job {
+  Job { ..self, parts: @parts.filter(part => not needs.has(Need { job: @name, part })) }
+}
+
+spec fn is_waiting(jobs: [Job], need: Need) -> Bool {
+  any job in jobs { job.name == need.job and job.parts.has(need.part) }
+}
+
 // Returns the needs for these parts, or if no part is named, all the job's needs that are promised.
+// A part that comes with one of them isn't listed.
 pub fn Shop.promised_needs(self, job_name: Str, part_names: [Text]) -> List<Need> {
-  needs = @needs_of(job_name, part_names)
+  needs = @separate_needs(job_name, part_names)
   promised = needs.filter(need => @source(need) is not none)
   if promised.is_empty() or (promised.size < needs.size and not part_names.is_empty()) {
     lacking = needs.filter(need => not promised.has(need)).map(need => need.part).join(", ")
@@ -373,7 +409,8 @@ pub fn Shop.promised_needs(self, job_name: Str, part_names: [Text]) -> List<Need
   promised
 }
 
-// Logs that the steps for one of the `promised_needs` have been followed.
+// Logs that the steps for one of the `promised_needs` have been followed. That also finishes the
+// needs that come with it.
 pub fn Shop.fulfill(edit self, need: Need) {
   claim every source in old @donors {
     if source.promises.get(need) is some(promise) {
@@ -385,6 +422,8 @@ pub fn Shop.fulfill(edit self, need: Need) {
   claim every job in @jobs { job.name != need.job or not job.parts.has(need.part) }
 
   at = @donors.find_where(donor => donor.promises.has(need)) else panic("the need is promised")
+  inclusions = @inclusions() catch _ { panic("promised_needs has read them") }
+  inner = inclusions.filter(each => each.assembly == need).map(each => each.need)
   @donors[at].fulfill(need)
-  @cancel(need.job, [need.part])
+  @stop_waiting([need] + inner)
 }

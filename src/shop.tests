@@ -80,7 +80,8 @@ fn World.plan(edit self) {
     for need, promise in before.donors[at].promises { expect donor.promises.get(need) == promise }
   }
 
-  for request in @shop.requests() {
+  included = @shop.inclusions().map(each => each.need)
+  for request in @shop.requests().filter(each => not included.has(each.need)) {
     if @shop.source(request.need) is none { @check_nothing_to_offer(request.kind) }
   }
 }

@@ -1,0 +1,74 @@
+// A job may wait for an assembly, and for a part inside it too. That part needs no promise of its
+// own if the promised assembly brings one that fits. This is worked out from the promises each
+// time, and isn't saved, so it can't outlast the assembly's promise.
+part of planner
+
+// `need` is served by this part of the donor that has the promise for `assembly`.
+pub data Inclusion { need: Need, assembly: Need, part: PartId }
+
+// Keeps the requests in order, except that a part waits until its assemblies have had their turn.
+fn in_turn(requests: [Request]) -> List<Request> {
+  claim every request: Request { result.has(request) == requests.has(request) }
+
+  var positions = Map<Need, Int>()
+  for at, request in requests { _ = positions.get_or_insert(request.need, at) }
+  requests.sorted_by(request => {
+    turn = (request.assemblies + [request.need]).map(need => positions[need]).max()
+    (turn else panic("it has its own position"), request.assemblies.size)
+  })
+}
+
+// Returns the requests that are served by what's inside the promised assemblies.
+pub fn inclusions(donors: [Donor], requests: [Request]) -> List<Inclusion> {
+  var found = List<Inclusion>()
+  for request in in_turn(requests) {
+    if spare_part(donors, request, found) is some(inclusion)
+        and not is_promised(donors, request.need) {
+      found.push(inclusion)
+    }
+  }
+
+  found
+}
+
+// Looks in the request's promised assemblies for a part that fits it, and isn't `used` yet.
+fn spare_part(donors: [Donor], request: Request, used: [Inclusion]) -> Inclusion? {
+  // The innermost comes first, since an outer one's parts can serve more of the job's needs.
+  for assembly in reverse request.assemblies {
+    source = donors.first_where(donor => donor.promises.has(assembly)) else continue
+    promise = source.promises[assembly]
+    for part in promise.takes {
+      if part != promise.part
+          and source.device.model.supplies(part, request.kind)
+          and not used.any(each => each.assembly == assembly and each.part == part) {
+        return Inclusion { need: request.need, assembly, part }
+      }
+    }
+  }
+
+  none
+}
+
+fn job_inclusions(donors: [Donor], requests: [Request], job: Str) -> List<Inclusion> {
+  inclusions(donors, requests.filter(request => request.need.job == job))
+}
+
+// Says whether one of the `requests` has a promise, or comes with one.
+fn is_served(donors: [Donor], request: Request, requests: [Request]) -> Bool {
+  if is_promised(donors, request.need) { return true }
+  not request.assemblies.is_empty()
+    and job_inclusions(donors, requests, request.need.job).any(each => each.need == request.need)
+}
+
+// Frees the part that was promised for this request, if one of its assemblies now brings another.
+fn drop_if_spare(edit donors: [Donor], request: Request, requests: [Request]) {
+  claim if promise_once(old donors) { promise_once(donors) }
+  claim only_answer(donors, old donors, [])
+  claim keep_promises(donors, old donors, [request])
+
+  if request.assemblies.is_empty() { return }
+  at = donors.find_where(donor => donor.promises.has(request.need)) else return
+  if spare_part(donors, request, job_inclusions(donors, requests, request.need.job)) is not none {
+    donors[at].release([request.need])
+  }
+}
