@@ -20,8 +20,29 @@ fn in_turn(requests: [Request]) -> List<Request> {
 
 // Returns the requests that are served by what's inside the promised assemblies.
 pub fn inclusions(donors: [Donor], requests: [Request]) -> List<Inclusion> {
+  claim every each in result {
+    not is_promised(donors, each.need) and any request in requests { brings(donors, each, request) }
+  }
+
+  claim uses_parts_once(result)
+
+  // Nothing is left waiting while its assembly has a part for it.
+  claim if promise_once(donors) {
+    every request in requests { is_settled(donors, request, result) }
+  }
+
   var found = List<Inclusion>()
-  for request in in_turn(requests) {
+  ordered = in_turn(requests)
+  for at, request in ordered {
+    invariant every each in found {
+      not is_promised(donors, each.need) and any asked in requests { brings(donors, each, asked) }
+    }
+
+    invariant uses_parts_once(found)
+    invariant if promise_once(donors) {
+      every earlier in ordered[..at] { is_settled(donors, earlier, found) }
+    }
+
     if spare_part(donors, request, found) is some(inclusion)
         and not is_promised(donors, request.need) {
       found.push(inclusion)
@@ -33,6 +54,12 @@ pub fn inclusions(donors: [Donor], requests: [Request]) -> List<Inclusion> {
 
 // Looks in the request's promised assemblies for a part that fits it, and isn't `used` yet.
 fn spare_part(donors: [Donor], request: Request, used: [Inclusion]) -> Inclusion? {
+  claim if result is some(spare) {
+    brings(donors, spare, request) and not is_used(spare.assembly, spare.part, used)
+  }
+
+  claim if result is none and promise_once(donors) { has_no_spare(donors, request, used) }
+
   // The innermost comes first, since an outer one's parts can serve more of the job's needs.
   for assembly in reverse request.assemblies {
     source = donors.first_where(donor => donor.promises.has(assembly)) else continue
@@ -71,4 +98,49 @@ fn drop_if_spare(edit donors: [Donor], request: Request, requests: [Request]) {
   if spare_part(donors, request, job_inclusions(donors, requests, request.need.job)) is not none {
     donors[at].release([request.need])
   }
+}
+
+// The part is in the promise for one of the request's assemblies, isn't that assembly, and fits.
+pub spec fn brings(donors: [Donor], inclusion: Inclusion, request: Request) -> Bool {
+  inclusion.need == request.need
+    and request.assemblies.has(inclusion.assembly)
+    and any donor in donors {
+      donor.promises.get(inclusion.assembly) is some(promise)
+        and promise.takes.has(inclusion.part)
+        and inclusion.part != promise.part
+        and donor.device.model.supplies(inclusion.part, request.kind)
+    }
+}
+
+spec fn is_used(assembly: Need, part: PartId, used: [Inclusion]) -> Bool {
+  any each in used { each.assembly == assembly and each.part == part }
+}
+
+// No part of an assembly serves two needs.
+pub spec fn uses_parts_once(used: [Inclusion]) -> Bool {
+  every at, each in used {
+    every earlier in 0..at {
+      used[earlier].assembly != each.assembly or used[earlier].part != each.part
+    }
+  }
+}
+
+spec fn has_no_spare(donors: [Donor], request: Request, used: [Inclusion]) -> Bool {
+  every assembly in request.assemblies {
+    every donor in donors {
+      if donor.promises.get(assembly) is some(promise) {
+        every part in promise.takes {
+          part == promise.part
+            or not donor.device.model.supplies(part, request.kind)
+            or is_used(assembly, part, used)
+        }
+      }
+    }
+  }
+}
+
+spec fn is_settled(donors: [Donor], request: Request, used: [Inclusion]) -> Bool {
+  is_promised(donors, request.need)
+    or (any each in used { each.need == request.need })
+    or has_no_spare(donors, request, used)
 }

@@ -315,18 +315,41 @@ pub fn Shop.requests(self) -> List<Request> {
   requests
 }
 
-// Any part that's of the request's kind is one that a waiting job wants.
+// Any part that's of the request's kind is one that a waiting job wants, and its assemblies are
+// that job's too.
 spec fn is_right(request: Request, jobs: [Job], models: [Model]) -> Bool {
   opaque
-  every source: Model {
-    every id: PartId {
-      if source.supplies(id, request.kind) { is_wanted(request.need, source, id, jobs, models) }
+  (every assembly in request.assemblies { assembly.job == request.need.job })
+    and every source: Model {
+      every id: PartId {
+        if source.supplies(id, request.kind) { is_wanted(request.need, source, id, jobs, models) }
+      }
     }
-  }
 }
 
 // Returns the needs that are served by what's inside their jobs' promised assemblies.
-pub fn Shop.inclusions(self) -> List<Inclusion> { planner.inclusions(@donors, @requests()) }
+pub fn Shop.inclusions(self) -> List<Inclusion> {
+  claim if succeeds {
+    every each in result { @hands_over(each) }
+  }
+
+  claim if succeeds { planner.uses_parts_once(result) }
+
+  planner.inclusions(@donors, @requests())
+}
+
+// The job has no other promise for this need, and its assembly holds a sound part that fits.
+spec fn Shop.hands_over(self, inner: Inclusion) -> Bool {
+  inner.need.job == inner.assembly.job
+    and (every donor in @donors { not donor.promises.has(inner.need) })
+    and any donor in @donors {
+      donor.promises.get(inner.assembly) is some(promise)
+        and promise.takes.has(inner.part)
+        and inner.part != promise.part
+        and donor.device.is_sound(inner.part)
+        and is_wanted(inner.need, donor.device.model, inner.part, @jobs, @models)
+    }
+}
 
 pub fn Shop.plan(edit self) {
   claim planner.keep_promises(@donors, old @donors, [])
@@ -420,6 +443,15 @@ pub fn Shop.fulfill(edit self, need: Need) {
 
   // The job can't be given this part a second time.
   claim every job in @jobs { job.name != need.job or not job.parts.has(need.part) }
+
+  // The needs that come with this one are finished too, and every other is still waiting.
+  claim if (old self).inclusions() returns included {
+    every other: Need {
+      is_finished = other == need
+        or any each in included { each.need == other and each.assembly == need }
+      is_waiting(@jobs, other) == (is_waiting(old @jobs, other) and not is_finished)
+    }
+  }
 
   at = @donors.find_where(donor => donor.promises.has(need)) else panic("the need is promised")
   inclusions = @inclusions() catch _ { panic("promised_needs has read them") }
