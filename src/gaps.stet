@@ -5,25 +5,39 @@ import ./model { PartId }
 
 // Returns the gaps that are closed now. A part that was pulled left an open one.
 pub fn closed(device: Device) -> List<PartId> {
+  claim every id in result { id < device.states.size and not device.is_here(id) }
+
   still_closed(device, device.ids().filter(id => not device.is_here(id)), [])
 }
 
 // Says whether one of these gaps hides a part, once the parts in `out` have been taken out.
 pub fn hide(device: Device, gaps: [PartId], id: PartId, out: [PartId]) -> Bool {
+  claim if device.unblocked(id, out) { result == is_hidden(device, gaps, id, out) }
+
   // Most parts have no gap over them, and then it doesn't matter which have opened.
   not gaps.is_empty()
+    and device.is_fitted(id, out)
     and is_blocked(device, id, out, gaps)
     and is_blocked(device, id, out, still_closed(device, gaps, out))
 }
 
 // Opening one gap can open another that lay under it.
 fn still_closed(device: Device, take gaps: List<PartId>, out: [PartId]) -> List<PartId> {
+  claim stay_closed(device, result, old gaps, out)
+  claim every others: List<PartId> {
+    if stay_closed(device, others, old gaps, out) {
+      every id in others { result.has(id) }
+    }
+  }
+
   remaining = gaps.filter(id => is_blocked(device, id, out, gaps))
   if remaining.size == gaps.size { remaining } else { still_closed(device, remaining, out) }
 }
 
 // Says whether anything would be in this part's way, if these gaps were filled.
 fn is_blocked(device: Device, id: PartId, out: [PartId], gaps: [PartId]) -> Bool {
+  claim if device.is_fitted(id, out) or gaps.has(id) { result == is_covered(device, id, out, gaps) }
+
   device.model.parts[id].after.any(blocker => {
     is_filled(device, blocker, out, gaps)
       and stays_with(device, id, blocker, out, gaps)
@@ -38,4 +52,29 @@ fn stays_with(device: Device, id: PartId, other: PartId, out: [PartId], gaps: [P
 
 fn is_filled(device: Device, id: PartId, out: [PartId], gaps: [PartId]) -> Bool {
   device.is_fitted(id, out) or gaps.has(id)
+}
+
+// Some of the gaps stay closed, and the part couldn't come out if those were filled.
+pub spec fn is_hidden(device: Device, gaps: [PartId], id: PartId, out: [PartId]) -> Bool {
+  device.is_fitted(id, out) and any shut: List<PartId> {
+    not shut.is_empty()
+      and stay_closed(device, shut, gaps, out)
+      and is_covered(device, id, out, shut)
+  }
+}
+
+// These are among the `gaps`, and if they were all filled, none of them could come out.
+spec fn stay_closed(device: Device, shut: [PartId], gaps: [PartId], out: [PartId]) -> Bool {
+  every gap in shut { gaps.has(gap) and is_covered(device, gap, out, shut) }
+}
+
+// This is the opposite of Device.unblocked, with the gaps in `shut` counted as attached parts.
+spec fn is_covered(device: Device, id: PartId, out: [PartId], shut: [PartId]) -> Bool {
+  id < device.states.size and any blocker in device.model.parts[id].after {
+    (device.is_fitted(blocker, out) or shut.has(blocker)) and every outer in 0..device.states.size {
+      device.is_fitted(outer, out)
+        or shut.has(outer)
+        or device.model.holds(outer, id) == device.model.holds(outer, blocker)
+    }
+  }
 }

@@ -115,7 +115,7 @@ fn parts_involved(device: Device, target: PartId, closed: [PartId]) -> List<Part
 // Says whether `id` can come out after the parts in `out`, and leave the spared ones whole.
 // `closed` holds the gaps that were closed before any of those came out.
 fn is_safe(device: Device, id: PartId, out: [PartId], spared: [PartId], closed: [PartId]) -> Bool {
-  claim if result { harmless(device, id, out, spared) }
+  claim result == allowed(device, id, out, spared, closed)
 
   victims = device.model.parts[id].destroys
   device.is_reachable(id, out)
@@ -130,11 +130,21 @@ fn is_safe_from(
   spared: [PartId],
   closed: [PartId],
 ) -> Bool {
-  claim if result {
-    every at in first..steps.size { harmless(device, steps[at], steps[..at], spared) }
-  }
+  claim result
+    == every at in first..steps.size { allowed(device, steps[at], steps[..at], spared, closed) }
 
   every at in first..steps.size { is_safe(device, steps[at], steps[..at], spared, closed) }
+}
+
+// A harmless step is only ruled out by a gap that's still closed.
+spec fn allowed(
+  device: Device,
+  id: PartId,
+  out: [PartId],
+  spared: [PartId],
+  closed: [PartId],
+) -> Bool {
+  harmless(device, id, out, spared) and not gaps.is_hidden(device, closed, id, out)
 }
 
 spec fn harmless(device: Device, id: PartId, out: [PartId], spared: [PartId]) -> Bool {
