@@ -1,20 +1,7 @@
 # Notes
 
 ## Open questions about the spec
-- **Does trust or spoiling count for more?** The spec favors spoiling the fewest useful parts, and
-  doesn't say what trust is for. Here spoiling comes first, except that a doubtful part (trust
-  under 50) is a last resort.
-- **Can a failed part be tested again?** "Never offered" is taken at its word, so a later pass is
-  refused. A slip of the keyboard can be undone straight away.
-- **Is an assembly still offered once a part has been taken from it?** Here it is, and the plan says
-  what it lacks. It isn't offered while a failed or destroyed part is inside it.
-- **Does destroying an assembly destroy what's inside it?** Here it doesn't, unless `destroys` names
-  those parts too. So a step may destroy a display whose earpiece is promised to a job.
-- **Should a plan look ahead?** Here each part is chosen in turn, so a plan can crack two glasses
-  where a later choice for the first part would have cracked one.
-- **Should a promise be planned again when things change?** Here it keeps its steps, for the sake of
-  printed sheets. So it may destroy a good part to save one that has since failed, until released.
-- **Can a part be renamed?** Here a misspelled part stays until its donors are scrapped.
+None.
 
 ## Rules that must always hold
 1. A physical part is promised to only one job, even when it's inside an assembly.
@@ -39,6 +26,8 @@
 - Only `plan` makes promises. A promise keeps its part and its steps until the job is done, released
   or canceled, the donor is scrapped, or something in it fails, breaks or goes missing. New damage
   only brings a warning.
+- A promise isn't planned again when things change, for the sake of printed sheets. So until it's
+  released, it may destroy a good part to save one that has since failed.
 - Once a promised part has come out by another route, its remaining steps aren't printed or logged.
   What they would destroy still isn't offered, in case someone follows the old sheet.
 - To serve a later job, a plan may move one promise that it has just made, but never from a trusted
@@ -56,6 +45,9 @@
 - A part with no `fits` only suits the same place in the same model.
 - A part with no area counts as near any damage. Only the closest damage of each cause counts, and
   an assembly is as exposed as the worst part inside it.
+- A part that has failed can't pass a later test. A slip can be undone straight away.
+- An assembly is still offered once a part has been taken from it, and the plan says what it lacks.
+  It isn't offered while a failed or destroyed part is inside it.
 - An assembly's pass doesn't count for the parts inside it.
 - A failed or destroyed part is still in the way until it's removed. Nothing is ever put back in.
 - A missing part is no short cut. Whatever had to come out before it, even just its screws, still
@@ -71,6 +63,7 @@
   couldn't come out whole anyway. If just a promise prevents that, they refuse.
 - Correcting a model withdraws the promises from its donors and to its jobs. It can't drop a part or
   an area that the records mention. A new part counts as present, unless its assembly is gone.
+- A part can't be renamed, so a misspelled one stays until its model's donors are scrapped.
 - Straight after "Described", `describe` lists the parts that each donor has lost, oldest donor
   first, in the model's order. A part that's new to the model isn't listed, since no donor had it.
 - Records that were edited by hand to break a rule about promises are refused, and left as they are.
