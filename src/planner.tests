@@ -6,11 +6,13 @@ fn donor_of(name: Str, parts: Str) -> Donor {
   Donor(name, description.parse("model m\n" + parts.replace(";", "\n")))
 }
 
+fn request_for(job: Str, group: Str) -> Request {
+  Request { need: Need { job, part: group }, kind: :group(group) }
+}
+
 // Plans one job for each of these groups, and returns the donor that each one gets.
 fn picks(take donors: List<Donor>, groups: [Str]) -> Text {
-  requests = List.filled_by(groups.size, job => {
-    Request { need: Need { job: "{job}", part: groups[job] }, kind: :group(groups[job]) }
-  })
+  requests = List.filled_by(groups.size, job => request_for("{job}", groups[job]))
 
   plan(edit donors, requests)
   requests
@@ -106,19 +108,14 @@ test "a need that's asked for twice is served once" {
   expect donors.map(donor => donor.promises.size) == [1, 0]
 }
 
-// Plans a display and its earpiece for job 0, and then one job for each of these groups. Returns
-// the donor that each gets, or "with" for a part that comes with the display.
-fn picks_after_screen(take donors: List<Donor>, groups: [Str]) -> Text {
-  display = Request { need: Need { job: "0", part: "display" }, kind: :group("display") }
-  earpiece = Request {
-    need: Need { job: "0", part: "earpiece" },
-    kind: :group("earpiece"),
-    assemblies: [display.need],
-  }
-
-  requests = [display, earpiece] + List.filled_by(groups.size, at => {
-    Request { need: Need { job: "{at + 1}", part: groups[at] }, kind: :group(groups[at]) }
-  })
+// Plans a job for a display and its earpiece, between jobs for the `earlier` and `later` groups.
+// Returns the donor that each part is from, or "with" if it comes with the display.
+fn screen_picks(take donors: List<Donor>, later: [Str], earlier: [Str] = []) -> Text {
+  display = request_for("screen", "display")
+  earpiece = Request { ..request_for("screen", "earpiece"), assemblies: [display.need] }
+  requests = earlier.map(group => request_for(group, group))
+    + [display, earpiece]
+    + later.map(group => request_for(group, group))
 
   plan(edit donors, requests)
   included = inclusions(donors, requests).map(each => each.need)
@@ -140,16 +137,28 @@ test "an assembly isn't moved for a later job, if that would cost its own job th
   bare = donor_of("bare", bare_display)
   var wet = donor_of("wet", lone_earpiece)
   wet.add_damage(Damage { cause: :water, area: none })
-  expect picks_after_screen([whole, bare], ["cell"]) == "whole with -"
-  expect picks_after_screen([whole, bare, wet], ["cell"]) == "whole with -"
-  expect picks_after_screen([whole, bare, donor_of("lone", lone_earpiece)], ["cell"])
-    == "bare lone whole"
-  expect picks_after_screen([whole, donor_of("screen", screen)], ["cell"]) == "screen with whole"
+  expect screen_picks([whole, bare], ["cell"]) == "whole with -"
+  expect screen_picks([whole, bare, wet], ["cell"]) == "whole with -"
+  expect screen_picks([whole, bare, donor_of("lone", lone_earpiece)], ["cell"]) == "bare lone whole"
+  expect screen_picks([whole, donor_of("screen", screen)], ["cell"]) == "screen with whole"
 }
 
 test "an inner part is freed if its assembly is moved to one that brings it" {
   bare = donor_of("bare", "{bare_display};part cell;fits cell;inside display")
   donors = [bare, donor_of("screen", screen), donor_of("lone", lone_earpiece)]
-  expect picks_after_screen(donors, []) == "bare lone"
-  expect picks_after_screen(donors, ["cell", "earpiece"]) == "screen with bare lone"
+  expect screen_picks(donors, []) == "bare lone"
+  expect screen_picks(donors, ["cell", "earpiece"]) == "screen with bare lone"
+}
+
+test "an inner part is freed if its assembly can be offered once other jobs have been moved" {
+  // Here x and y each rule out the display, and x rules out z.
+  display = "part display;fits display;destroys x y;part earpiece;inside display;fits earpiece"
+  rivals =
+    "part x;fits x;destroys display z;part y;fits y;destroys display;part z;fits z;destroys x"
+  tight = donor_of("tight", "{display};{rivals}")
+  costly = "part x;fits x;destroys a b c;part y;fits y;destroys d e"
+  lost = "part a;after x;part b;after x;part c;after x;part d;after y;part e;after y"
+  donors = [tight, donor_of("other", "{costly};{lost}"), donor_of("lone", lone_earpiece)]
+  expect screen_picks(donors, [], earlier: ["x", "y"]) == "tight tight - lone"
+  expect screen_picks(donors, ["z"], earlier: ["x", "y"]) == "other other tight with tight"
 }
