@@ -27,6 +27,7 @@ done
 "$PROGRAM" plan > second-plan
 cmp first-plan second-plan
 grep -q '^Job j1, p78: from ' first-plan
+grep -q '^Job j79, p79: comes with p78$' first-plan
 
 "$PROGRAM" done j1 > out
 grep -q 'Job j1 is closed' out
@@ -37,3 +38,13 @@ cmp first-plan third-plan
 [ "$(wc -l < out)" = 101 ]
 "$PROGRAM" show d100 > out
 [ "$(wc -l < out)" = 82 ]
+
+"$PROGRAM" done j79 > out
+grep -q 'Job j79 is closed' out
+"$PROGRAM" add spare laptop > out
+"$PROGRAM" failed spare p0 > out
+"$PROGRAM" pull spare p0 > out
+grep -q '^Warning: p0 failed a test.$' out
+sed 's/^part p2$/&\ninside p0/' laptop.model > corrected.model
+"$PROGRAM" describe corrected.model > out
+grep -q '^Now gone from spare: p2, p3.$' out
