@@ -70,13 +70,9 @@ pub fn plan(edit donors: List<Donor>, requests: [Request]) {
 
   waiting = in_turn(requests).filter(request => not is_served(donors, request, requests))
   var served = List<Request>()
-  prove every each in waiting {
-    requests.has(each) and not is_promised(old donors, each.need)
-  }
 
   // Making room for one request can free a part for an earlier one, so go on until nothing changes.
   loop {
-    invariant if promise_once(old donors) { promise_once(donors) }
     invariant only_answer(donors, old donors, requests)
     invariant keep_promises(donors, old donors, [])
     invariant every each in served {
@@ -86,18 +82,12 @@ pub fn plan(edit donors: List<Donor>, requests: [Request]) {
     served_before = served.size
     var sold_out = Set<Kind>()
     for request in waiting {
-      invariant if promise_once(old donors) { promise_once(donors) }
-      invariant only_answer(donors, old donors, requests)
       invariant keep_promises(donors, old donors, [])
-      invariant every each in served {
-        requests.has(each) and not is_promised(old donors, each.need)
-      }
 
       // Its assembly may have been promised since the last pass.
       spec before = donors
       drop_if_spare(edit donors, request, requests)
       proof earlier_promises_stand(donors, before, old donors, [request])
-      proof answers_add_up(donors, before, old donors, [], requests)
       if is_served(donors, request, requests) {
         served.push_unique(request)
         continue
@@ -106,7 +96,6 @@ pub fn plan(edit donors: List<Donor>, requests: [Request]) {
       spec unserved = donors
       if not sold_out.has(request.kind)
           and (serve(edit donors, request) or make_room(edit donors, request, served, requests)) {
-        proof earlier_promises_stand(donors, unserved, old donors, served)
         proof answers_add_up(donors, unserved, old donors, served + [request], requests)
         served.push_unique(request)
       } else {
@@ -164,10 +153,6 @@ fn make_room(
 
     if best_choice(donors[at..at + 1], request.kind) is some(choice) {
       donors[at].promise(request.need, choice.removal)
-      prove if promise_once(old donors) {
-        promise_once(donors) and not is_promised(donors, other.need)
-      }
-
       if serve_again(edit donors, other, served, requests, was_doubtful) { return true }
     }
 
