@@ -18,7 +18,8 @@ fn in_turn(requests: [Request]) -> List<Request> {
   })
 }
 
-// Returns the requests that are served by what's inside the promised assemblies.
+// Returns the requests that are served by what's inside the promised assemblies. If there are too
+// few parts, the earliest requests get them, so finishing one need doesn't reshuffle the others.
 pub fn inclusions(donors: [Donor], requests: [Request]) -> List<Inclusion> {
   claim every each in result {
     not is_promised(donors, each.need) and any request in requests { brings(donors, each, request) }
@@ -32,15 +33,14 @@ pub fn inclusions(donors: [Donor], requests: [Request]) -> List<Inclusion> {
   }
 
   var found = List<Inclusion>()
-  ordered = in_turn(requests)
-  for at, request in ordered {
+  for at, request in requests {
     invariant every each in found {
       not is_promised(donors, each.need) and any asked in requests { brings(donors, each, asked) }
     }
 
     invariant uses_parts_once(found)
     invariant if promise_once(donors) {
-      every earlier in ordered[..at] { is_settled(donors, earlier, found) }
+      every earlier in requests[..at] { is_settled(donors, earlier, found) }
     }
 
     if spare_part(donors, request, found) is some(inclusion)
@@ -139,7 +139,7 @@ spec fn has_no_spare(donors: [Donor], request: Request, used: [Inclusion]) -> Bo
   }
 }
 
-spec fn is_settled(donors: [Donor], request: Request, used: [Inclusion]) -> Bool {
+pub spec fn is_settled(donors: [Donor], request: Request, used: [Inclusion]) -> Bool {
   is_promised(donors, request.need)
     or (any each in used { each.need == request.need })
     or has_no_spare(donors, request, used)

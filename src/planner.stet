@@ -190,9 +190,11 @@ fn serve_again(
 
     if not served.has(request) { continue }
     drop_if_spare(edit trial, request, requests)
-    if not (is_served(trial, request, requests) or serve(edit trial, request, allows_doubtful)) {
-      return false
-    }
+    if not is_served(trial, request, requests) { _ = serve(edit trial, request, allows_doubtful) }
+  }
+
+  if job_requests.any(each => served.has(each) and not is_served(trial, each, requests)) {
+    return false
   }
 
   donors = trial

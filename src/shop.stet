@@ -334,6 +334,9 @@ pub fn Shop.inclusions(self) -> List<Inclusion> {
   }
 
   claim if succeeds { planner.uses_parts_once(result) }
+  claim if succeeds {
+    every request in @requests() { planner.is_settled(@donors, request, result) }
+  }
 
   planner.inclusions(@donors, @requests())
 }

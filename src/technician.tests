@@ -269,25 +269,6 @@ fn World.promise_for(self, job: Int, part: Int) -> Promise? {
   @promises.first_where(each => each.job == job and each.part == part)
 }
 
-// Goes through a job's parts as they were asked for, but holds each back until its assemblies have
-// had their turn.
-fn World.in_turn(self, job: Int) -> List<Int> {
-  design = @designs[job % model_count]
-  asked = @waiting_parts(job)
-  var order = List<Int>(), held = List<Int>()
-  for part in asked {
-    held.push(part)
-    loop {
-      ready = held.filter(n => design.assemblies(n).all(a => order.has(a) or not asked.has(a)))
-      if ready.is_empty() { break }
-      order.extend(ready)
-      held.retain(n => not ready.has(n))
-    }
-  }
-
-  order
-}
-
 // Returns the pieces in a job's promised assemblies that could serve this part, and aren't `used`.
 fn World.spares_for(self, job: Int, part: Int, used: [Included]) -> List<Included> {
   promises = @designs[job % model_count].assemblies(part).filter_map(n => @promise_for(job, n))
@@ -304,7 +285,7 @@ fn World.spares_for(self, job: Int, part: Int, used: [Included]) -> List<Include
 
 fn World.included(self, job: Int) -> List<Included> {
   var used = List<Included>()
-  for part in @in_turn(job).filter(n => @promise_for(job, n) is none) {
+  for part in @waiting_parts(job).filter(n => @promise_for(job, n) is none) {
     if @spares_for(job, part, used).first() is some(spare) { used.push(spare) }
   }
 
