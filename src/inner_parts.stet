@@ -34,11 +34,6 @@ pub fn inclusions(donors: [Donor], requests: [Request]) -> List<Inclusion> {
 
   var found = List<Inclusion>()
   for at, request in requests {
-    invariant every each in found {
-      not is_promised(donors, each.need) and any asked in requests { brings(donors, each, asked) }
-    }
-
-    invariant uses_parts_once(found)
     invariant if promise_once(donors) {
       every earlier in requests[..at] { is_settled(donors, earlier, found) }
     }

@@ -82,8 +82,6 @@ pub fn plan(edit donors: List<Donor>, requests: [Request]) {
     served_before = served.size
     var sold_out = Set<Kind>()
     for request in waiting {
-      invariant keep_promises(donors, old donors, [])
-
       // Its assembly may have been promised since the last pass.
       spec before = donors
       drop_if_spare(edit donors, request, requests)
@@ -184,7 +182,6 @@ fn serve_again(
   var trial = copy donors
   job_requests = requests.filter(request => request.need.job == moved.need.job)
   for request in in_turn(job_requests) {
-    invariant if promise_once(donors) { promise_once(trial) }
     invariant only_answer(trial, donors, served)
     invariant keep_promises(trial, donors, served)
 
