@@ -38,7 +38,8 @@ None.
   far. That route is still safe.
 - A job is for one model, and waits for each of its parts once. It closes when it has them all.
 - An inner part keeps its turn in a plan, or if it was asked for before its assembly, goes straight
-  after that. If an assembly brings too few parts, they go to the needs that were asked for first.
+  after that. If an assembly brings too few parts, they go to the least deeply nested needs, and
+  then to those that were asked for first.
 - An inner part comes with a promised assembly as soon as it has no promise of its own, without
   another plan. If two of the job's assemblies could bring it, the inner of them does.
 - When an assembly's promise is lost, the warning names just the assembly.

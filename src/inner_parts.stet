@@ -13,13 +13,14 @@ fn in_turn(requests: [Request]) -> List<Request> {
   var positions = Map<Need, Int>()
   for at, request in requests { _ = positions.get_or_insert(request.need, at) }
   requests.sorted_by(request => {
-    turn = (request.assemblies + [request.need]).map(need => positions[need]).max()
+    turn = (request.assemblies + [request.need]).filter_map(need => positions.get(need)).max()
     (turn else panic("it has its own position"), request.assemblies.size)
   })
 }
 
 // Returns the requests that are served by what's inside the promised assemblies. If there are too
-// few parts, the earliest requests get them, so finishing one need doesn't reshuffle the others.
+// few parts, the least deeply nested come first, and then the earliest. That order doesn't depend
+// on what else is waiting, so finishing one need doesn't reshuffle the others.
 pub fn inclusions(donors: [Donor], requests: [Request]) -> List<Inclusion> {
   claim every each in result {
     not is_promised(donors, each.need) and any request in requests { brings(donors, each, request) }
@@ -33,9 +34,10 @@ pub fn inclusions(donors: [Donor], requests: [Request]) -> List<Inclusion> {
   }
 
   var found = List<Inclusion>()
-  for at, request in requests {
+  ordered = requests.sorted_by(request => request.assemblies.size)
+  for at, request in ordered {
     invariant if promise_once(donors) {
-      every earlier in requests[..at] { is_settled(donors, earlier, found) }
+      every earlier in ordered[..at] { is_settled(donors, earlier, found) }
     }
 
     if spare_part(donors, request, found) is some(inclusion)

@@ -445,19 +445,30 @@ test "a part comes with its assembly from any depth, and serves one need" with s
         1. Remove lid.
         2. Take lid, with cam, lens, right.
       """
-    expect refused("done 7 cam lens") == "job 7's lens comes with lid, so name that too"
+    expect refused("done 7 cam lens") == "job 7's cam comes with lid, so name that too"
     expect output("done 7").ends_with("Job 7 is waiting for right.")
   })
 }
 
-test "of two needs for one inner part, the first asked gets it, whatever is done first"
+test "of two needs for one inner part, the shallower gets it, whatever is done first"
     with scenarios {
   in_shop(() => {
     parts = "part lid;part cam;inside lid;part a;inside cam;fits led;part b;inside lid;fits led"
     write_file("m.model", "model m;{parts}".replace(";", "\n"))
     given(["describe m.model", "add d1 m", "pull d1 a", "need 7 m a b cam lid"])
-    expect output("plan").starts_with("Job 7, a: comes with lid\n\nJob 7, b: no donor")
-    expect output("done 7").ends_with("Job 7 is waiting for b.")
+    expect output("plan").contains("Job 7, b: comes with lid")
+    expect output("done 7").ends_with("Job 7 is waiting for a.")
+  })
+}
+
+test "an inner assembly is served before a part inside it that fits the same group" with scenarios {
+  in_shop(() => {
+    parts = "part lid;part cam;inside lid;fits eye;part lens;inside cam;fits eye"
+    write_file("m.model", "model m;{parts}".replace(";", "\n"))
+    given(["describe m.model", "add d1 m", "add d2 m", "missing d1 lens", "failed d2 lid"])
+    given(["need 7 m lid lens cam"])
+    plan = output("plan")
+    expect plan.contains("Job 7, lens: from d2") and plan.ends_with("Job 7, cam: comes with lid")
   })
 }
 

@@ -8,7 +8,8 @@ import ./trust
 pub data Request {
   need: Need,
   kind: Kind,
-  // The same job's needs for assemblies that its model puts this part inside, outermost first.
+  // What the job would need for each assembly that its model puts this part in, outermost first.
+  // It may not be waiting for any of them.
   assemblies: List<Need> = [],
 }
 

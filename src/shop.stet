@@ -305,9 +305,11 @@ pub fn Shop.requests(self) -> List<Request> {
     model = @model(job.model)
     for need in job.needs() {
       id = part_named(model, need.part)
-      assemblies = model.parts[id].assemblies
-        .map(outer => Need { job: job.name, part: model.parts[outer].name })
-        .filter(assembly => job.parts.has(assembly.part))
+      assemblies = model.parts[id].assemblies.map(outer => Need {
+        job: job.name,
+        part: model.parts[outer].name,
+      })
+
       requests.push(Request { need, kind: model.kind(id), assemblies })
     }
   }

@@ -285,7 +285,9 @@ fn World.spares_for(self, job: Int, part: Int, used: [Included]) -> List<Include
 
 fn World.included(self, job: Int) -> List<Included> {
   var used = List<Included>()
-  for part in @waiting_parts(job).filter(n => @promise_for(job, n) is none) {
+  design = @designs[job % model_count]
+  unpromised = @waiting_parts(job).filter(n => @promise_for(job, n) is none)
+  for part in unpromised.sorted_by(n => design.assemblies(n).size) {
     if @spares_for(job, part, used).first() is some(spare) { used.push(spare) }
   }
 
