@@ -5,7 +5,8 @@ None.
 
 ## Rules that must always hold
 1. A physical part is promised to only one job, even when it's inside an assembly.
-2. Taking an assembly takes everything still inside it, and what's gone is never offered.
+2. Taking an assembly takes everything still inside it, and what's gone is never offered. It stays
+   gone, unless `return` or `reject` brings it back, or its command is undone.
 3. A part that failed a test is never offered, alone or inside an assembly.
 4. No suggested removal destroys a part reserved for another repair, in whatever order the
    repairs are done.
@@ -21,6 +22,11 @@ None.
     says that it was in there.
 12. A job is only done with a part once it has been handed a sound one that fits, and no physical
     part serves two needs.
+13. A part only comes back if it was handed over, and only once for each handover.
+14. A part that has an `out` row is never offered, and never has a second one. A new donor's parts
+    are other parts, even if it has a scrapped donor's name.
+15. A rejected part is never offered again, alone or inside an assembly.
+16. Every part that's handed over gets a row in the history, and only `undo` removes one.
 
 ## Other rules that a user would notice
 - Only `plan` makes promises. A promise keeps its part and its steps until the job is done, released
@@ -50,7 +56,8 @@ None.
 - An assembly is still offered once a part has been taken from it, and the plan says what it lacks.
   It isn't offered while a failed or destroyed part is inside it.
 - An assembly's pass doesn't count for the parts inside it.
-- A failed or destroyed part is still in the way until it's removed. Nothing is ever put back in.
+- A failed or destroyed part is still in the way until it's removed. Nothing is ever refitted to a
+  device.
 - A missing part is no short cut. Whatever had to come out before it, even just its screws, still
   has to come out to reach what lay under it, unless that's logged as missing too.
 - A part that's lifted out of a promised assembly still goes to that assembly's job, and its damage
@@ -63,8 +70,18 @@ None.
 - `steps`, `pull` and `open` only destroy the part that was asked for, or something in it, if it
   couldn't come out whole anyway. If just a promise prevents that, they refuse.
 - Correcting a model withdraws the promises from its donors and to its jobs. It can't drop a part or
-  an area that the records mention. A new part counts as present, unless its assembly is gone.
+  an area that a donor or a waiting job mentions, but the history doesn't stop it. A new part counts
+  as present, unless its assembly is gone, and then it doesn't come back with that assembly.
 - A part can't be renamed, so a misspelled one stays until its model's donors are scrapped.
 - Straight after "Described", `describe` lists the parts that each donor has lost, oldest donor
   first, in the model's order. A part that's new to the model isn't listed, since no donor had it.
-- Records that were edited by hand to break a rule about promises are refused, and left as they are.
+- `history NAME` says that nothing has been handed over if no row has that name, known or not.
+- A scrapped donor's rows keep their status, so they may say `out` for good.
+- "Back in" names the inner parts in today's model's order, which may not be their rows' order.
+- A promise keeps its steps through a return. So a step that wasn't printed while its part was out
+  is printed again if that part comes back inside its assembly, as if that had only been set aside.
+- `reject` knows a job by its name. If a later job has that name and is waiting, it gets the needs,
+  or if it's for another model, `reject` is refused.
+- `failed` only mentions `reject` for a part that could be rejected, and not for one that's missing.
+- Records that were edited by hand to break a rule about promises or rows are refused, and left as
+  they are.
