@@ -1,6 +1,8 @@
-// A device that's kept for its parts, and the promises that have been made from it.
+// A device that's kept for its parts, the promises that have been made from it, and where its parts
+// went.
 import json { Json }
 import ./device { Damage, Device, State, still_spares }
+import ./handover { Handover, Row }
 import ./model { Model, PartId }
 import ./route
 import ./trust { Trust }
@@ -34,6 +36,7 @@ pub type Donor {
   pub readonly name: Text,
   pub readonly device: Device,
   pub readonly promises: Map<Need, Removal> = Map(),
+  pub readonly history: List<Row> = [],
 }
   claim every _, promise in @promises { is_in_range(@device, promise) }
 
@@ -275,7 +278,7 @@ pub fn Donor.release(edit self, needs: [Need]) {
 }
 
 // Logs that the steps that were promised for this need have been followed.
-pub fn Donor.fulfill(edit self, need: Need) {
+pub fn Donor.fulfill(edit self, need: Need, handover: Handover) {
   require @promises.has(need)
 
   // The job gets the part and all that's still inside it, and every other promise stands.
@@ -297,10 +300,10 @@ pub fn Donor.fulfill(edit self, need: Need) {
 
   removal = @outstanding(@promises[need])
   @promises.retain((other, _) => other != need)
-  @pull(removal)
+  @pull(removal, handover)
 }
 
-pub fn Donor.pull(edit self, removal: Removal) {
+pub fn Donor.pull(edit self, removal: Removal, handover: Handover) {
   proved require @can_follow(removal), @are_unpromised(removal.takes)
 
   // Taking an assembly takes all that's still inside it, and every promise stands.
@@ -314,6 +317,17 @@ pub fn Donor.pull(edit self, removal: Removal) {
   claim @device.is_left_by(old @device, removal.steps, removal.takes)
 
   @device.take_apart(removal.steps)
+  for id, part in @device.model.parts {
+    if removal.takes.has(id) {
+      @history.push(Row {
+        handover: handover.number,
+        donor: @name,
+        part: part.name,
+        job: handover.job,
+      })
+    }
+  }
+
   @device.mark_gone(removal.takes)
   proof steps_stay_good(@device, old @device, @promises)
 }
@@ -377,7 +391,7 @@ pub fn Donor.revised(self, take model: Model) -> Donor {
   claim result.device.model == old model
   claim result.device.corrects(@device) and result.device.recalls(@device)
 
-  Donor { name: @name, device: @device.revised(model) }
+  Donor { name: @name, device: @device.revised(model), history: copy @history }
 }
 
 // Taking parts out of a device can't make a promise's steps impossible, or more harmful.

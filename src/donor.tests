@@ -44,7 +44,7 @@ test "a promised part is lifted clear, and is still there for its job" {
   donor.promise_offer(first, 1)
   donor.promise_offer(second, 0)
   expect donor.promises[second].steps == [1, 0]
-  donor.fulfill(second)
+  donor.fulfill(second, Handover { number: 0 })
   expect donor.device.is_sound(1) and donor.promises.keys() == [first]
 }
 
@@ -53,7 +53,7 @@ test "a part that's lifted out of a promised assembly still goes with it" {
   donor.promise_offer(first, 0)
   donor.set_aside([1])
   expect donor.offer(1) fails Obstacle.promised(first)
-  donor.fulfill(first)
+  donor.fulfill(first, Handover { number: 0 })
   expect not donor.device.is_here(1)
 }
 

@@ -45,6 +45,7 @@ type Command =
   | release(job: Name, parts: List<Name>)  // free a job's parts, so that the next plan picks again
   | cancel(job: Name, parts: List<Name>)  // stop waiting for some or all of a job's parts
   | jobs  // list the waiting repairs
+  | history(name: Name?)  // list the parts that were handed over, or just a donor's or a job's
   | undo  // take back the last change
 
 type Names = List<Name> where it.size > 0
@@ -158,6 +159,7 @@ fn run(records: Path, command: Command) -> Text {
       report.waiting(shop, job.text)
     })
     :jobs => report.jobs(load(records))
+    :history(name) => report.history(load(records), name?.text)
     :undo => storage.undo(records)
   }
 }

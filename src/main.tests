@@ -85,6 +85,7 @@ test "early records still load, but not once they're edited to break the shop's 
   in_shop(() => {
     write_file("donors.json", early_records)
     expect output("plan").starts_with("Job 7, a: from d1")
+    expect output("history") == "Nothing has been handed over."
 
     saved = early_records.utf8_lossy()
     promise = `[[{"job":"7","part":"a"},{"part":0,"takes":[0],"steps":[0]}]]`
@@ -638,6 +639,44 @@ test "a description can't drop what the records mention" with scenarios {
     expect refused("describe no-b.model")
       == "part b can't be dropped, since job 7 is waiting for it"
     given(["cancel 7", "describe no-b.model"])
+  })
+}
+
+test "the history has a row for each part that was taken, oldest first" with scenarios {
+  in_shop(() => {
+    given(["add d1 phone-a", "add d2 phone-a", "missing d1 coil", "open d1 battery"])
+    expect output("history") == "Nothing has been handed over."
+    given(["pull d2 camera", "need 7 phone-a display", "plan", "done 7", "pull d2 screws"])
+    expect output("history") == """
+      DONOR  PART      JOB  STATUS
+      d2     camera    -    out
+      d1     display   7    out
+      d1     earpiece  7    out
+      d2     screws    -    out
+      """
+    expect output(each("history D1", "history 7")) == """
+      DONOR  PART      JOB  STATUS
+      d1     display   7    out
+      d1     earpiece  7    out
+      """
+    expect output("history camera") == "Nothing has been handed over."
+  })
+}
+
+test "a row outlasts its donor and its part's description, but not an undo" with scenarios {
+  in_shop(() => {
+    given(["describe b.model", "add d1 phone-b", "add d2 phone-a", "pull d1 coil"])
+    given(["need d1 phone-a battery", "missing d1 battery", "plan", "done d1", "scrap d1"])
+    write_file("b.model", "model phone-b\npart case")
+    given(["describe b.model", "add d1 phone-b", "pull d1 case"])
+    earlier = """
+      DONOR  PART     JOB  STATUS
+      d1     coil     -    out
+      d2     battery  d1   out
+      """
+    expect output("history d1") == earlier + "\nd1     case     -    out"
+    given(["undo"])
+    expect output("history") == earlier
   })
 }
 

@@ -175,6 +175,14 @@ pub fn jobs(shop: Shop) -> Text {
   table_or("No repairs are waiting.", ["JOB", "MODEL", "PART", "DONOR"], rows)
 }
 
+// With a name, this keeps just the rows of the donors and jobs that have had it.
+pub fn history(shop: Shop, name: Text?) -> Text {
+  rows: List<List<Text>> = shop.history()
+    .filter(row => name is none or name == row.donor or name == row.job)
+    .map(row => [row.donor, row.part, row.job else "-", row.status.name])
+  table_or("Nothing has been handed over.", ["DONOR", "PART", "JOB", "STATUS"], rows)
+}
+
 pub fn plan(shop: Shop) -> Text {
   if shop.jobs.is_empty() { return "No repairs are waiting.\n" }
   inclusions = shop.inclusions()

@@ -2,6 +2,7 @@
 import json { Json }
 import ./device { Cause, Damage }
 import ./donor { Donor, Finding, Need, Obstacle, Removal }
+import ./handover { Handover, Row }
 import ./model { Model, PartId }
 import ./planner { Inclusion, Request }
 import ./refusal { Refusal, refusal }
@@ -14,6 +15,8 @@ pub type Shop {
   pub readonly models: List<Model> = [],
   pub readonly donors: List<Donor> = [],
   pub readonly jobs: List<Job> = [],
+  // The rows that scrapped donors left behind. Every other row is kept by its donor.
+  pub readonly scrapped_history: List<Row> = [],
 }
   // A name means just one model, donor or job.
   // allow(slow-guard): a shop has dozens of donors and jobs.
@@ -95,6 +98,16 @@ fn Shop.job_index(self, name: Str) -> Size {
 // Returns the donor that has promised a part for this need.
 pub fn Shop.source(self, need: Need) -> read Donor? {
   @donors.first_where(donor => donor.promises.has(need))
+}
+
+// Returns a row for each part that was ever handed over, oldest first.
+pub fn Shop.history(self) -> List<Row> {
+  (@scrapped_history + @donors.flat_map(donor => donor.history)).sorted_by(row => row.handover)
+}
+
+// Every handover adds a row and none is removed, so their count never repeats.
+fn Shop.next_handover(self) -> Int {
+  @scrapped_history.size + @donors.sum(donor => donor.history.size)
 }
 
 fn part_named(model: Model, name: Str) -> PartId {
@@ -185,7 +198,7 @@ pub fn Shop.add_donor(edit self, name: Str, model_name: Str) {
 }
 
 pub fn Shop.scrap(edit self, name: Str) {
-  _ = @donor(name)
+  @scrapped_history.extend(@donor(name).history)
   @donors.retain(donor => donor.name != name)
 }
 
@@ -258,7 +271,8 @@ pub fn Shop.pull(edit self, donor_name: Str, part_name: Str) {
   }
 
   removal = @unpromised_removal(donor_name, part_name)
-  @donors[@donor_index(donor_name)].pull(removal)
+  handover = Handover { number: @next_handover() }
+  @donors[@donor_index(donor_name)].pull(removal, handover)
 }
 
 // Takes a part out, and keeps it with its donor.
@@ -461,6 +475,7 @@ pub fn Shop.fulfill(edit self, need: Need) {
   at = @donors.find_where(donor => donor.promises.has(need)) else panic("the need is promised")
   inclusions = @inclusions() catch _ { panic("promised_needs has read them") }
   inner = inclusions.filter(each => each.assembly == need).map(each => each.need)
-  @donors[at].fulfill(need)
+  handover = Handover { number: @next_handover(), job: need.job }
+  @donors[at].fulfill(need, handover)
   @stop_waiting([need] + inner)
 }

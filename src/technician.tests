@@ -21,12 +21,16 @@ data Job { number: Int, parts: List<Int> }
 // A job's `part` is served by `piece`, which is in the assembly of one of its promises.
 data Included { part: Int, piece: Int, promise: Promise }
 
+// A part that was handed over. `job` is none for a pull.
+data Handed { donor: Int, piece: Int, job: Int?, status: Text = "out" }
+
 // Donor n is named dn and lies on bench n. It's of model m0 or m1 by turns, and so is job jn.
 data World {
   designs: List<Bench>,
   benches: Map<Int, Bench> = Map(),
   jobs: List<Job> = [],
   promises: List<Promise> = [],
+  history: List<Handed> = [],
 }
 
 // Returns what a command prints, or none if it's refused.
@@ -96,7 +100,7 @@ fn World.has_part(self, donor: Int, part: Int) -> Bool {
 }
 
 // Does what the steps say, and checks that they tell the technician all that happens.
-fn World.follow(edit self, donor: Int, printed: Str) {
+fn World.follow(edit self, donor: Int, printed: Str, promise: Promise? = none) {
   sheet = Sheet.read(printed)
   var on = copy @benches[donor], told = List<Text>()
   was_set_aside = not on.pieces[sheet.target].is_attached
@@ -127,6 +131,10 @@ fn World.follow(edit self, donor: Int, printed: Str) {
     if was_set_aside { line.add(" (already set aside)") }
     if not inner.is_empty() { line.add(", with {names("p", inner)}") }
     told.push(line + ".")
+    for piece in on.listing.filter(n => sheet.takes.has(n)) {
+      @history.push(Handed { donor, piece, job: promise?.job })
+    }
+
     carry_off(edit on, sheet)
   }
 
@@ -345,7 +353,7 @@ fn World.finish(edit self, promised: [Promise], printed: Str) {
     expect section.starts_with("d{promise.donor}:")
     @check_unchanged(promise, Sheet.read(section))
     inner = @included(promise.job).filter(each => each.promise == promise)
-    @follow(promise.donor, section)
+    @follow(promise.donor, section, promise)
     @stop_waiting(promise.job, [promise.part] + inner.map(each => each.part))
   }
 }
@@ -471,6 +479,14 @@ fn World.check_jobs(self) {
   expect rows(output("jobs"), "j") == expected
 }
 
+fn World.check_history(self) {
+  expected = @history.map(each => {
+    "d{each.donor} p{each.piece} {each.job.map(job => "j{job}") else "-"} {each.status}"
+  })
+
+  expect rows(output("history"), "d") == expected
+}
+
 fn random_design(edit rng: Rng) -> Bench {
   size = rng.between(min_parts, max_parts)
   Bench.scrambled(edit rng, size)
@@ -556,6 +572,7 @@ pub fn work_a_day(seed: u32, commands: Int, day: Day = :ordinary) {
 
     world.check_old_sheets(edit rng)
     world.check_jobs()
+    world.check_history()
     for donor in 0..donor_count { world.check_donor(donor) }
   }
 }

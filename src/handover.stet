@@ -1,0 +1,17 @@
+// The record of the parts that have left a donor. Each "Take" that's logged is one handover.
+
+pub type Status = out | returned | rejected
+
+// One part that was handed over. It names the part, since a correction may change its position.
+pub data Row {
+  // The rows of one handover share this number, and a later one in the shop has a higher number.
+  handover: Int,
+  donor: Text,
+  part: Text,
+  // This is none for a pull.
+  job: Text?,
+  status: Status = :out,
+}
+
+// What the shop knows about a handover, and the donor doesn't.
+pub data Handover { number: Int, job: Text? = none }
