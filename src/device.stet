@@ -25,7 +25,7 @@ pub type Device {
   pub readonly states: List<State>,
   pub readonly damage: List<Damage> = [],
 } where states.size == model.parts.size
-  claim every method { @remembers(old self) }
+  claim every method except [put_back] { @remembers(old self) }
 
 pub Device is Json
 
@@ -151,6 +151,19 @@ pub fn Device.mark_gone(edit self, ids: [PartId]) {
   }
 
   for id in ids { @states[id].place = :gone }
+}
+
+// Brings back parts that were gone. They're set aside, unless they're among the `fitted`.
+pub fn Device.put_back(edit self, ids: [PartId], fitted: [PartId]) {
+  claim @model == old @model and @damage == old @damage
+  claim every id, was in old @states {
+    place: Place = if fitted.has(id) { :fitted } else { :loose }
+    @states[id] == if ids.has(id) { State { ..was, place } } else { was }
+  }
+
+  for id in ids {
+    @states[id].place = if fitted.has(id) { :fitted } else { :loose }
+  }
 }
 
 pub fn Device.add_damage(edit self, take damage: Damage) {

@@ -68,8 +68,8 @@ pub type Donor {
     every _, other in @promises { @device.spares(promise.steps, other.takes) }
   }
 
-  // Nothing that's done to a donor brings back a part that has failed, is gone or is destroyed.
-  claim every method { @device.remembers(old @device) }
+  // Apart from a return, nothing brings back a part that has failed, is gone or is destroyed.
+  claim every method except [take_back] { @device.remembers(old @device) }
 
   // Only a finding can raise the trust in what a job is promised. Moving parts about can't.
   claim every method except [record] {
@@ -324,12 +324,43 @@ pub fn Donor.pull(edit self, removal: Removal, handover: Handover) {
         donor: @name,
         part: part.name,
         job: handover.job,
+        was_fitted: @device.is_fitted(id),
       })
     }
   }
 
   @device.mark_gone(removal.takes)
   proof steps_stay_good(@device, old @device, @promises)
+}
+
+// Returns the row of a part that's been handed over, and hasn't come back.
+pub fn Donor.out_row(self, part_name: Str) -> read Row? {
+  @history.first_where(row => row.status == :out and row.part == part_name)
+}
+
+// Returns a part that's out, and those inside it that are still out from the same handover.
+pub fn Donor.coming_back(self, part: PartId) -> List<PartId> {
+  named = @out_row(@part_name(part)) else return []
+  @device.ids().filter(id => {
+    @device.model.holds(part, id) and @out_row(@part_name(id))?.handover == named.handover
+  })
+}
+
+// Logs that a part has come back, with all that comes with it.
+pub fn Donor.take_back(edit self, part: PartId) {
+  ids = @coming_back(part)
+  fitted = ids.filter(id => {
+    @out_row(@part_name(id))?.was_fitted == true
+      and @device.model.parts[id].assemblies.last() is some(assembly)
+      and ids.has(assembly)
+  })
+
+  names: List<Text> = ids.map(id => @part_name(id))
+  for edit row in @history {
+    if row.status == :out and names.has(row.part) { row.status = :returned }
+  }
+
+  @device.put_back(ids, fitted)
 }
 
 pub fn Donor.set_aside(edit self, steps: [PartId]) {

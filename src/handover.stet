@@ -10,6 +10,8 @@ pub data Row {
   part: Text,
   // This is none for a pull.
   job: Text?,
+  // Whether it left fitted to its assembly, and not set aside.
+  was_fitted: Bool,
   status: Status = :out,
 }
 

@@ -42,11 +42,14 @@ type Command =
   | need(job: Name, model: Name, parts: Names)  // log parts that a repair is waiting for
   | plan  // promise each repair its parts, and show the steps
   | done(job: Name, parts: List<Name>)  // log that a job's steps were followed, and its parts taken
+  | take_back(donor: Name, part: Name)  // log that a part came back unused
   | release(job: Name, parts: List<Name>)  // free a job's parts, so that the next plan picks again
   | cancel(job: Name, parts: List<Name>)  // stop waiting for some or all of a job's parts
   | jobs  // list the waiting repairs
   | history(name: Name?)  // list the parts that were handed over, or just a donor's or a job's
   | undo  // take back the last change
+
+Command is cli.Cli { take_back as "return" }
 
 type Names = List<Name> where it.size > 0
 
@@ -117,6 +120,12 @@ fn done(edit shop: Shop, job_name: Str, part_names: [Text]) -> Text {
   logged + report.waiting(shop, job_name)
 }
 
+fn take_back(edit shop: Shop, donor_name: Str, part_name: Str) -> Text {
+  logged = report.coming_back(shop, donor_name, part_name)
+  shop.take_back(donor_name, part_name)
+  logged
+}
+
 // Returns what to print.
 fn run(records: Path, command: Command) -> Text {
   match command {
@@ -150,6 +159,8 @@ fn run(records: Path, command: Command) -> Text {
       report.plan(shop)
     })
     :done(job, parts) => change(records, (edit shop) => done(edit shop, job.text, texts(parts)))
+    :take_back(donor, part) =>
+      change(records, (edit shop) => take_back(edit shop, donor.text, part.text))
     :release(job, parts) => change(records, (edit shop) => {
       shop.release(job.text, texts(parts))
       report.waiting(shop, job.text)

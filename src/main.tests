@@ -680,6 +680,124 @@ test "a row outlasts its donor and its part's description, but not an undo" with
   })
 }
 
+test "a part that comes back is set aside with its record, and is offered again" with scenarios {
+  in_shop(() => {
+    given(["add d1 phone-a", "passed d1 display", "broke d1 earpiece", "pull d1 display"])
+    given(["water d1 top"])
+    expect output("return d1 display") == "Back in d1: display, with earpiece."
+    expect output("show d1").contains("display     set aside   passed      65\n")
+    expect output("show d1").contains("earpiece    in display  destroyed\n")
+    given(["open d1 earpiece", "need 7 phone-a display", "plan", "done 7"])
+    expect output("return d1 display") == "Back in d1: display."
+    expect output("jobs") == "No repairs are waiting."
+    expect output("history") == """
+      DONOR  PART      JOB  STATUS
+      d1     display   -    returned
+      d1     earpiece  -    returned
+      d1     display   7    returned
+      """
+  })
+}
+
+test "only a part that's out can come back, and only once" with scenarios {
+  in_shop(() => {
+    given(["add d1 phone-a", "missing d1 coil", "pull d1 camera", "return d1 camera"])
+    (donor, part) = (each("d1", "d2"), each("camera", "coil", "port", "display", "lens"))
+    expect refused("return {donor} {part}") == "{donor}'s {part} isn't out, so it can't come back"
+  })
+}
+
+test "a scrapped donor's part can't come back, even to a new donor with its name" with scenarios {
+  in_shop(() => {
+    reason = "d1's camera came from a donor that was scrapped, so it can't come back"
+    given(["add d1 phone-a", "pull d1 camera", "scrap d1"])
+    expect refused("return d1 camera") == reason
+    given(["add d1 phone-a"])
+    expect refused("return d1 camera") == reason
+    given(["pull d1 camera", "return d1 camera"])
+    expect output("history").ends_with("d1     camera  -    out\nd1     camera  -    returned")
+  })
+}
+
+// Describes model m by its parts, with semicolons for line breaks.
+fn describe_m(parts: Str) {
+  write_file("m.model", "model m;{parts}".replace(";", "\n"))
+  given(["describe m.model"])
+}
+
+const lid_parts = "part lid;part cam;inside lid;part lens;inside cam;part mic;inside lid"
+
+test "an inner part can come back alone, and its assembly stays out" with scenarios {
+  in_shop(() => {
+    describe_m(lid_parts)
+    given(["add d1 m", "pull d1 lid"])
+    expect output("return d1 cam") == "Back in d1: cam, with lens."
+    expect output("show d1").ends_with("""
+      lid   gone
+      cam   set aside  untested   80
+      lens  in cam     untested   80
+      mic   gone
+      """)
+    given(["pull d1 lens"])
+    expect output("return d1 lid") == "Back in d1: lid, with mic."
+    expect output("show d1").ends_with("""
+      lid   set aside  untested   80
+      cam   set aside  untested   80
+      lens  gone
+      mic   in lid     untested   80
+      """)
+  })
+}
+
+test "a part that was lifted out of its assembly comes back beside it" with scenarios {
+  in_shop(() => {
+    describe_m(lid_parts)
+    given(["add d1 m", "missing d1 mic", "need 7 m lid", "plan", "open d1 cam", "done 7"])
+    expect output("return d1 lid") == "Back in d1: lid, with cam, lens."
+    expect output("show d1").ends_with("""
+      lid   set aside  untested   80
+      cam   set aside  untested   80
+      lens  in cam     untested   80
+      mic   gone
+      """)
+  })
+}
+
+test "today's model says what comes back, but only of what was handed over" with scenarios {
+  in_shop(() => {
+    describe_m("{lid_parts};part fan")
+    given(["add d1 m", "pull d1 lid"])
+    describe_m(
+      "part mic;part lid;part ring;inside lid;part lens;inside ring;part cam;inside lid"
+        + ";part fan;inside lid"
+    )
+    expect output("return d1 lid") == "Back in d1: lid, with lens, cam."
+    expect output("show d1").ends_with("""
+      mic   gone
+      lid   set aside  untested   80
+      ring  gone
+      lens  set aside  untested   80
+      cam   in lid     untested   80
+      fan   gone
+      """)
+    expect output("return d1 mic") == "Back in d1: mic."
+    expect output("show d1").contains("mic   set aside")
+  })
+}
+
+test "a promise keeps its steps when a part that was in their way comes back" with scenarios {
+  in_shop(() => {
+    describe_m(
+      "part fan;part case;destroys fan;part cell;inside case;in-place;part board;after cell"
+    )
+    given(["add d1 m", "need 7 m board"])
+    sheet = output("plan")
+    expect sheet.contains("1. Remove cell.")
+    given(["pull d1 case", "return d1 case"])
+    expect output("plan") == sheet
+  })
+}
+
 test "undo takes back a slip, and the plan that followed it" with scenarios {
   in_shop(() => {
     given(["add d1 phone-a", "add d2 phone-a", "need 7 phone-a port", "plan"])
@@ -712,6 +830,10 @@ test "the same goes after corrections to donors that have been stripped" (seed: 
 test "the same goes for jobs that wait for assemblies, and for what's in them" (seed: u32)
     with scenarios {
   scenarios.run(main, autostart: false, () => technician.work_a_day(seed, 30, :assemblies))
+}
+
+test "the same goes for parts that are handed over and come back" (seed: u32) with scenarios {
+  scenarios.run(main, autostart: false, () => technician.work_a_day(seed, 15, :returns))
 }
 
 // Job 7 has been promised the only battery, and job 8 is waiting for the display.

@@ -114,9 +114,19 @@ fn jobs_holding(donor: Donor, ids: [PartId]) -> List<Text> {
 fn taking(device: Device, removal: Removal) -> Text {
   var line = "Take {device.model.parts[removal.part].name}"
   if not device.is_fitted(removal.part) { line.add(" (already set aside)") }
-  inner = removal.takes.filter(id => id != removal.part)
-  if not inner.is_empty() { line.add(", with {device.model.names_of(inner)}") }
-  line + "."
+  line + with_inner(device, removal.part, removal.takes) + "."
+}
+
+// Names the parts that come with this one, if there are any.
+fn with_inner(device: Device, part: PartId, all: [PartId]) -> Text {
+  inner = all.filter(id => id != part)
+  if inner.is_empty() { "" } else { ", with {device.model.names_of(inner)}" }
+}
+
+pub fn coming_back(shop: Shop, donor_name: Str, part_name: Str) -> Text {
+  part = shop.out_part(donor_name, part_name)
+  source = shop.donor(donor_name)
+  "Back in {donor_name}: {part_name}{with_inner(source.device, part, source.coming_back(part))}.\n"
 }
 
 fn warnings(donor: Donor, taken: [PartId]) -> Text {

@@ -48,8 +48,9 @@ pub type Shop {
     }
   }
 
-  // No change, not even a correction, brings back a part that has failed, is gone or is destroyed.
-  claim every method {
+  // No change but a return, not even a correction, brings back a part that has failed, is gone or
+  // is destroyed.
+  claim every method except [take_back] {
     every now in @donors {
       every was in old @donors { now.name != was.name or now.device.recalls(was.device) }
     }
@@ -273,6 +274,27 @@ pub fn Shop.pull(edit self, donor_name: Str, part_name: Str) {
   removal = @unpromised_removal(donor_name, part_name)
   handover = Handover { number: @next_handover() }
   @donors[@donor_index(donor_name)].pull(removal, handover)
+}
+
+// Returns a part that's been handed over, and can still come back to its donor.
+pub fn Shop.out_part(self, donor_name: Str, part_name: Str) -> PartId {
+  if @donors.first_where(each => each.name == donor_name) is some(donor)
+      and donor.out_row(part_name) is not none {
+    return part_named(donor.device.model, part_name)
+  }
+
+  was_scrapped = @scrapped_history.any(row => {
+    row.status == :out and row.donor == donor_name and row.part == part_name
+  })
+
+  reason = if was_scrapped { "came from a donor that was scrapped" } else { "isn't out" }
+  fail refusal("{donor_name}'s {part_name} {reason}, so it can't come back")
+}
+
+// Logs that a part came back unused.
+pub fn Shop.take_back(edit self, donor_name: Str, part_name: Str) {
+  part = @out_part(donor_name, part_name)
+  @donors[@donor_index(donor_name)].take_back(part)
 }
 
 // Takes a part out, and keeps it with its donor.

@@ -22,7 +22,19 @@ data Job { number: Int, parts: List<Int> }
 data Included { part: Int, piece: Int, promise: Promise }
 
 // A part that was handed over. `job` is none for a pull.
-data Handed { donor: Int, piece: Int, job: Int?, status: Text = "out" }
+data Handed {
+  donor: Int,
+  piece: Int,
+  job: Int?,
+  bag: Int,  // Parts that leave together share a bag.
+  was_attached: Bool,
+  status: Text = "out",
+  is_scrapped: Bool = false,
+}
+
+fn Handed.is_out_of(self, donor: Int) -> Bool {
+  @donor == donor and @status == "out" and not @is_scrapped
+}
 
 // Donor n is named dn and lies on bench n. It's of model m0 or m1 by turns, and so is job jn.
 data World {
@@ -131,8 +143,11 @@ fn World.follow(edit self, donor: Int, printed: Str, promise: Promise? = none) {
     if was_set_aside { line.add(" (already set aside)") }
     if not inner.is_empty() { line.add(", with {names("p", inner)}") }
     told.push(line + ".")
+    bag = @history.size
     for piece in on.listing.filter(n => sheet.takes.has(n)) {
-      @history.push(Handed { donor, piece, job: promise?.job })
+      expect not @history.any(each => each.is_out_of(donor) and each.piece == piece)
+      was_attached = on.pieces[piece].is_attached
+      @history.push(Handed { donor, piece, job: promise?.job, bag, was_attached })
     }
 
     carry_off(edit on, sheet)
@@ -186,6 +201,9 @@ fn World.scrap(edit self, donor: Int) {
   _ = output_if(@benches.has(donor), "scrap d{donor}") else return
   @benches.retain((each, _) => each != donor)  // This keeps them oldest first.
   @promises.retain(promise => promise.donor != donor)
+  for edit each in @history {
+    if each.donor == donor { each.is_scrapped = true }
+  }
 }
 
 fn World.damage(edit self, donor: Int, mishap: Mishap) {
@@ -257,6 +275,39 @@ fn World.open(edit self, donor: Int, part: Int) {
   sheet = Sheet.read(printed)
   expect sheet.target == part and sheet.takes.is_empty()
   @follow(donor, printed)
+}
+
+// Returns the rows of this part, and of what belongs in it and is in the same bag.
+fn World.coming_back(self, donor: Int, part: Int) -> List<Handed> {
+  out = @history.filter(each => each.is_out_of(donor))
+  named = out.first_where(each => each.piece == part) else return []
+  out.filter(each => {
+    each.bag == named.bag
+      and (each.piece == part or @benches[donor].assemblies(each.piece).has(part))
+  })
+}
+
+fn World.take_back(edit self, donor: Int, part: Int) {
+  back = @coming_back(donor, part)
+  printed = output_if(not back.is_empty(), "return d{donor} p{part}") else return
+  pieces = back.map(each => each.piece)
+  inner = @benches[donor].listing.filter(n => n != part and pieces.has(n))
+  with_inner = if inner.is_empty() { "" } else { ", with {names("p", inner)}" }
+  expect printed == "Back in d{donor}: p{part}{with_inner}.\n"
+  for edit each in @history {
+    if not back.has(each) { continue }
+    each.status = "returned"
+    edit piece = @benches[donor].pieces[each.piece]
+    piece.is_gone = false
+    piece.left_gap = false
+    piece.is_attached = each.was_attached and piece.assembly is some(outer) and pieces.has(outer)
+  }
+}
+
+// Brings back a part that has been handed over at some time, if any has.
+fn World.bring_something_back(edit self, edit rng: Rng) {
+  chosen = copy (rng.choice(@history) else return)
+  @take_back(chosen.donor, chosen.piece)
 }
 
 fn World.need(edit self, job: Int, part: Int) {
@@ -497,7 +548,7 @@ fn World.act(edit self, edit rng: Rng) {
   donor = rng.below(donor_count)
   part = rng.below(max_parts)
   job = rng.below(job_count)
-  match rng.below(34) {
+  match rng.below(37) {
     0 => @log("passed", donor, part)
     1 => @log("failed", donor, part)
     2 => @log("broke", donor, part)
@@ -513,6 +564,8 @@ fn World.act(edit self, edit rng: Rng) {
     14..=16 => @add(donor)
     17 => @correct(rng.below(model_count), random_design(edit rng))
     18..=23 => @plan()
+    24 => @take_back(donor, part)
+    25..=26 => @bring_something_back(edit rng)
     else => @need(job, part)
   }
 }
@@ -534,8 +587,22 @@ fn World.need_assembly(edit self, edit rng: Rng, job: Int) {
   for part in parts.filter(_ => rng.below(5) > 0) { @need(job, part) }
 }
 
+// Hands over some assemblies, perhaps corrects their model, and then brings parts back.
+fn World.hand_over_and_back(edit self, edit rng: Rng) {
+  for job in 0..job_count { @need_assembly(edit rng, job) }
+  @plan()
+  for _ in 0..3 {
+    @open(rng.below(donor_count), rng.below(max_parts))
+    @pull(rng.below(donor_count), rng.below(max_parts))
+    @wind_up("done", rng.below(job_count), rng.below(max_parts))
+  }
+
+  if rng.below(3) == 0 { @correct(rng.below(model_count), random_design(edit rng)) }
+  for _ in 0..4 { @bring_something_back(edit rng) }
+}
+
 // An ordinary day has a little of everything. The others begin with what it seldom meets.
-pub type Day = ordinary | corrections | assemblies
+pub type Day = ordinary | corrections | assemblies | returns
 
 pub fn work_a_day(seed: u32, commands: Int, day: Day = :ordinary) {
   var rng = random.new(seed), world = World { designs: [] }
@@ -554,6 +621,7 @@ pub fn work_a_day(seed: u32, commands: Int, day: Day = :ordinary) {
       for job in 0..job_count { world.need_assembly(edit rng, job) }
       world.plan()
     }
+    :returns => for _ in 0..2 { world.hand_over_and_back(edit rng) }
   }
 
   // The world before each of the day's last five changes. What's undone never happened.
