@@ -323,7 +323,8 @@ pub fn Donor.pull(edit self, removal: Removal, handover: Handover) {
         handover: handover.number,
         donor: @name,
         part: part.name,
-        job: handover.job,
+        repair: handover.repair,
+        served: handover.served.get(id),
         was_fitted: @device.is_fitted(id),
       })
     }
@@ -346,8 +347,14 @@ pub fn Donor.coming_back(self, part: PartId) -> List<PartId> {
   })
 }
 
-// Logs that a part has come back, with all that comes with it.
-pub fn Donor.take_back(edit self, part: PartId) {
+// Returns the rows of those parts, in the order that they were added.
+pub fn Donor.rows_coming_back(self, part: PartId) -> List<Row> {
+  names: List<Text> = @coming_back(part).map(id => @part_name(id))
+  @history.filter(row => row.status == :out and names.has(row.part))
+}
+
+// Logs that a part has come back, with all that comes with it. If it proved bad, it alone fails.
+pub fn Donor.take_back(edit self, part: PartId, is_rejected: Bool) {
   ids = @coming_back(part)
   fitted = ids.filter(id => {
     @out_row(@part_name(id))?.was_fitted == true
@@ -355,12 +362,16 @@ pub fn Donor.take_back(edit self, part: PartId) {
       and ids.has(assembly)
   })
 
-  names: List<Text> = ids.map(id => @part_name(id))
+  rows = @rows_coming_back(part)
+  name: Text = @part_name(part)
   for edit row in @history {
-    if row.status == :out and names.has(row.part) { row.status = :returned }
+    if rows.has(row) {
+      row.status = if is_rejected and row.part == name { :rejected } else { :returned }
+    }
   }
 
   @device.put_back(ids, fitted)
+  if is_rejected { @device.mark_failed(part) }
 }
 
 pub fn Donor.set_aside(edit self, steps: [PartId]) {

@@ -43,6 +43,7 @@ type Command =
   | plan  // promise each repair its parts, and show the steps
   | done(job: Name, parts: List<Name>)  // log that a job's steps were followed, and its parts taken
   | take_back(donor: Name, part: Name)  // log that a part came back unused
+  | reject(donor: Name, part: Name)  // log that it came back bad, so that its job waits again
   | release(job: Name, parts: List<Name>)  // free a job's parts, so that the next plan picks again
   | cancel(job: Name, parts: List<Name>)  // stop waiting for some or all of a job's parts
   | jobs  // list the waiting repairs
@@ -89,7 +90,7 @@ fn add_damage(records: Path, donor_name: Name, cause: Cause, areas: [Name]) -> T
 fn record(records: Path, donor_name: Name, parts: [Name], finding: Finding) -> Text {
   change(records, (edit shop) => {
     shop.record(donor_name.text, texts(parts), finding)
-    "Logged as {finding.name} in {donor_name}: {texts(parts).join(", ")}.\n"
+    report.finding(donor_name.text, texts(parts), finding)
   })
 }
 
@@ -123,6 +124,13 @@ fn done(edit shop: Shop, job_name: Str, part_names: [Text]) -> Text {
 fn take_back(edit shop: Shop, donor_name: Str, part_name: Str) -> Text {
   logged = report.coming_back(shop, donor_name, part_name)
   shop.take_back(donor_name, part_name)
+  logged
+}
+
+fn reject(edit shop: Shop, donor_name: Str, part_name: Str) -> Text {
+  var logged = report.coming_back(shop, donor_name, part_name)
+  logged.add(report.finding(donor_name, [part_name], :failed))
+  if shop.reject(donor_name, part_name) is some(job) { logged.add(report.waiting(shop, job)) }
   logged
 }
 
@@ -161,6 +169,7 @@ fn run(records: Path, command: Command) -> Text {
     :done(job, parts) => change(records, (edit shop) => done(edit shop, job.text, texts(parts)))
     :take_back(donor, part) =>
       change(records, (edit shop) => take_back(edit shop, donor.text, part.text))
+    :reject(donor, part) => change(records, (edit shop) => reject(edit shop, donor.text, part.text))
     :release(job, parts) => change(records, (edit shop) => {
       shop.release(job.text, texts(parts))
       report.waiting(shop, job.text)

@@ -1,7 +1,7 @@
 // Words the shop's records for the terminal.
 import unicode
 import ./device { Device }
-import ./donor { Donor, Need, Removal, trust_in }
+import ./donor { Donor, Finding, Need, Removal, trust_in }
 import ./model { PartId }
 import ./planner { Inclusion, Request }
 import ./shop { Shop }
@@ -30,6 +30,10 @@ fn damage_list(device: Device) -> Text {
 
 pub fn damage(donor: Donor) -> Text {
   "{donor.name} is a {donor.device.model.name}. Damage: {damage_list(donor.device)}.\n"
+}
+
+pub fn finding(donor_name: Str, part_names: [Text], found: Finding) -> Text {
+  "Logged as {found.name} in {donor_name}: {part_names.join(", ")}.\n"
 }
 
 pub fn donors(shop: Shop) -> Text {
@@ -188,8 +192,8 @@ pub fn jobs(shop: Shop) -> Text {
 // With a name, this keeps just the rows of the donors and jobs that have had it.
 pub fn history(shop: Shop, name: Text?) -> Text {
   rows: List<List<Text>> = shop.history()
-    .filter(row => name is none or name == row.donor or name == row.job)
-    .map(row => [row.donor, row.part, row.job else "-", row.status.name])
+    .filter(row => name is none or name == row.donor or name == row.repair?.job)
+    .map(row => [row.donor, row.part, row.repair?.job else "-", row.status.name])
   table_or("Nothing has been handed over.", ["DONOR", "PART", "JOB", "STATUS"], rows)
 }
 

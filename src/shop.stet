@@ -2,7 +2,7 @@
 import json { Json }
 import ./device { Cause, Damage }
 import ./donor { Donor, Finding, Need, Obstacle, Removal }
-import ./handover { Handover, Row }
+import ./handover { Handover, Repair, Row }
 import ./model { Model, PartId }
 import ./planner { Inclusion, Request }
 import ./refusal { Refusal, refusal }
@@ -10,7 +10,7 @@ import ./refusal { Refusal, refusal }
 // A waiting repair of a device of this model. `parts` are those that it hasn't been given yet.
 pub data Job { name: Text, model: Text, parts: List<Text> }
 
-// The jobs are in the order that they came in.
+// The jobs are in the order that they came in, except that one that's reopened goes first.
 pub type Shop {
   pub readonly models: List<Model> = [],
   pub readonly donors: List<Donor> = [],
@@ -48,9 +48,9 @@ pub type Shop {
     }
   }
 
-  // No change but a return, not even a correction, brings back a part that has failed, is gone or
-  // is destroyed.
-  claim every method except [take_back] {
+  // No other change, not even a correction, brings back a part that has failed, is gone or is
+  // destroyed. These two have their own claims.
+  claim every method except [take_back, reject] {
     every now in @donors {
       every was in old @donors { now.name != was.name or now.device.recalls(was.device) }
     }
@@ -294,7 +294,30 @@ pub fn Shop.out_part(self, donor_name: Str, part_name: Str) -> PartId {
 // Logs that a part came back unused.
 pub fn Shop.take_back(edit self, donor_name: Str, part_name: Str) {
   part = @out_part(donor_name, part_name)
-  @donors[@donor_index(donor_name)].take_back(part)
+  @donors[@donor_index(donor_name)].take_back(part, false)
+}
+
+// Logs that a part came back because it proved bad. Returns the job that's waiting again, if the
+// parts that came back had served one.
+pub fn Shop.reject(edit self, donor_name: Str, part_name: Str) -> Text? {
+  part = @out_part(donor_name, part_name)
+  at = @donor_index(donor_name)
+  rows = @donors[at].rows_coming_back(part)
+  served = rows.filter_map(row => row.served)
+  repair = rows.first_where(row => row.served is not none)?.repair
+  if repair is some(again) { @wait_again(again, served) }
+  @donors[at].take_back(part, true)
+  repair?.job
+}
+
+// A job that had closed goes to the front of the queue, since its device is lying open.
+fn Shop.wait_again(edit self, repair: Repair, part_names: [Text]) {
+  was_closed = not @jobs.any(job => job.name == repair.job)
+  @add_needs(repair.job, repair.model, part_names)
+  if was_closed {
+    reopened = @jobs.remove(@job_index(repair.job))
+    @jobs.insert(0, reopened)
+  }
 }
 
 // Takes a part out, and keeps it with its donor.
@@ -496,8 +519,17 @@ pub fn Shop.fulfill(edit self, need: Need) {
 
   at = @donors.find_where(donor => donor.promises.has(need)) else panic("the need is promised")
   inclusions = @inclusions() catch _ { panic("promised_needs has read them") }
-  inner = inclusions.filter(each => each.assembly == need).map(each => each.need)
-  handover = Handover { number: @next_handover(), job: need.job }
+  inner = inclusions.filter(each => each.assembly == need)
+  handover = @handover_for(need, @donors[at].promises[need].part, inner)
   @donors[at].fulfill(need, handover)
-  @stop_waiting([need] + inner)
+  @stop_waiting([need] + inner.map(each => each.need))
+}
+
+// `part` serves the need, and `inner` lists the needs that come with it.
+fn Shop.handover_for(self, need: Need, part: PartId, inner: [Inclusion]) -> Handover {
+  job = @jobs.first_where(each => each.name == need.job)
+    else panic("a promise is for a waiting job")
+  var served = Map.of(inner, each => (each.part, each.need.part))
+  served[part] = need.part
+  Handover { number: @next_handover(), repair: Repair { job: job.name, model: job.model }, served }
 }

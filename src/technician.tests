@@ -26,7 +26,8 @@ data Handed {
   donor: Int,
   piece: Int,
   job: Int?,
-  bag: Int,  // Parts that leave together share a bag.
+  need: Int?,  // The part that the job was waiting for, if this served one.
+  bag: Int,    // Parts that leave together share a bag.
   was_attached: Bool,
   status: Text = "out",
   is_scrapped: Bool = false,
@@ -147,7 +148,8 @@ fn World.follow(edit self, donor: Int, printed: Str, promise: Promise? = none) {
     for piece in on.listing.filter(n => sheet.takes.has(n)) {
       expect not @history.any(each => each.is_out_of(donor) and each.piece == piece)
       was_attached = on.pieces[piece].is_attached
-      @history.push(Handed { donor, piece, job: promise?.job, bag, was_attached })
+      need = @need_served(promise, piece)
+      @history.push(Handed { donor, piece, job: promise?.job, need, bag, was_attached })
     }
 
     carry_off(edit on, sheet)
@@ -156,6 +158,12 @@ fn World.follow(edit self, donor: Int, printed: Str, promise: Promise? = none) {
   expect instructions(printed) == told
   expect rows(printed, "Warning") == warnings(@benches[donor], sheet.takes)
   @benches[donor] = on
+}
+
+fn World.need_served(self, promised: Promise?, piece: Int) -> Int? {
+  promise = try promised
+  if piece == promise.sheet.target { return promise.part }
+  @included(promise.job).first_where(each => each.promise == promise and each.piece == piece)?.part
 }
 
 // Whatever the command, the technician has to hear of each bad part that's handed over.
@@ -212,8 +220,12 @@ fn World.damage(edit self, donor: Int, mishap: Mishap) {
   printed = output_if(@benches.has(donor), command) else return
   before = copy self
   @benches[donor].mishaps.push_unique(mishap)
+  @check_lost_trust(before, printed)
+}
+
+fn World.check_lost_trust(self, before: World, printed: Str) {
   news = @promises.filter(each => @trust_in(each) < before.trust_in(each)).map(each => {
-    "Trust in d{donor}'s p{each.sheet.target} is down to {@trust_in(each)}."
+    "Trust in d{each.donor}'s p{each.sheet.target} is down to {@trust_in(each)}."
       + " To pick again, release job j{each.job}."
   })
 
@@ -287,34 +299,59 @@ fn World.coming_back(self, donor: Int, part: Int) -> List<Handed> {
   })
 }
 
-fn World.take_back(edit self, donor: Int, part: Int) {
+// Runs `return` or `reject`.
+fn World.take_back(edit self, verb: Str, donor: Int, part: Int) {
   back = @coming_back(donor, part)
-  printed = output_if(not back.is_empty(), "return d{donor} p{part}") else return
+  again =
+    back.filter_map(each => if verb == "reject" { (try each.job, try each.need) } else { none })
+  is_valid = not back.is_empty() and again.all(((job, need)) => @can_need(job, need))
+  printed = output_if(is_valid, "{verb} d{donor} p{part}") else return
+  before = copy self
   pieces = back.map(each => each.piece)
   inner = @benches[donor].listing.filter(n => n != part and pieces.has(n))
   with_inner = if inner.is_empty() { "" } else { ", with {names("p", inner)}" }
-  expect printed == "Back in d{donor}: p{part}{with_inner}.\n"
+  var told: List<Text> = ["Back in d{donor}: p{part}{with_inner}."]
   for edit each in @history {
     if not back.has(each) { continue }
-    each.status = "returned"
+    each.status = if verb == "reject" and each.piece == part { "rejected" } else { "returned" }
     edit piece = @benches[donor].pieces[each.piece]
     piece.is_gone = false
     piece.left_gap = false
     piece.is_attached = each.was_attached and piece.assembly is some(outer) and pieces.has(outer)
   }
+
+  if verb == "reject" {
+    @benches[donor].pieces[part].has_failed = true
+    told.push("Logged as failed in d{donor}: p{part}.")
+  }
+
+  if again.first() is some((job, _)) {
+    if @waiting_parts(job).is_empty() { @jobs.insert(0, Job { number: job, parts: [] }) }
+    for (_, need) in again { @wait_for(job, need) }
+    told.push("Job j{job} is waiting for {names("p", @waiting_parts(job))}.")
+  }
+
+  expect rows(printed, "").filter(line => not line.starts_with("Trust")) == told
+  @check_lost_trust(before, printed)
 }
 
 // Brings back a part that has been handed over at some time, if any has.
 fn World.bring_something_back(edit self, edit rng: Rng) {
   chosen = copy (rng.choice(@history) else return)
-  @take_back(chosen.donor, chosen.piece)
+  @take_back(if rng.below(2) == 0 { "return" } else { "reject" }, chosen.donor, chosen.piece)
+}
+
+fn World.can_need(self, job: Int, part: Int) -> Bool {
+  @designs[job % model_count].pieces.get(part) is some(piece) and not piece.is_consumable
 }
 
 fn World.need(edit self, job: Int, part: Int) {
-  model = job % model_count
-  is_valid = @designs[model].pieces.get(part) is some(piece) and not piece.is_consumable
-  _ = output_if(is_valid, "need j{job} m{model} p{part}") else return
+  _ = output_if(@can_need(job, part), "need j{job} m{job % model_count} p{part}") else return
   if @waiting_parts(job).is_empty() { @jobs.push(Job { number: job, parts: [] }) }
+  @wait_for(job, part)
+}
+
+fn World.wait_for(edit self, job: Int, part: Int) {
   for edit each in @jobs {
     if each.number == job { each.parts.push_unique(part) }
   }
@@ -564,7 +601,7 @@ fn World.act(edit self, edit rng: Rng) {
     14..=16 => @add(donor)
     17 => @correct(rng.below(model_count), random_design(edit rng))
     18..=23 => @plan()
-    24 => @take_back(donor, part)
+    24 => @take_back(if rng.below(2) == 0 { "return" } else { "reject" }, donor, part)
     25..=26 => @bring_something_back(edit rng)
     else => @need(job, part)
   }
