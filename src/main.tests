@@ -869,6 +869,16 @@ test "a rejected part fails, and its job is served again before the others" with
   })
 }
 
+test "failed refuses a part that's out, and points to reject" with scenarios {
+  in_shop_with_job_done(() => {
+    given(["missing d1 coil"])
+    expect refused("failed d1 port earpiece")
+      == "d1's earpiece is gone: it was handed over, so use reject if it's bad"
+    expect refused("failed d1 coil") == "d1's coil is gone"
+    expect refused("broke d1 display") == "d1's display is gone"
+  })
+}
+
 test "a job waits again for just the needs that the parts coming back had served" with scenarios {
   in_shop_with_job_done(() => {
     expect output("reject d1 earpiece").ends_with("Job 7 is waiting for earpiece.")

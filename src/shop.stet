@@ -206,7 +206,14 @@ pub fn Shop.scrap(edit self, name: Str) {
 pub fn Shop.record(edit self, donor_name: Str, part_names: [Text], finding: Finding) {
   at = @donor_index(donor_name)
   edit donor = @donors[at]
-  ids = part_names.map(name => remaining_part(donor, name))
+  ids = part_names.map(name => {
+    if finding == :failed and donor.out_row(name) is not none {
+      fail refusal("{donor.name}'s {name} is gone: it was handed over, so use reject if it's bad")
+    }
+
+    remaining_part(donor, name)
+  })
+
   for id in ids {
     state = donor.device.states[id]
     if finding == :passed and (state.verdict == :failed or state.is_destroyed) {
