@@ -92,6 +92,14 @@ pub fn Device.is_reachable(self, id: PartId, out: [PartId]) -> Bool {
   not blockers.any(blocker => @is_fitted(blocker, out) and @are_joined(id, blocker, out))
 }
 
+// Says whether nothing is in the way of any of the steps, and they end with the target out.
+pub fn Device.steps_free(self, steps: [PartId], target: PartId) -> Bool {
+  claim result == @frees(steps, target)
+
+  not @is_fitted(target, steps)
+    and every at in 0..steps.size { @is_reachable(steps[at], steps[..at]) }
+}
+
 // Says whether taking out `id` destroys `victim`.
 pub fn Device.destroys(self, id: PartId, victim: PartId, out: [PartId]) -> Bool {
   claim result == @breaks(id, victim, out)
@@ -205,4 +213,4 @@ pub fn Device.revised(self, take model: Model) -> Device {
   Device { model, states, damage: copy @damage }
 }
 
-fn Device.state_named(self, name: Str) -> State? { @states[try @model.find_part(name)] }
+pub fn Device.state_named(self, name: Str) -> State? { @states[try @model.find_part(name)] }

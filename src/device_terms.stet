@@ -127,6 +127,11 @@ pub proof fn still_spares(now: Device, before: Device, steps: [PartId], ids: [Pa
   claim now.spares(steps, ids)
 }
 
+pub proof fn contents_are_here(device: Device, id: PartId, assembly: PartId) {
+  require device.model.is_well_formed(), device.has(assembly), device.is_here(assembly)
+  claim if device.inside(id, assembly) { device.is_here(id) }
+}
+
 proof fn remembering_recalls(now: Device, before: Device) {
   about now.recalls(before)
   claim if now.remembers(before) { now.recalls(before) }

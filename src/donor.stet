@@ -1,8 +1,8 @@
 // A device that's kept for its parts, the promises that have been made from it, and where its parts
 // went.
 import json { Json }
-import ./device { Damage, Device, State, still_spares }
-import ./handover { Handover, Row }
+import ./device { Damage, Device, State, contents_are_here, still_spares }
+import ./handover { Handover, Row, is_out_once }
 import ./model { Model, PartId }
 import ./route
 import ./trust { Trust }
@@ -67,6 +67,15 @@ pub type Donor {
   claim every _, promise in @promises {
     every _, other in @promises { @device.spares(promise.steps, other.takes) }
   }
+
+  // A part that has an `out` row is gone, and has no second one. A rejected part has failed.
+  // allow(slow-guard): a donor's parts are seldom handed over more than once each.
+  claim every row in @history { row.agrees_with(@device) }
+  // allow(slow-guard): a donor has at most one `out` row for each of its parts.
+  claim is_out_once(@history)
+
+  // Only a handover adds rows, and only a return changes one.
+  claim every method except [pull, fulfill, take_back] { @history == old @history }
 
   // Apart from a return, nothing brings back a part that has failed, is gone or is destroyed.
   claim every method except [take_back] { @device.remembers(old @device) }
@@ -305,6 +314,11 @@ pub fn Donor.fulfill(edit self, need: Need, handover: Handover) {
 
 pub fn Donor.pull(edit self, removal: Removal, handover: Handover) {
   proved require @can_follow(removal), @are_unpromised(removal.takes)
+  require @device.model.is_well_formed()
+  proved require @device.is_here(removal.part)
+  proved require every id in removal.takes {
+    @device.is_here(id) or @device.inside(id, removal.part)
+  }
 
   // Taking an assembly takes all that's still inside it, and every promise stands.
   claim every id in 0..@device.states.size {
@@ -316,45 +330,69 @@ pub fn Donor.pull(edit self, removal: Removal, handover: Handover) {
   // A part that's outside the removal stays as it was.
   claim @device.is_left_by(old @device, removal.steps, removal.takes)
 
-  @device.take_apart(removal.steps)
-  for id, part in @device.model.parts {
-    if removal.takes.has(id) {
-      @history.push(Row {
-        handover: handover.number,
-        donor: @name,
-        part: part.name,
-        repair: handover.repair,
-        served: handover.served.get(id),
-        was_fitted: @device.is_fitted(id),
-      })
-    }
+  prove every id in removal.takes { @device.is_here(id) } by {
+    contents_are_here(@device, id, removal.part)
   }
 
+  @device.take_apart(removal.steps)
+  @history.append(handover.rows(@name, @device, removal.takes))
   @device.mark_gone(removal.takes)
   proof steps_stay_good(@device, old @device, @promises)
 }
 
 // Returns the row of a part that's been handed over, and hasn't come back.
 pub fn Donor.out_row(self, part_name: Str) -> read Row? {
-  @history.first_where(row => row.status == :out and row.part == part_name)
+  @history.first_where(row => row.is_out(part_name))
 }
 
 // Returns a part that's out, and those inside it that are still out from the same handover.
 pub fn Donor.coming_back(self, part: PartId) -> List<PartId> {
+  claim @device.has_parts(result)
+  claim every id in 0..@device.states.size { result.has(id) == @comes_back(id, part) }
+
   named = @out_row(@part_name(part)) else return []
   @device.ids().filter(id => {
     @device.model.holds(part, id) and @out_row(@part_name(id))?.handover == named.handover
   })
 }
 
+// Today's model puts `id` in `part`, or it's that part, and both are out from one handover.
+spec fn Donor.comes_back(self, id: PartId, part: PartId) -> Bool {
+  opaque
+  parts = @device.model.parts
+  id < parts.size
+    and part < parts.size
+    and (id == part or parts[id].assemblies.has(part))
+    and any row in @history {
+      row.is_out(parts[id].name) and any named in @history {
+        named.is_out(parts[part].name) and named.handover == row.handover
+      }
+    }
+}
+
 // Returns the rows of those parts, in the order that they were added.
 pub fn Donor.rows_coming_back(self, part: PartId) -> List<Row> {
-  names: List<Text> = @coming_back(part).map(id => @part_name(id))
-  @history.filter(row => row.status == :out and names.has(row.part))
+  claim every row: Row {
+    result.has(row) == (@history.has(row) and @closes(row, part))
+  }
+
+  ids = @coming_back(part)
+  @history.filter(row => ids.any(id => row.is_out(@part_name(id))))
+}
+
+// This is the `out` row of a part that comes back with `part`.
+pub spec fn Donor.closes(self, row: Row, part: PartId) -> Bool {
+  opaque
+  any id, each in @device.model.parts { @comes_back(id, part) and row.is_out(each.name) }
 }
 
 // Logs that a part has come back, with all that comes with it. If it proved bad, it alone fails.
 pub fn Donor.take_back(edit self, part: PartId, is_rejected: Bool) {
+  require @device.model.is_well_formed()
+  proved require part < @device.states.size and @out_row(@part_name(part)) is not none
+  claim @promises == old @promises
+
+  spec before = self
   ids = @coming_back(part)
   fitted = ids.filter(id => {
     @out_row(@part_name(id))?.was_fitted == true
@@ -362,16 +400,37 @@ pub fn Donor.take_back(edit self, part: PartId, is_rejected: Bool) {
       and ids.has(assembly)
   })
 
-  rows = @rows_coming_back(part)
-  name: Text = @part_name(part)
-  for edit row in @history {
-    if rows.has(row) {
-      row.status = if is_rejected and row.part == name { :rejected } else { :returned }
-    }
+  prove ids.has(part)
+  prove every id in ids { not @device.is_here(id) }
+  prove every _, promise in @promises {
+    every id in promise.takes { not ids.has(id) }
   }
 
+  rows = @rows_coming_back(part)
+  rejected: Text? = if is_rejected { @part_name(part) } else { none }
+  @history = @history.map(row => if rows.has(row) { row.closed(rejected) } else { row })
   @device.put_back(ids, fitted)
   if is_rejected { @device.mark_failed(part) }
+  prove every id, was in before.device.states { ids.has(id) or @device.states[id] == was }
+
+  // The parts lie as if they'd only been set aside, and are joined to nothing that stayed. That
+  // rests on the donor's whole past, which no claim describes, so it's checked.
+  if not can_keep(@device, @promises) { panic("a part that comes back is in no promise's way") }
+}
+
+// Says whether each promise takes all that's in its part, by steps that can be followed safely.
+fn can_keep(device: Device, promises: Map<Need, Removal>) -> Bool {
+  claim result == every _, promise in promises {
+    device.covers(promise.takes, promise.part)
+      and device.frees(promise.steps, promise.part)
+      and every _, other in promises { device.spares(promise.steps, other.takes) }
+  }
+
+  promises.all((_, promise) => {
+    device.contents(promise.part).all(id => promise.takes.has(id))
+      and device.steps_free(promise.steps, promise.part)
+      and promises.all((_, other) => device.steps_spare(promise.steps, other.takes))
+  })
 }
 
 pub fn Donor.set_aside(edit self, steps: [PartId]) {

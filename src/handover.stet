@@ -1,4 +1,5 @@
 // The record of the parts that have left a donor. Each "Take" that's logged is one handover.
+import ./device { Device }
 import ./model { PartId }
 
 pub type Status = out | returned | rejected
@@ -21,5 +22,58 @@ pub data Row {
   status: Status = :out,
 }
 
+pub fn Row.is_out(self, part_name: Str) -> Bool { @status == :out and @part == part_name }
+
+// Returns this row once its part has come back. `rejected` names the part that proved bad, if any.
+pub fn Row.closed(self, rejected: Text?) -> Row {
+  Row { ..self, status: if rejected == @part { :rejected } else { :returned } }
+}
+
+// The device has this part, and lacks it if it's out. If it was rejected, it has failed.
+pub spec fn Row.agrees_with(self, device: Device) -> Bool {
+  device.state_named(@part) is some(state)
+    and (@status != :out or state.place == :gone)
+    and (@status != :rejected or state.verdict == :failed)
+}
+
+// No part has two `out` rows.
+pub spec fn is_out_once(rows: [Row]) -> Bool {
+  every at, row in rows {
+    if row.status == :out {
+      every earlier in 0..at { not rows[earlier].is_out(row.part) }
+    }
+  }
+}
+
 // What the shop knows about a handover, and the donor doesn't.
 pub data Handover { number: Int, repair: Repair? = none, served: Map<PartId, Text> = Map() }
+
+// Returns a row for each part that's taken, in the model's order, as it lies in `device`.
+pub fn Handover.rows(self, donor: Str, device: Device, taken: [PartId]) -> List<Row> {
+  claim if device.model.is_well_formed() { is_out_once(result) }
+  claim every row in result {
+    any id, part in device.model.parts { taken.has(id) and row.is_out(part.name) }
+  }
+
+  var rows = List<Row>()
+  for id, part in device.model.parts {
+    invariant if device.model.is_well_formed() { is_out_once(rows) }
+    invariant every row in rows {
+      any earlier in 0..id {
+        taken.has(earlier) and row.is_out(device.model.parts[earlier].name)
+      }
+    }
+
+    if not taken.has(id) { continue }
+    rows.push(Row {
+      handover: @number,
+      donor,
+      part: part.name,
+      repair: @repair,
+      served: @served.get(id),
+      was_fitted: device.is_fitted(id),
+    })
+  }
+
+  rows
+}

@@ -99,6 +99,23 @@ test "early records still load, but not once they're edited to break the shop's 
   })
 }
 
+test "records that are edited so that their rows don't match the donor are refused" with scenarios {
+  in_shop(() => {
+    given(["add d1 phone-a", "pull d1 camera", "return d1 camera", "pull d1 camera"])
+    given(["pull d1 coil", "return d1 coil"])
+    saved = read_file("donors.json") else panic("a donor was saved")
+    out_twice = saved.replace(
+      `"part":"camera","was_fitted":false,"status":"returned"`,
+      `"part":"camera","was_fitted":false,"status":"out"`,
+    )
+    out_but_here = saved.replace(`"part":"camera"`, `"part":"port"`)
+    rejected_but_untested = saved.replace(`"returned"`, `"rejected"`)
+    write_file("donors.json", each(out_twice, out_but_here, rejected_but_untested))
+    result = run_command("history")
+    expect result.exit_code == 2 and result.stderr.contains("breaks a rule")
+  })
+}
+
 test "a donor remembers what's left in it and what works" with scenarios {
   in_shop(() => {
     given(["add D1 phone-a", "add d2 phone-a", "failed d1 port", "broke d1 back-glass"])

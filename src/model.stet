@@ -33,6 +33,13 @@ pub fn Model.ids(self) -> List<PartId> { List.filled_by(@parts.size, id => id) }
 
 pub fn Model.find_part(self, name: Str) -> PartId? { @parts.find_where(part => part.name == name) }
 
+// Each part has a name of its own, and is listed below its assemblies, as in any description.
+pub fn Model.is_well_formed(self) -> Bool {
+  every id, part in @parts {
+    @find_part(part.name) == id and part.assemblies.all(outer => outer < id)
+  }
+}
+
 pub fn Model.has_area(self, name: Str) -> Bool { @areas.any(area => area.name == name) }
 
 // It's enough for either area to name the other.

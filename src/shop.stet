@@ -290,10 +290,7 @@ pub fn Shop.out_part(self, donor_name: Str, part_name: Str) -> PartId {
     return part_named(donor.device.model, part_name)
   }
 
-  was_scrapped = @scrapped_history.any(row => {
-    row.status == :out and row.donor == donor_name and row.part == part_name
-  })
-
+  was_scrapped = @scrapped_history.any(row => row.donor == donor_name and row.is_out(part_name))
   reason = if was_scrapped { "came from a donor that was scrapped" } else { "isn't out" }
   fail refusal("{donor_name}'s {part_name} {reason}, so it can't come back")
 }
