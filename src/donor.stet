@@ -1,8 +1,8 @@
 // A device that's kept for its parts, the promises that have been made from it, and where its parts
 // went.
 import json { Json }
-import ./device { Damage, Device, State, contents_are_here, still_spares }
-import ./handover { Handover, Row, is_out_once }
+import ./device { Damage, Device, Place, State, contents_are_here, still_spares }
+import ./handover { Handover, Row, Status, are_rows_for, is_out_once }
 import ./model { Model, PartId }
 import ./route
 import ./trust { Trust }
@@ -304,12 +304,21 @@ pub fn Donor.fulfill(edit self, need: Need, handover: Handover) {
     (old self).outstanding((old @promises)[need]).steps,
     (old @promises)[need].takes,
   )
+  claim @has_recorded(old self, (old @promises)[need].takes)
   claim not @promises.has(need)
   claim every other, kept in old @promises { other == need or @promises.get(other) == kept }
 
   removal = @outstanding(@promises[need])
   @promises.retain((other, _) => other != need)
   @pull(removal, handover)
+}
+
+// The earlier rows stand, and are followed by an `out` row for each of the parts in `taken`.
+pub spec fn Donor.has_recorded(self, before: Donor, taken: [PartId]) -> Bool {
+  opaque
+  @history.size >= before.history.size
+    and @history[..before.history.size] == before.history
+    and are_rows_for(@history[before.history.size..], before.device, taken)
 }
 
 pub fn Donor.pull(edit self, removal: Removal, handover: Handover) {
@@ -329,6 +338,7 @@ pub fn Donor.pull(edit self, removal: Removal, handover: Handover) {
 
   // A part that's outside the removal stays as it was.
   claim @device.is_left_by(old @device, removal.steps, removal.takes)
+  claim @has_recorded(old self, removal.takes)
 
   prove every id in removal.takes { @device.is_here(id) } by {
     contents_are_here(@device, id, removal.part)
@@ -386,16 +396,59 @@ pub spec fn Donor.closes(self, row: Row, part: PartId) -> Bool {
   any id, each in @device.model.parts { @comes_back(id, part) and row.is_out(each.name) }
 }
 
+// It left in its assembly, and that's coming back too.
+spec fn Donor.comes_back_fitted(self, id: PartId, part: PartId) -> Bool {
+  each = @device.model.parts.get(id) else return false
+  id != part
+    and (any row in @history { row.is_out(each.name) and row.was_fitted })
+    and each.assemblies.last() is some(assembly)
+    and @comes_back(assembly, part)
+}
+
+// This is `before` once `part` has come back. Nothing that failed or was destroyed is mended, and
+// no other part, row or promise has changed.
+pub spec fn Donor.has_taken_back(self, before: Donor, part: PartId, is_rejected: Bool) -> Bool {
+  opaque
+  @name == before.name
+    and @promises == before.promises
+    and @device.model == before.device.model
+    and @device.damage == before.device.damage
+    and (every id, was in before.device.states {
+      place: Place = if before.comes_back_fitted(id, part) { :fitted } else { :loose }
+      @device.states[id] == State {
+        place: if before.comes_back(id, part) { place } else { was.place },
+        verdict: if is_rejected and id == part { :failed } else { was.verdict },
+        is_destroyed: was.is_destroyed,
+      }
+    })
+    and @history.size == before.history.size
+    and every at, was in before.history {
+      is_bad = is_rejected and was.part == before.device.model.parts.get(part)?.name
+      status: Status = if is_bad { :rejected } else { :returned }
+      @history[at] == if before.closes(was, part) { Row { ..was, status } } else { was }
+    }
+}
+
 // Logs that a part has come back, with all that comes with it. If it proved bad, it alone fails.
 pub fn Donor.take_back(edit self, part: PartId, is_rejected: Bool) {
   require @device.model.is_well_formed()
   proved require part < @device.states.size and @out_row(@part_name(part)) is not none
-  claim @promises == old @promises
+  claim @has_taken_back(old self, part, is_rejected)
+
+  // A part only comes back if it was handed over, and that uses up its row for good.
+  claim every id, was in (old @device).states {
+    if was.place == :gone and @device.is_here(id) {
+      any at, row in old @history { row.is_out(@part_name(id)) and @history[at].status != :out }
+    }
+  }
+
+  claim every at, row in old @history { row.status == :out or @history[at] == row }
 
   spec before = self
   ids = @coming_back(part)
   fitted = ids.filter(id => {
-    @out_row(@part_name(id))?.was_fitted == true
+    id != part
+      and @out_row(@part_name(id))?.was_fitted == true
       and @device.model.parts[id].assemblies.last() is some(assembly)
       and ids.has(assembly)
   })
@@ -488,11 +541,17 @@ pub fn Donor.add_damage(edit self, take damage: Damage) {
 
 // The steps that were promised may be wrong under the new description, so no promise is kept.
 pub fn Donor.revised(self, take model: Model) -> Donor {
-  claim result.name == @name and result.promises.is_empty()
+  claim result.name == @name and result.promises.is_empty() and result.history == @history
   claim result.device.model == old model
   claim result.device.corrects(@device) and result.device.recalls(@device)
 
   Donor { name: @name, device: @device.revised(model), history: copy @history }
+}
+
+// No promise hands over a part that's out, or one that was rejected, even inside an assembly.
+pub proof fn never_promised(donor: Donor, row: Row) {
+  require donor.history.has(row), row.status != :returned
+  claim donor.device.model.find_part(row.part) is some(id) and donor.are_unpromised([id])
 }
 
 // Taking parts out of a device can't make a promise's steps impossible, or more harmful.

@@ -45,15 +45,25 @@ pub spec fn is_out_once(rows: [Row]) -> Bool {
   }
 }
 
+// Each of these parts has an `out` row here, and no other part has a row.
+pub spec fn are_rows_for(rows: [Row], device: Device, taken: [PartId]) -> Bool {
+  (every id, part in device.model.parts {
+    if taken.has(id) {
+      any row in rows { row.is_out(part.name) }
+    }
+  })
+    and every row in rows {
+      any id, part in device.model.parts { taken.has(id) and row.is_out(part.name) }
+    }
+}
+
 // What the shop knows about a handover, and the donor doesn't.
 pub data Handover { number: Int, repair: Repair? = none, served: Map<PartId, Text> = Map() }
 
 // Returns a row for each part that's taken, in the model's order, as it lies in `device`.
 pub fn Handover.rows(self, donor: Str, device: Device, taken: [PartId]) -> List<Row> {
   claim if device.model.is_well_formed() { is_out_once(result) }
-  claim every row in result {
-    any id, part in device.model.parts { taken.has(id) and row.is_out(part.name) }
-  }
+  claim are_rows_for(result, device, taken)
 
   var rows = List<Row>()
   for id, part in device.model.parts {
@@ -61,6 +71,12 @@ pub fn Handover.rows(self, donor: Str, device: Device, taken: [PartId]) -> List<
     invariant every row in rows {
       any earlier in 0..id {
         taken.has(earlier) and row.is_out(device.model.parts[earlier].name)
+      }
+    }
+
+    invariant every earlier in 0..id {
+      if taken.has(earlier) {
+        any row in rows { row.is_out(device.model.parts[earlier].name) }
       }
     }
 

@@ -295,8 +295,37 @@ pub fn Shop.out_part(self, donor_name: Str, part_name: Str) -> PartId {
   fail refusal("{donor_name}'s {part_name} {reason}, so it can't come back")
 }
 
+// This part has come back to the donor with this name, and no other donor has changed.
+spec fn logs_return(
+  now: [Donor],
+  before: [Donor],
+  name: Str,
+  part_name: Str,
+  is_rejected: Bool,
+) -> Bool {
+  now.size == before.size and every at, was in before {
+    if was.name == name {
+      was.device.model.find_part(part_name) is some(part)
+        and now[at].has_taken_back(was, part, is_rejected)
+    } else {
+      identical(now[at], was)
+    }
+  }
+}
+
 // Logs that a part came back unused.
 pub fn Shop.take_back(edit self, donor_name: Str, part_name: Str) {
+  claim succeeds == any donor in old @donors {
+    donor.name == donor_name and donor.history.any(row => row.is_out(part_name))
+  }
+
+  claim if succeeds {
+    logs_return(@donors, old @donors, donor_name, part_name, false)
+  }
+
+  claim if fails { identical(self, old self) }
+  claim @jobs == old @jobs
+
   part = @out_part(donor_name, part_name)
   @donors[@donor_index(donor_name)].take_back(part, false)
 }
@@ -304,6 +333,12 @@ pub fn Shop.take_back(edit self, donor_name: Str, part_name: Str) {
 // Logs that a part came back because it proved bad. Returns the job that's waiting again, if the
 // parts that came back had served one.
 pub fn Shop.reject(edit self, donor_name: Str, part_name: Str) -> Text? {
+  claim if succeeds {
+    logs_return(@donors, old @donors, donor_name, part_name, true)
+  }
+
+  claim if fails { identical(@donors, old @donors) }
+
   part = @out_part(donor_name, part_name)
   at = @donor_index(donor_name)
   rows = @donors[at].rows_coming_back(part)
