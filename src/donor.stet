@@ -2,7 +2,7 @@
 // went.
 import json { Json }
 import ./device { Damage, Device, Place, State, contents_are_here, still_spares }
-import ./handover { Handover, Row, Status, are_rows_for, is_out_once }
+import ./handover { Handover, Row, Status, adds_rows, is_out_once }
 import ./model { Model, PartId }
 import ./route
 import ./trust { Trust }
@@ -304,21 +304,13 @@ pub fn Donor.fulfill(edit self, need: Need, handover: Handover) {
     (old self).outstanding((old @promises)[need]).steps,
     (old @promises)[need].takes,
   )
-  claim @has_recorded(old self, (old @promises)[need].takes)
+  claim adds_rows(@history, old @history, old @device, (old @promises)[need].takes)
   claim not @promises.has(need)
   claim every other, kept in old @promises { other == need or @promises.get(other) == kept }
 
   removal = @outstanding(@promises[need])
   @promises.retain((other, _) => other != need)
   @pull(removal, handover)
-}
-
-// The earlier rows stand, and are followed by an `out` row for each of the parts in `taken`.
-pub spec fn Donor.has_recorded(self, before: Donor, taken: [PartId]) -> Bool {
-  opaque
-  @history.size >= before.history.size
-    and @history[..before.history.size] == before.history
-    and are_rows_for(@history[before.history.size..], before.device, taken)
 }
 
 pub fn Donor.pull(edit self, removal: Removal, handover: Handover) {
@@ -338,7 +330,7 @@ pub fn Donor.pull(edit self, removal: Removal, handover: Handover) {
 
   // A part that's outside the removal stays as it was.
   claim @device.is_left_by(old @device, removal.steps, removal.takes)
-  claim @has_recorded(old self, removal.takes)
+  claim adds_rows(@history, old @history, old @device, removal.takes)
 
   prove every id in removal.takes { @device.is_here(id) } by {
     contents_are_here(@device, id, removal.part)

@@ -46,7 +46,7 @@ pub spec fn is_out_once(rows: [Row]) -> Bool {
 }
 
 // Each of these parts has an `out` row here, and no other part has a row.
-pub spec fn are_rows_for(rows: [Row], device: Device, taken: [PartId]) -> Bool {
+spec fn are_rows_for(rows: [Row], device: Device, taken: [PartId]) -> Bool {
   (every id, part in device.model.parts {
     if taken.has(id) {
       any row in rows { row.is_out(part.name) }
@@ -55,6 +55,14 @@ pub spec fn are_rows_for(rows: [Row], device: Device, taken: [PartId]) -> Bool {
     and every row in rows {
       any id, part in device.model.parts { taken.has(id) and row.is_out(part.name) }
     }
+}
+
+// The earlier rows stand, and are followed by the rows for the parts in `taken`.
+pub spec fn adds_rows(now: [Row], before: [Row], device: Device, taken: [PartId]) -> Bool {
+  opaque
+  now.size >= before.size
+    and now[..before.size] == before
+    and are_rows_for(now[before.size..], device, taken)
 }
 
 // What the shop knows about a handover, and the donor doesn't.

@@ -136,6 +136,10 @@ fn reject(edit shop: Shop, donor_name: Str, part_name: Str) -> Text {
 
 // Returns what to print.
 fn run(records: Path, command: Command) -> Text {
+  // No other command uses the two exceptions to the rule that what's gone stays gone.
+  claim if command is not :take_back(_, _) { Shop.take_back never called }
+  claim if command is not :reject(_, _) { Shop.reject never called }
+
   match command {
     :describe(file) => describe(records, file)
     :models => report.models(load(records))

@@ -42,6 +42,7 @@ pub spec fn only_answer(now: [Donor], before: [Donor], requests: [Request]) -> B
   now.size == before.size and every at, donor in now {
     donor.name == before[at].name
       and donor.device == before[at].device
+      and donor.history == before[at].history
       and every need, promise in donor.promises {
         before[at].promises.get(need) == promise or any request in requests {
           request.need == need and donor.device.model.supplies(promise.part, request.kind)

@@ -2,7 +2,7 @@
 import json { Json }
 import ./device { Cause, Damage }
 import ./donor { Donor, Finding, Need, Obstacle, Removal }
-import ./handover { Handover, Repair, Row }
+import ./handover { Handover, Repair, Row, adds_rows }
 import ./model { Model, PartId }
 import ./planner { Inclusion, Request }
 import ./refusal { Refusal, refusal }
@@ -55,6 +55,14 @@ pub type Shop {
       every was in old @donors { now.name != was.name or now.device.recalls(was.device) }
     }
   }
+
+  // Only a handover or a return changes a donor's rows, and only scrapping moves them.
+  claim every method except [pull, fulfill, take_back, reject] {
+    every now in @donors {
+      every was in old @donors { now.name != was.name or now.history == was.history }
+    }
+  }
+  claim every method except [scrap] { @scrapped_history == old @scrapped_history }
 
 // A job is waiting for this need, and part `id` of a `source` device would meet it.
 spec fn is_wanted(need: Need, source: Model, id: PartId, jobs: [Job], models: [Model]) -> Bool {
@@ -164,6 +172,7 @@ spec fn is_revision(now: Donor, was: Donor, model: Model) -> Bool {
   if was.device.model.name != model.name { return identical(now, was) }
   now.name == was.name
     and now.promises.is_empty()
+    and now.history == was.history
     and now.device.model == model
     and now.device.corrects(was.device)
     and now.device.recalls(was.device)
@@ -199,6 +208,10 @@ pub fn Shop.add_donor(edit self, name: Str, model_name: Str) {
 }
 
 pub fn Shop.scrap(edit self, name: Str) {
+  claim if succeeds {
+    @scrapped_history == old @scrapped_history + (old self).donor(name).history
+  }
+
   @scrapped_history.extend(@donor(name).history)
   @donors.retain(donor => donor.name != name)
 }
@@ -271,11 +284,24 @@ spec fn logs(now: [Donor], before: [Donor], name: Str, steps: [PartId], taken: [
   }
 }
 
+// The donor with this name has a new row for each part taken, and no other row has changed.
+spec fn records(now: [Donor], before: [Donor], name: Str, taken: [PartId]) -> Bool {
+  now.size == before.size and every at, was in before {
+    rows = now[at].history
+    if was.name == name {
+      adds_rows(rows, was.history, was.device, taken)
+    } else {
+      rows == was.history
+    }
+  }
+}
+
 pub fn Shop.pull(edit self, donor_name: Str, part_name: Str) {
   // What's logged is the removal that `steps` prints.
   claim if succeeds {
     shown = (old self).unpromised_removal(donor_name, part_name)
     logs(@donors, old @donors, donor_name, shown.steps, shown.takes)
+      and records(@donors, old @donors, donor_name, shown.takes)
   }
 
   removal = @unpromised_removal(donor_name, part_name)
@@ -339,6 +365,15 @@ pub fn Shop.reject(edit self, donor_name: Str, part_name: Str) -> Text? {
 
   claim if fails { identical(@donors, old @donors) }
 
+  // The job waits again for what these rows say was served, and for nothing else.
+  claim if succeeds {
+    rows = (old self).donor(donor_name).rows_coming_back((old self).out_part(donor_name, part_name))
+    every need: Need {
+      is_lost = result == need.job and any row in rows { row.served == need.part }
+      is_waiting(@jobs, need) == (is_waiting(old @jobs, need) or is_lost)
+    }
+  }
+
   part = @out_part(donor_name, part_name)
   at = @donor_index(donor_name)
   rows = @donors[at].rows_coming_back(part)
@@ -351,6 +386,15 @@ pub fn Shop.reject(edit self, donor_name: Str, part_name: Str) -> Text? {
 
 // A job that had closed goes to the front of the queue, since its device is lying open.
 fn Shop.wait_again(edit self, repair: Repair, part_names: [Text]) {
+  claim identical(@donors, old @donors)
+  claim if succeeds { waits_for_more(@jobs, old @jobs, repair.job, part_names) }
+  claim if succeeds {
+    shift = if (old @jobs).any(job => job.name == repair.job) { 0 } else { 1 }
+    @jobs.size == (old @jobs).size + shift
+      and (shift == 0 or @jobs[0].name == repair.job)
+      and every at, was in old @jobs { @jobs[at + shift].name == was.name }
+  }
+
   was_closed = not @jobs.any(job => job.name == repair.job)
   @add_needs(repair.job, repair.model, part_names)
   if was_closed {
@@ -375,6 +419,8 @@ pub fn Shop.set_aside(edit self, donor_name: Str, part_name: Str) {
 
 // Starts a job, or adds parts to one. Naming a part that it's already waiting for changes nothing.
 pub fn Shop.add_needs(edit self, job_name: Str, model_name: Str, part_names: [Text]) {
+  claim if succeeds { waits_for_more(@jobs, old @jobs, job_name, part_names) }
+
   model = @model(model_name)
   for name in part_names {
     if model.parts[part_named(model, name)].is_consumable {
@@ -522,6 +568,14 @@ spec fn is_waiting(jobs: [Job], need: Need) -> Bool {
   any job in jobs { job.name == need.job and job.parts.has(need.part) }
 }
 
+// The job with this name is now waiting for these parts too, and no other need has come or gone.
+spec fn waits_for_more(now: [Job], before: [Job], name: Str, part_names: [Text]) -> Bool {
+  every need: Need {
+    is_added = need.job == name and part_names.has(need.part)
+    is_waiting(now, need) == (is_waiting(before, need) or is_added)
+  }
+}
+
 // Returns the needs for these parts, or if no part is named, all the job's needs that are promised.
 // A part that comes with one of them isn't listed.
 pub fn Shop.promised_needs(self, job_name: Str, part_names: [Text]) -> List<Need> {
@@ -541,6 +595,12 @@ pub fn Shop.fulfill(edit self, need: Need) {
   claim every source in old @donors {
     if source.promises.get(need) is some(promise) {
       logs(@donors, old @donors, source.name, source.outstanding(promise).steps, promise.takes)
+    }
+  }
+
+  claim every source in old @donors {
+    if source.promises.get(need) is some(promise) {
+      records(@donors, old @donors, source.name, promise.takes)
     }
   }
 
