@@ -1033,6 +1033,17 @@ test "two commands at once act as if one ran after the other" (
   in_busy_shop(() => check_concurrent(first.arguments, second.arguments))
 }
 
+test "two commands at once can't both bring a part back" with scenarios {
+  first = each("return d1 display", "reject d1 display")
+  second = each("reject d1 display", "return d1 earpiece", "scrap d1")
+  in_shop_with_job_done(() => check_concurrent(first, second))
+}
+
+test "whatever fails, a rejection changes the part, its rows and its job, or none" with scenarios {
+  reads: List<Text> = ["history", "jobs", "show d1"]
+  in_shop_with_job_done(() => check_all_or_nothing("reject d1 display", reads: reads))
+}
+
 test "whatever fails, the records are the old ones or the new ones" with scenarios {
   command = each("describe b.model", "done 7")
   in_busy_shop(() => check_all_or_nothing(command, reads: ["models", "jobs", "show d1"]))

@@ -34,7 +34,7 @@ fn World.act(edit self, edit rng: Rng) {
   part = rng.below(parts_in_model)
   job = rng.below(job_count)
   (donor_name, part_name, job_name) = ("d{at}", "p{part}", "j{job}")
-  match rng.below(20) {
+  match rng.below(24) {
     0 => @shop.record(donor_name, [part_name], :passed)
     1 => {
       @shop.record(donor_name, [part_name], :failed)
@@ -69,7 +69,30 @@ fn World.act(edit self, edit rng: Rng) {
       @shop.fulfill(need)
     }
     10..=13 => @plan()
+    14..=17 => {
+      out = @shop.donors[at].history.filter(row => row.status == :out)
+      @take_back(at, (rng.choice(out) else return).part, rng.below(2) == 0)
+    }
     else => @shop.add_needs(job_name, "m{job % 2}", [part_name])
+  }
+}
+
+// The technician's tests check what comes back. Here it's put on the bench as the records say, to
+// check the promises and plans that follow.
+fn World.take_back(edit self, at: Int, part_name: Str, is_rejected: Bool) {
+  if is_rejected {
+    _ = @shop.reject("d{at}", part_name)
+  } else {
+    @shop.take_back("d{at}", part_name)
+  }
+
+  for n, state in @shop.donors[at].device.states {
+    edit piece = @benches[at].pieces[n]
+    if not piece.is_gone { continue }
+    piece.is_gone = state.place == :gone
+    piece.left_gap = piece.is_gone
+    piece.is_attached = state.place == :fitted
+    if is_rejected and part_name == "p{n}" { piece.has_failed = true }
   }
 }
 
@@ -156,6 +179,25 @@ test "the records match the bench, and every promise can be kept in any order" (
     world.act(edit rng) catch _refusal { expect world.shop == before }
     world.check_records()
     world.check_promises(edit rng)
+  }
+}
+
+// A return checks that the promises can still be kept, and panics if they can't.
+test "no return upsets a promise, whatever was planned before or while the part was out" (
+  seed: u32,
+) {
+  var rng = random.new(seed), shop = Shop()
+  shop.describe(description.parse(Bench.random(edit rng, 10).description("m")))
+  shop.add_donor("d", "m")
+  for n in 0..60 {
+    part = "p{rng.below(10)}"
+    match rng.below(6) {
+      0 => shop.add_needs("j{n}", "m", [part]) catch _consumable {}
+      1..=2 => shop.pull("d", part) catch _refusal {}
+      else => shop.take_back("d", part) catch _refusal {}
+    }
+
+    shop.plan()
   }
 }
 
