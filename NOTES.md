@@ -21,7 +21,7 @@ None.
 11. A part that's still inside an assembly that's gone is never offered, even if only a correction
     says that it was in there.
 12. A job is only done with a part once it has been handed a sound one that fits, and no physical
-    part serves two needs.
+    part serves two needs, unless it has come back in between.
 13. A part only comes back if it was handed over, and only once for each handover.
 14. A part that has an `out` row is never offered, and never has a second one. A new donor's parts
     are other parts, even if it has a scrapped donor's name.

@@ -41,6 +41,12 @@ cmp first-plan third-plan
 
 "$PROGRAM" done j79 > out
 grep -q 'Job j79 is closed' out
+donor=$("$PROGRAM" history j79 | awk '$2 == "p78" { print $1 }')
+"$PROGRAM" return "$donor" p79 > out
+grep -q "^Back in $donor: p79.\$" out
+"$PROGRAM" reject "$donor" p78 > out
+grep -q '^Job j79 is waiting for p78.$' out
+"$PROGRAM" jobs | sed -n 2p | grep -q '^j79 '
 "$PROGRAM" add spare laptop > out
 "$PROGRAM" failed spare p0 > out
 "$PROGRAM" pull spare p0 > out

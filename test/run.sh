@@ -33,6 +33,15 @@ check 1 'promised to job 1041' pull d2 antenna
 check 0 'Job 1042 is closed' done 1042
 check 0 'antenna     set aside   passed      100    1041' show d2
 
+# The rejected part in README.md.
+check 1 'use reject' failed d2 port
+check 0 'Job 1042 is waiting for port' reject d2 port
+check 0 'Job 1042, port: from d1' plan
+check 0 'Job 1042 is closed' done 1042
+check 0 'd2     port  1042  rejected' history 1042
+check 0 'Back in d1: port' return d1 port
+check 1 "d1's port isn't out" return d1 port
+
 # Runs at the same moment all get saved.
 for n in 3 4 5 6 7 8 9; do "$PROGRAM" add "d$n" phone-a > /dev/null & done
 wait
