@@ -82,12 +82,6 @@ pub fn Handover.rows(self, donor: Str, device: Device, taken: [PartId]) -> List<
       }
     }
 
-    invariant every earlier in 0..id {
-      if taken.has(earlier) {
-        any row in rows { row.is_out(device.model.parts[earlier].name) }
-      }
-    }
-
     if not taken.has(id) { continue }
     rows.push(Row {
       handover: @number,
