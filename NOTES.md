@@ -48,6 +48,8 @@ None.
   then to those that were asked for first.
 - An inner part comes with a promised assembly as soon as it has no promise of its own, without
   another plan. If two of the job's assemblies could bring it, the inner of them does.
+- If an assembly brings several parts that fit a need, the one with the need's name serves it, or if
+  that's lacking or taken, the first in the model's order. That decides what `reject` reopens.
 - When an assembly's promise is lost, the warning names just the assembly.
 - A part with no `fits` only suits the same place in the same model.
 - A part with no area counts as near any damage. Only the closest damage of each cause counts, and

@@ -61,13 +61,16 @@ fn spare_part(donors: [Donor], request: Request, used: [Inclusion]) -> Inclusion
   for assembly in reverse request.assemblies {
     source = donors.first_where(donor => donor.promises.has(assembly)) else continue
     promise = source.promises[assembly]
-    for part in promise.takes {
-      if part != promise.part
-          and source.device.model.supplies(part, request.kind)
-          and not used.any(each => each.assembly == assembly and each.part == part) {
-        return Inclusion { need: request.need, assembly, part }
-      }
-    }
+    spares = promise.takes.filter(part => {
+      part != promise.part
+        and source.device.model.supplies(part, request.kind)
+        and not used.any(each => each.assembly == assembly and each.part == part)
+    })
+
+    // Any of them would do, but a job that asked for the right hinge is going to fit that one.
+    namesake = spares.first_where(part => source.part_name(part) == request.need.part)
+    part = (namesake else spares.first()) else continue
+    return Inclusion { need: request.need, assembly, part }
   }
 
   none

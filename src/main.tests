@@ -949,6 +949,20 @@ test "a reopened job waits for the part by its own model's name, if need would l
   })
 }
 
+test "of an assembly's interchangeable parts, the one with the need's name serves it"
+    with scenarios {
+  in_shop(() => {
+    describe_m("part lid;part left;inside lid;fits hinge;part right;inside lid;fits hinge")
+    given(["add d1 m", "need 7 m lid right", "plan", "done 7"])
+    expect output("reject d1 left").ends_with("Logged as failed in d1: left.")
+    expect output("reject d1 right").ends_with("Job 7 is waiting for right.")
+
+    given(["add d2 m", "missing d2 right", "cancel 7"])
+    given(["need 8 m lid right", "plan", "done 8"])
+    expect output("reject d2 left").ends_with("Job 8 is waiting for right.")
+  })
+}
+
 test "needs are added in the order of their rows, whatever the model says now" with scenarios {
   in_shop(() => {
     describe_m(lid_parts)
@@ -1007,6 +1021,11 @@ test "the same goes for jobs that wait for assemblies, and for what's in them" (
 
 test "the same goes for parts that are handed over and come back" (seed: u32) with scenarios {
   scenarios.run(main, autostart: false, () => technician.work_a_day(seed, 15, :returns))
+}
+
+test "the same goes for a day on which it mattered which inner part served which need"
+    with scenarios {
+  scenarios.run(main, autostart: false, () => technician.work_a_day(355032664, 15, :returns))
 }
 
 // Job 7 has been promised the only battery, and job 8 is waiting for the display.

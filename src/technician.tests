@@ -366,11 +366,14 @@ fn World.promise_for(self, job: Int, part: Int) -> Promise? {
 }
 
 // Returns the pieces in a job's promised assemblies that could serve this part, and aren't `used`.
+// In each assembly, the part's namesake comes first, and then the rest as they're listed.
 fn World.spares_for(self, job: Int, part: Int, used: [Included]) -> List<Included> {
   promises = @designs[job % model_count].assemblies(part).filter_map(n => @promise_for(job, n))
   promises.flat_map(promise => {
     on = @benches[promise.donor]
-    promise.sheet.takes
+    on.listing
+      .filter(n => promise.sheet.takes.has(n))
+      .sorted_by(n => n != part)
       .filter(
         n => n != promise.sheet.target and not used.any(u => u.promise == promise and u.piece == n)
       )
