@@ -85,5 +85,5 @@ None.
 - `reject` knows a job by its name. If a later job has that name and is waiting, it gets the needs,
   or if it's for another model, `reject` is refused.
 - `failed` only mentions `reject` for a part that could be rejected, and not for one that's missing.
-- Records that were edited by hand to break a rule about promises or rows are refused, and left as
-  they are.
+- Records that were edited by hand to break a rule about promises, rows or the parts' names are
+  refused, and left as they are.

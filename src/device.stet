@@ -147,7 +147,13 @@ pub fn Device.mark_passed(edit self, id: PartId) {
   if @states[id].verdict != :failed { @states[id].verdict = :passed }
 }
 
-pub fn Device.mark_failed(edit self, id: PartId) { @states[id].verdict = :failed }
+pub fn Device.mark_failed(edit self, id: PartId) {
+  claim every other, was in old @states {
+    @states[other] == if other == id { State { ..was, verdict: :failed } } else { was }
+  }
+
+  @states[id].verdict = :failed
+}
 
 pub fn Device.mark_destroyed(edit self, id: PartId) { @states[id].is_destroyed = true }
 

@@ -289,6 +289,7 @@ pub fn Donor.release(edit self, needs: [Need]) {
 // Logs that the steps that were promised for this need have been followed.
 pub fn Donor.fulfill(edit self, need: Need, handover: Handover) {
   require @promises.has(need)
+  proved require @device.model.is_well_formed()
 
   // The job gets the part and all that's still inside it, and every other promise stands.
   claim every id in 0..@device.states.size {
@@ -315,7 +316,7 @@ pub fn Donor.fulfill(edit self, need: Need, handover: Handover) {
 
 pub fn Donor.pull(edit self, removal: Removal, handover: Handover) {
   proved require @can_follow(removal), @are_unpromised(removal.takes)
-  require @device.model.is_well_formed()
+  proved require @device.model.is_well_formed()
   proved require @device.is_here(removal.part)
   proved require every id in removal.takes {
     @device.is_here(id) or @device.inside(id, removal.part)
@@ -423,7 +424,7 @@ pub spec fn Donor.has_taken_back(self, before: Donor, part: PartId, is_rejected:
 
 // Logs that a part has come back, with all that comes with it. If it proved bad, it alone fails.
 pub fn Donor.take_back(edit self, part: PartId, is_rejected: Bool) {
-  require @device.model.is_well_formed()
+  proved require @device.model.is_well_formed()
   proved require part < @device.states.size and @out_row(@part_name(part)) is not none
   claim @has_taken_back(old self, part, is_rejected)
 

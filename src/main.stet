@@ -74,6 +74,8 @@ fn describe(records: Path, file: cli.File) -> Text {
 
   change(records, (edit shop) => {
     before = copy shop
+
+    // allow(slow-guard): it looks at one model's parts, once.
     shop.describe(model)
     "Described {model.name}, with {model.parts.size.with_noun("part", "parts")}.\n"
       + report.now_gone(before, shop)

@@ -80,6 +80,16 @@ test "damaged records are reported and left alone" with scenarios {
   })
 }
 
+test "records in which two parts share a name are refused" with scenarios {
+  in_shop(() => {
+    given(["add d1 phone-a"])
+    saved = read_file("donors.json") else panic("a donor was saved")
+    write_file("donors.json", saved.replace(`"earpiece"`, `"display"`))
+    result = run_command("pull d1 display")
+    expect result.exit_code == 2 and result.stderr.contains("breaks a rule")
+  })
+}
+
 test "early records still load, but not once they're edited to break the shop's rules"
     with scenarios {
   in_shop(() => {

@@ -32,6 +32,10 @@ pub type Shop {
     every earlier in 0..at { @jobs[earlier].name != @jobs[at].name }
   }
 
+  // The history names its parts, so a name has to mean just one part of a model.
+  // allow(slow-guard): a shop has a few models, with dozens of parts each.
+  claim every model in @models { model.is_well_formed() }
+
   // No donor is taken apart by a description that has since been corrected.
   // allow(slow-guard): a shop has dozens of donors and jobs.
   claim every donor in @donors { @models.has(donor.device.model) }
@@ -131,6 +135,7 @@ fn remaining_part(donor: Donor, name: Str) -> PartId {
 
 // Adds a model, or corrects the one that has its name.
 pub fn Shop.describe(edit self, model: Model) {
+  require model.is_well_formed()
   claim if succeeds { @models.has(model) }
 
   // Every donor keeps the record of each of its parts, and every job goes on waiting.
