@@ -1,7 +1,9 @@
 # Notes
 
 ## Open questions about the spec
-None.
+- What should a refit do to a promise that it spoils, as when a donor is closed over a promised part?
+  The ticket doesn't say. For now that promise is withdrawn, with the usual warning, and the next
+  `plan` picks again. Giving it new steps would leave a wrong sheet in someone's hands.
 
 ## Rules that must always hold
 1. A physical part is promised to only one job, even when it's inside an assembly.
@@ -10,7 +12,8 @@ None.
 3. A part that failed a test is never offered, alone or inside an assembly.
 4. No suggested removal destroys a part reserved for another repair, in whatever order the
    repairs are done.
-5. The suggested steps follow the model's removal order, even where a part in it is missing.
+5. The suggested steps follow the model's removal order, even where a part in it is missing or set
+   aside.
 6. Logging water or impact damage never raises the trust in a part, and taking a donor apart never
    raises the trust in a promise.
 7. What I've logged isn't lost: a command is saved whole or not at all, even if the power fails or
@@ -27,11 +30,16 @@ None.
     are other parts, even if it has a scrapped donor's name.
 15. A rejected part is never offered again, alone or inside an assembly.
 16. Every part that's handed over gets a row in the history, and only `undo` removes one.
+17. A refit never brings back a part that's gone, and never changes a test result.
+18. A refit logs all of its parts or none of them.
 
 ## Other rules that a user would notice
 - Only `plan` makes promises. A promise keeps its part and its steps until the job is done, released
-  or canceled, the donor is scrapped, or something in it fails, breaks or goes missing. New damage
-  only brings a warning.
+  or canceled, the donor is scrapped, something in it fails, breaks or goes missing, or a refit
+  spoils it. New damage only brings a warning.
+- A refit spoils a promise if it puts a part that the promise doesn't take inside one that it does,
+  or if the promised steps can no longer be followed, or would now destroy a promised part or one
+  more useful part. That goes for the old sheet too, even if the promised part is already out.
 - A promise isn't planned again when things change, for the sake of printed sheets. So until it's
   released, it may destroy a good part to save one that has since failed.
 - Once a promised part has come out by another route, its remaining steps aren't printed or logged.
@@ -58,10 +66,13 @@ None.
 - An assembly is still offered once a part has been taken from it, and the plan says what it lacks.
   It isn't offered while a failed or destroyed part is inside it.
 - An assembly's pass doesn't count for the parts inside it.
-- A failed or destroyed part is still in the way until it's removed. Nothing is ever refitted to a
-  device.
+- A failed or destroyed part is still in the way until it's removed.
+- `refit` doesn't ask whether a part's place can be reached. Like `passed`, it prints the names as
+  they were given, even one that's given twice.
 - A missing part is no short cut. Whatever had to come out before it, even just its screws, still
   has to come out to reach what lay under it, unless that's logged as missing too.
+- A part that's set aside leaves the same gap as a missing one, so whatever a refit or a correction
+  puts over its place has to come out too. That doesn't hinder work on the part that's set aside.
 - A part that's lifted out of a promised assembly still goes to that assembly's job, and its damage
   still counts in the promise's trust. `show` scores each part as it lies.
 - A step that sets promised parts aside names each job that they're to be kept for.
