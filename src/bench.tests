@@ -13,7 +13,7 @@ pub data Piece {
   destroys: List<Int>,
   is_attached: Bool = true,
   is_gone: Bool = false,
-  // It went without being taken out, so whatever lay over it may still be there.
+  // Something may lie over its place, since it went without being taken out or was covered later.
   left_gap: Bool = false,
   is_broken: Bool = false,
   has_failed: Bool = false,
@@ -183,8 +183,8 @@ fn Bench.is_blocked(self, n: Int) -> Bool {
 
 // A gap is no short cut. Each is filled with a dummy, which falls out once nothing is in its way.
 fn Bench.is_blocked_by_dummy(self, n: Int) -> Bool {
-  if not @pieces.any(piece => piece.left_gap) { return false }
-  gaps = @all().filter(each => @pieces[each].left_gap)
+  gaps = @all().filter(each => @pieces[each].left_gap and @root(each) != @root(n))
+  if gaps.is_empty() { return false }
   var filled = copy self
   for gap in gaps { filled.pieces[gap].is_attached = true }
   while gaps.first_where(gap => filled.pieces[gap].is_attached and not filled.is_blocked(gap))
@@ -193,6 +193,11 @@ fn Bench.is_blocked_by_dummy(self, n: Int) -> Bool {
   }
 
   filled.is_blocked(n)
+}
+
+// Anything may now lie over the places of the parts that aren't in the device.
+pub fn Bench.cover_gaps(edit self) {
+  for n in @all() { @pieces[n].left_gap = @root(n) != -1 }
 }
 
 // Returns false, and does nothing, if another part is in the way.

@@ -1,24 +1,44 @@
-// The gaps that missing parts leave in a device. A gap is no short cut: what lay under the part
-// can't be reached until the part itself could have come out. Until then, the gap is closed.
+// The gaps that parts leave in a device when they're missing or set aside. A gap is no short cut:
+// what lay under the part can't be reached until the part itself could have come out. Until then,
+// the gap is closed.
 import ./device { Device }
 import ./model { PartId }
 
-// Returns the gaps that are closed now. A part that was pulled left an open one.
-pub fn closed(device: Device) -> List<PartId> {
-  claim every id in result { id < device.states.size and not device.is_here(id) }
+// The gaps in one piece of a donor: the device itself, or an assembly that's been set aside.
+pub data Gaps {
+  closed: List<PartId>,
+  // The parts that are fitted to some other piece, and so are out of this one.
+  elsewhere: List<PartId>,
+}
 
-  still_closed(device, device.ids().filter(id => not device.is_here(id)), [])
+// Returns the gaps in the piece that has this part. A part that's taken out leaves an open one,
+// until something is put back over it.
+pub fn around(device: Device, part: PartId) -> Gaps {
+  claim every id in result.closed { id < device.states.size and not device.are_joined(id, part) }
+
+  absent = device.ids().filter(id => not device.are_joined(id, part))
+  elsewhere = absent.filter(id => device.is_fitted(id))
+
+  // Parts tend to be described in the order that they come out, so one sweep opens most gaps.
+  var closed = copy absent
+  for id in absent {
+    if not is_blocked(device, id, elsewhere, closed) { closed.retain(other => other != id) }
+  }
+
+  Gaps { closed: still_closed(device, closed, elsewhere), elsewhere }
 }
 
 // Says whether one of these gaps hides a part, once the parts in `out` have been taken out.
-pub fn hide(device: Device, gaps: [PartId], id: PartId, out: [PartId]) -> Bool {
-  claim if device.unblocked(id, out) { result == is_hidden(device, gaps, id, out) }
+pub fn Gaps.hide(self, device: Device, id: PartId, out: [PartId]) -> Bool {
+  claim if device.unblocked(id, out) { result == is_hidden(device, @closed, id, out + @elsewhere) }
+
+  if @closed.is_empty() { return false }
+  absent = out + @elsewhere
 
   // Most parts have no gap over them, and then it doesn't matter which have opened.
-  not gaps.is_empty()
-    and device.is_fitted(id, out)
-    and is_blocked(device, id, out, gaps)
-    and is_blocked(device, id, out, still_closed(device, gaps, out))
+  device.is_fitted(id, absent)
+    and is_blocked(device, id, absent, @closed)
+    and is_blocked(device, id, absent, still_closed(device, @closed, absent))
 }
 
 // Opening one gap can open another that lay under it.

@@ -4,7 +4,7 @@
 // whatever else is taken out first. That's why no search is needed to tell whether a route exists.
 import graph
 import ./device { Device }
-import ./gaps
+import ./gaps { Gaps }
 import ./model { PartId }
 
 // Choosing which parts to lose can take exponential time when saving one costs another. Past this
@@ -77,11 +77,11 @@ pub fn find(
 fn sparing(device: Device, target: PartId, spared: [PartId]) -> List<PartId>? {
   claim if result is some(found) { is_route(device, found, target, spared) }
 
-  closed = gaps.closed(device)
-  var steps = List<PartId>(), waiting = parts_involved(device, target, closed)
-  if not device.is_fitted(target) { return steps }
-  while not is_safe(device, target, steps, spared, closed) {
-    ready = waiting.filter(id => is_safe(device, id, steps, spared, closed))
+  if not device.is_fitted(target) { return [] }
+  holes = gaps.around(device, target)
+  var steps = List<PartId>(), waiting = parts_involved(device, target, holes.closed)
+  while not is_safe(device, target, steps, spared, holes) {
+    ready = waiting.filter(id => is_safe(device, id, steps, spared, holes))
     if ready.is_empty() { return none }
     waiting.retain(id => not ready.has(id))
     proof can_all_follow(device, steps, ready, spared)
@@ -94,7 +94,7 @@ fn sparing(device: Device, target: PartId, spared: [PartId]) -> List<PartId>? {
     invariant all_harmless(device, steps, spared)
 
     shorter = steps[..at] + steps[at + 1..]
-    if is_safe_from(device, shorter, at, spared, closed) { steps = shorter }
+    if is_safe_from(device, shorter, at, spared, holes) { steps = shorter }
   }
 
   steps
@@ -113,14 +113,14 @@ fn parts_involved(device: Device, target: PartId, closed: [PartId]) -> List<Part
 }
 
 // Says whether `id` can come out after the parts in `out`, and leave the spared ones whole.
-// `closed` holds the gaps that were closed before any of those came out.
-fn is_safe(device: Device, id: PartId, out: [PartId], spared: [PartId], closed: [PartId]) -> Bool {
-  claim result == allowed(device, id, out, spared, closed)
+// `holes` are the gaps as they were before any of those came out.
+fn is_safe(device: Device, id: PartId, out: [PartId], spared: [PartId], holes: Gaps) -> Bool {
+  claim result == allowed(device, id, out, spared, holes)
 
   victims = device.model.parts[id].destroys
   device.is_reachable(id, out)
     and not victims.any(victim => spared.has(victim) and device.destroys(id, victim, out))
-    and not gaps.hide(device, closed, id, out)
+    and not holes.hide(device, id, out)
 }
 
 fn is_safe_from(
@@ -128,23 +128,18 @@ fn is_safe_from(
   steps: [PartId],
   first: Size,
   spared: [PartId],
-  closed: [PartId],
+  holes: Gaps,
 ) -> Bool {
   claim result
-    == every at in first..steps.size { allowed(device, steps[at], steps[..at], spared, closed) }
+    == every at in first..steps.size { allowed(device, steps[at], steps[..at], spared, holes) }
 
-  every at in first..steps.size { is_safe(device, steps[at], steps[..at], spared, closed) }
+  every at in first..steps.size { is_safe(device, steps[at], steps[..at], spared, holes) }
 }
 
 // A harmless step is only ruled out by a gap that's still closed.
-spec fn allowed(
-  device: Device,
-  id: PartId,
-  out: [PartId],
-  spared: [PartId],
-  closed: [PartId],
-) -> Bool {
-  harmless(device, id, out, spared) and not gaps.is_hidden(device, closed, id, out)
+spec fn allowed(device: Device, id: PartId, out: [PartId], spared: [PartId], holes: Gaps) -> Bool {
+  harmless(device, id, out, spared)
+    and not gaps.is_hidden(device, holes.closed, id, out + holes.elsewhere)
 }
 
 spec fn harmless(device: Device, id: PartId, out: [PartId], spared: [PartId]) -> Bool {

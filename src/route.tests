@@ -41,6 +41,26 @@ test "a part that left with its assembly is out of the way" {
   expect route_to(device, "board") == "board"
 }
 
+test "a part that's set aside is no short cut, once something lies over its place" {
+  var device = device_of("part lid;part cell;after lid;part wire;inside cell;part board;after cell")
+  device.take_apart([1])
+  expect route_to(device, "board") == "lid, board"
+  expect route_to(device, "wire") == "wire"
+}
+
+test "what's inside an assembly that's set aside leaves a gap of its own" {
+  var device = device_of("""
+    part lid;part tape;part tray;after lid;part cell;inside tray;in-place;after tape
+    part board;after cell;part fan;after tray
+    """)
+  device.take_apart([2])
+  device.mark_gone(if each(true, false) { device.contents(2) } else { [] })
+  expect route_to(device, "board") == "lid, board"
+  device.take_apart([1])
+  expect route_to(device, "board") == "board"
+  expect route_to(device, "fan") == "lid, fan"
+}
+
 test "a useful part is lifted clear of a removal that would destroy it" {
   var device = device_of("part port;destroys antenna;part antenna;after lid;part lid")
   expect route_to(device, "port") == "lid, antenna, port"
@@ -77,11 +97,11 @@ test "a long run of choices still ends, with a route that loses one part for eac
   expect find(device, 0, []).map(steps => device.spoiled_by(steps).size) == 12
 }
 
-// Checks the route to each part that's here against trying every order of removals on the bench.
+// Checks the route to each fitted part against trying every order of removals on the bench.
 fn check_routes(device: Device, on: Bench, edit rng: Rng) {
   here = device.ids().filter(id => device.is_here(id))
   spared = here.filter(_ => rng.below(4) == 0)
-  for target in here {
+  for target in here.filter(id => device.is_fitted(id)) {
     least = on.least_loss(target, spared.map(id => Int(id)))
     steps = find(device, target, spared) else {
       expect least is none
@@ -111,5 +131,17 @@ test "the same goes for a device that came in with parts missing" (seed: u32) {
     device.mark_gone(device.contents(missing))
   }
 
+  check_routes(device, on, edit rng)
+}
+
+test "the same goes for a device that was closed up with parts left out" (seed: u32) {
+  var rng = random.new(seed)
+  var on = Bench.random(edit rng, 7)
+  var device = Device(description.parse(on.description("m")))
+  left_out = device.ids().filter(_ => rng.below(3) == 0)
+  device.mark_gone(left_out)
+  device.put_back(left_out, fitted: [])
+  for id in left_out { on.pieces[id].is_attached = false }
+  on.cover_gaps()
   check_routes(device, on, edit rng)
 }

@@ -258,9 +258,9 @@ fn World.log(edit self, finding: Str, donor: Int, part: Int) {
 // Says whether no order of removals frees this part and spares all that's promised. A part that
 // could come out whole, but for a promise, has to come out whole.
 fn World.is_walled_in(self, donor: Int, part: Int) -> Bool {
-  // A correction may have put something over a part that was pulled, which is then like any gap.
+  // A correction may have put something over a part that was taken out, which is then like any gap.
   var on = copy @benches[donor]
-  for edit piece in on.pieces { piece.left_gap = piece.is_gone }
+  on.cover_gaps()
 
   whole = on.contents(part).filter(n => on.is_useful(n))
   var spared = @reserved(donor).filter(n => on.is_useful(n))
