@@ -180,6 +180,11 @@ pub fn Device.put_back(edit self, ids: [PartId], fitted: [PartId]) {
   }
 }
 
+// Puts parts that were set aside back in their places.
+pub fn Device.refit(edit self, ids: [PartId]) {
+  for id in ids { @states[id].place = :fitted }
+}
+
 pub fn Device.add_damage(edit self, take damage: Damage) {
   claim @damage.has(old damage) and every known in old @damage { @damage.has(known) }
   claim @states == old @states

@@ -488,6 +488,12 @@ pub fn Donor.set_aside(edit self, steps: [PartId]) {
   proof steps_stay_good(@device, old @device, @promises)
 }
 
+// Puts parts back in their places. They may be in the way of the promised steps.
+pub fn Donor.refit(edit self, ids: [PartId]) {
+  @device.refit(ids)
+  @promises.clear()
+}
+
 // Bad news about a part withdraws the promise that it belongs to.
 pub fn Donor.record(edit self, id: PartId, finding: Finding) {
   claim if finding == :failed { @device.states[id].verdict == :failed }

@@ -36,6 +36,7 @@ type Command =
   | steps(donor: Name, part: Name)  // show how to get a part out
   | open(donor: Name, part: Name)  // log those steps, and keep the part with its donor
   | pull(donor: Name, part: Name)  // log those steps, and take the part away
+  | refit(donor: Name, parts: Names)  // log that parts that were set aside are back in their places
   | scrap(donor: Name)  // throw a donor away
   | list  // list the donors
   | show(donor: Name)  // show what's left in a donor
@@ -158,6 +159,10 @@ fn run(records: Path, command: Command) -> Text {
     :steps(donor, part) => steps(load(records), donor.text, part.text)
     :open(donor, part) => change(records, (edit shop) => open(edit shop, donor.text, part.text))
     :pull(donor, part) => change(records, (edit shop) => pull(edit shop, donor.text, part.text))
+    :refit(donor, parts) => change(records, (edit shop) => {
+      shop.refit(donor.text, texts(parts))
+      report.logged_as("refitted", donor.text, texts(parts))
+    })
     :scrap(donor) => change(records, (edit shop) => {
       shop.scrap(donor.text)
       "Scrapped {donor}.\n"

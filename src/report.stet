@@ -33,7 +33,11 @@ pub fn damage(donor: Donor) -> Text {
 }
 
 pub fn finding(donor_name: Str, part_names: [Text], found: Finding) -> Text {
-  "Logged as {found.name} in {donor_name}: {part_names.join(", ")}.\n"
+  logged_as(found.name, donor_name, part_names)
+}
+
+pub fn logged_as(what: Str, donor_name: Str, part_names: [Text]) -> Text {
+  "Logged as {what} in {donor_name}: {part_names.join(", ")}.\n"
 }
 
 pub fn donors(shop: Shop) -> Text {

@@ -422,6 +422,25 @@ pub fn Shop.set_aside(edit self, donor_name: Str, part_name: Str) {
   @donors[@donor_index(donor_name)].set_aside(steps)
 }
 
+// Logs that parts that were set aside are back in their places.
+pub fn Shop.refit(edit self, donor_name: Str, part_names: [Text]) {
+  at = @donor_index(donor_name)
+  edit donor = @donors[at]
+  ids = part_names.map(name => refittable_part(donor, name))
+  donor.refit(ids)
+}
+
+fn refittable_part(donor: Donor, name: Str) -> PartId {
+  id = remaining_part(donor, name)
+  device = donor.device
+  if device.is_fitted(id) { fail refusal("{donor.name}'s {name} isn't set aside") }
+  if device.model.parts[id].assemblies.last() is some(assembly) and not device.is_here(assembly) {
+    fail refusal("{donor.name}'s {name} can't go back, since {donor.part_name(assembly)} is gone")
+  }
+
+  id
+}
+
 // Starts a job, or adds parts to one. Naming a part that it's already waiting for changes nothing.
 pub fn Shop.add_needs(edit self, job_name: Str, model_name: Str, part_names: [Text]) {
   claim if succeeds { waits_for_more(@jobs, old @jobs, job_name, part_names) }
