@@ -2,6 +2,7 @@
 // went.
 import json { Json }
 import ./device { Damage, Device, Place, State, contents_are_here, still_spares }
+import ./gaps
 import ./handover { Handover, Row, Status, adds_rows, is_out_once }
 import ./model { Model, PartId }
 import ./route
@@ -488,10 +489,23 @@ pub fn Donor.set_aside(edit self, steps: [PartId]) {
   proof steps_stay_good(@device, old @device, @promises)
 }
 
-// Puts parts back in their places. They may be in the way of the promised steps.
+// Puts parts back in their places, and withdraws the promises that this spoils.
 pub fn Donor.refit(edit self, ids: [PartId]) {
+  before = copy self
   @device.refit(ids)
-  @promises.clear()
+  @promises.retain((_, promise) => before.outlasts_refit(promise, @device))
+}
+
+// Says whether a promise's sheet is still right, now that parts are back in the `refitted` device.
+fn Donor.outlasts_refit(self, promise: Removal, refitted: Device) -> Bool {
+  spoiled = @device.spoiled_by(promise.steps)
+
+  // A part may have gone into one that was lifted out of the promised assembly, so each is checked.
+  promise.takes.all(id => refitted.contents(id).all(inner => promise.takes.has(inner)))
+    and refitted.steps_free(promise.steps, promise.part)
+    and not gaps.hide_a_step(refitted, promise.steps)
+    and @promises.all((_, other) => refitted.steps_spare(promise.steps, other.takes))
+    and refitted.spoiled_by(promise.steps).all(id => spoiled.has(id))
 }
 
 // Bad news about a part withdraws the promise that it belongs to.

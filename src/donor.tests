@@ -62,3 +62,50 @@ test "a part that its own removal destroys isn't offered, but a torn seal is no 
   sealed = donor_of("part display;destroys seal;part seal;inside display;consumable")
   expect sealed.offer(0).takes == [0, 1]
 }
+
+test "a refit withdraws just the promises whose steps it blocks" {
+  var donor = donor_of("part lid;part cell;after lid;part fan")
+  donor.set_aside([0])
+  donor.promise_offer(first, 1)
+  donor.promise_offer(second, 2)
+  donor.refit([0])
+  expect donor.promises.keys() == [second]
+}
+
+test "a promise's steps are blocked by what's refitted over a gap" {
+  var donor = donor_of("part lid;part cell;after lid;part board;after cell")
+  donor.set_aside([0, 1])
+  if each(true, false) { donor.record(1, :missing) }
+  donor.promise_offer(first, 2)
+  donor.refit([0])
+  expect donor.promises.is_empty() and donor.offer(2).steps == [0, 2]
+}
+
+test "a promise is withdrawn if its steps would tear a refitted part that's any good" {
+  var donor = donor_of("part port;destroys antenna;part antenna;part seal;consumable")
+  donor.set_aside([1, 2])
+  donor.promise_offer(first, 0)
+  is_good = each(true, false)
+  if not is_good { donor.record(1, :failed) }
+  donor.refit([1, 2])
+  expect donor.promises.has(first) == not is_good
+}
+
+test "a promise is withdrawn if its steps would tear another job's refitted part" {
+  var donor = donor_of("part port;destroys antenna;part antenna")
+  donor.promise_offer(first, 1)
+  donor.set_aside([1])
+  donor.promise_offer(second, 0)
+  donor.refit([1])
+  expect donor.promises.keys() == [first] and donor.offer(0).steps == [1, 0]
+}
+
+test "a part isn't handed over by being refitted in what's promised" {
+  var donor = donor_of("part lid;part cam;inside lid;part lens;inside cam")
+  donor.set_aside([0, 1, 2])
+  donor.refit([1])
+  donor.promise_offer(first, 0)
+  if each(true, false) { donor.set_aside([1]) }
+  donor.refit([2])
+  expect donor.promises.is_empty()
+}

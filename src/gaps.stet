@@ -41,6 +41,13 @@ pub fn Gaps.hide(self, device: Device, id: PartId, out: [PartId]) -> Bool {
     and is_blocked(device, id, absent, still_closed(device, @closed, absent))
 }
 
+// Says whether any of these steps would reach under a gap that's still closed at its turn.
+pub fn hide_a_step(device: Device, steps: [PartId]) -> Bool {
+  any at, id in steps {
+    device.is_fitted(id) and around(device, id).hide(device, id, steps[..at])
+  }
+}
+
 // Opening one gap can open another that lay under it.
 fn still_closed(device: Device, take gaps: List<PartId>, out: [PartId]) -> List<PartId> {
   claim stay_closed(device, result, old gaps, out)

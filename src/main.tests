@@ -1114,6 +1114,37 @@ test "a job loses its promise if the donor is closed over the part, and goes on 
   })
 }
 
+test "a promise stands through a refit if its sheet is still right" with scenarios {
+  in_shop(() => {
+    given(["add d1 phone-a", "need 7 phone-a battery", "plan", "open d1 camera"])
+    given(["need 8 phone-a camera", "plan"])
+    expect output("refit d1 display screws") == "Logged as refitted in d1: display, screws."
+    expect output("done 8").contains("1. Take camera (already set aside).")
+    expect output("done 7")
+      .contains("1. Remove screws.\n  2. Remove display.\n  3. Remove battery.")
+  })
+}
+
+test "an assembly and the part that's refitted in it can't go to two jobs" with scenarios {
+  in_shop(() => {
+    given(["add d1 phone-a", "open d1 earpiece", "need 7 phone-a display"])
+    given(["need 8 phone-a earpiece"])
+    expect output("plan").contains("lacks earpiece")
+    expect output("refit d1 earpiece") == """
+      Logged as refitted in d1: earpiece.
+      Job 7 no longer has d1's display. To pick again, run plan.
+      Job 8 no longer has d1's earpiece. To pick again, run plan.
+      """
+    expect output("plan") == """
+      Job 7, display: from d1 (untested, trust 80)
+        1. Take display (already set aside), with earpiece.
+
+      Job 8, earpiece: no donor has one to offer
+        d1's earpiece is promised to job 7.
+      """
+  })
+}
+
 test "undo takes back a slip, and the plan that followed it" with scenarios {
   in_shop(() => {
     given(["add d1 phone-a", "add d2 phone-a", "need 7 phone-a port", "plan"])
