@@ -217,6 +217,30 @@ pub fn Bench.follow(edit self, steps: [Int]) {
   for step in steps { expect @remove(step) }
 }
 
+pub fn Bench.is_set_aside(self, n: Int) -> Bool {
+  @pieces.get(n) is some(piece) and not piece.is_attached and not piece.is_gone
+}
+
+pub fn Bench.can_refit(self, n: Int) -> Bool {
+  @is_set_aside(n) and not (@pieces[n].assembly is some(outer) and @pieces[outer].is_gone)
+}
+
+pub fn Bench.refit(edit self, parts: [Int]) {
+  for n in parts { @pieces[n].is_attached = true }
+  @cover_gaps()
+}
+
+// Returns the useful parts that these steps would break, or none if something is in a step's way.
+// That may be a part that has gone back into a step's assembly since it was taken out.
+pub fn Bench.losses(self, steps: [Int]) -> List<Int>? {
+  var opened = copy self
+  for step in steps {
+    if opened.is_blocked(step) or not opened.remove(step) { return none }
+  }
+
+  @all().filter(n => @is_useful(n) and not opened.is_useful(n))
+}
+
 pub fn Bench.carry_off(edit self, top: Int) {
   was_attached = @pieces[top].is_attached
   for n in @contents(top) {

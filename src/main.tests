@@ -1183,6 +1183,10 @@ test "the same goes for parts that are handed over and come back" (seed: u32) wi
   scenarios.run(main, autostart: false, () => technician.work_a_day(seed, 15, :returns))
 }
 
+test "the same goes for donors that are opened and closed up again" (seed: u32) with scenarios {
+  scenarios.run(main, autostart: false, () => technician.work_a_day(seed, 15, :refits))
+}
+
 test "the same goes for a day on which it mattered which inner part served which need"
     with scenarios {
   scenarios.run(main, autostart: false, () => technician.work_a_day(355032664, 15, :returns))

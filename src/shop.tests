@@ -2,6 +2,7 @@
 import random { Rng }
 import ./bench { Bench }
 import ./description
+import ./gaps
 import ./model { Kind }
 
 const parts_in_model = 6
@@ -34,7 +35,7 @@ fn World.act(edit self, edit rng: Rng) {
   part = rng.below(parts_in_model)
   job = rng.below(job_count)
   (donor_name, part_name, job_name) = ("d{at}", "p{part}", "j{job}")
-  match rng.below(24) {
+  match rng.below(27) {
     0 => @shop.record(donor_name, [part_name], :passed)
     1 => {
       @shop.record(donor_name, [part_name], :failed)
@@ -73,6 +74,12 @@ fn World.act(edit self, edit rng: Rng) {
       out = @shop.donors[at].history.filter(row => row.status == :out)
       @take_back(at, (rng.choice(out) else return).part, rng.below(2) == 0)
     }
+    18..=20 => {
+      on = copy @benches[at]
+      aside = rng.choice(on.all().filter(n => on.is_set_aside(n))) else return
+      @shop.refit(donor_name, ["p{aside}"])
+      @benches[at].refit([aside])
+    }
     else => @shop.add_needs(job_name, "m{job % 2}", [part_name])
   }
 }
@@ -90,7 +97,6 @@ fn World.take_back(edit self, at: Int, part_name: Str, is_rejected: Bool) {
     edit piece = @benches[at].pieces[n]
     if not piece.is_gone { continue }
     piece.is_gone = state.place == :gone
-    piece.left_gap = piece.is_gone
     piece.is_attached = state.place == :fitted
     if is_rejected and part_name == "p{n}" { piece.has_failed = true }
   }
@@ -198,6 +204,31 @@ test "no return upsets a promise, whatever was planned before or while the part 
     }
 
     shop.plan()
+  }
+}
+
+test "nor does it after refits, and nothing is left inside a part that's gone" (seed: u32) {
+  var rng = random.new(seed), shop = Shop()
+  shop.describe(description.parse(Bench.random(edit rng, 10).description("m")))
+  shop.add_donor("d", "m")
+  for n in 0..120 {
+    part = "p{rng.below(10)}"
+    match rng.below(12) {
+      0 => shop.add_needs("j{n}", "m", [part]) catch _consumable {}
+      1 => shop.pull("d", part) catch _refusal {}
+      2 => shop.set_aside("d", part) catch _refusal {}
+      3 => if rng.choice(shop.donors[0].promises.keys()) is some(need) { shop.fulfill(need) }
+      4..=7 => shop.refit("d", [part]) catch _refusal {}
+      else => shop.take_back("d", part) catch _refusal {}
+    }
+
+    shop.plan()
+    device = shop.donors[0].device
+    for id in device.ids().filter(id => device.is_fitted(id)) {
+      if device.model.parts[id].assemblies.last() is some(outer) { expect device.is_here(outer) }
+    }
+
+    for _, promise in shop.donors[0].promises { expect not gaps.hide_a_step(device, promise.steps) }
   }
 }
 

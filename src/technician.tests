@@ -316,7 +316,6 @@ fn World.take_back(edit self, verb: Str, donor: Int, part: Int) {
     each.status = if verb == "reject" and each.piece == part { "rejected" } else { "returned" }
     edit piece = @benches[donor].pieces[each.piece]
     piece.is_gone = false
-    piece.left_gap = false
     piece.is_attached = each.was_attached and piece.assembly is some(outer) and pieces.has(outer)
   }
 
@@ -339,6 +338,41 @@ fn World.take_back(edit self, verb: Str, donor: Int, part: Int) {
 fn World.bring_something_back(edit self, edit rng: Rng) {
   chosen = copy (rng.choice(@history) else return)
   @take_back(if rng.below(2) == 0 { "return" } else { "reject" }, chosen.donor, chosen.piece)
+}
+
+fn World.refit(edit self, donor: Int, parts: [Int]) {
+  is_valid = @benches.get(donor) is some(on) and parts.all(n => on.can_refit(n))
+  command = "refit d{donor} {parts.map(n => "p{n}").join(" ")}"
+  printed = output_if(is_valid, command) else return
+  before = copy @benches[donor]
+  @benches[donor].refit(parts)
+  spoiled = @promises_from(donor).filter(promise => not @is_still_right(promise, before))
+  @promises.retain(promise => not spoiled.has(promise))
+  news = spoiled.map(each => {
+    "Job j{each.job} no longer has d{donor}'s p{each.sheet.target}. To pick again, run plan."
+  })
+
+  expect printed.lines()[0] == "Logged as refitted in d{donor}: {names("p", parts)}."
+  expect rows(printed, "")[1..].sorted() == news.sorted()
+}
+
+// Tries a promise's sheet on a bench that was `before` until some parts were refitted.
+fn World.is_still_right(self, promise: Promise, before: Bench) -> Bool {
+  on = @benches[promise.donor]
+  sheet = promise.sheet
+  losses = on.losses(sheet.steps) else return false
+  foreseen = before.losses(sheet.steps) else panic("the sheet was right")
+  (sheet.steps.has(sheet.target) or on.is_set_aside(sheet.target))
+    and sheet.takes.flat_map(n => on.contents(n)).all(n => sheet.takes.has(n))
+    and losses.all(n => foreseen.has(n))
+}
+
+// Puts back some of a donor's set-aside parts, in any order, and now and then names one twice.
+fn World.refit_something(edit self, edit rng: Rng, donor: Int) {
+  on = copy (@benches.get(donor) else return)
+  aside = on.all().filter(n => on.is_set_aside(n))
+  if aside.is_empty() { return }
+  @refit(donor, List.filled_by(rng.between(1, 3), _ => aside[rng.below(aside.size)]))
 }
 
 fn World.can_need(self, job: Int, part: Int) -> Bool {
@@ -588,7 +622,7 @@ fn World.act(edit self, edit rng: Rng) {
   donor = rng.below(donor_count)
   part = rng.below(max_parts)
   job = rng.below(job_count)
-  match rng.below(37) {
+  match rng.below(40) {
     0 => @log("passed", donor, part)
     1 => @log("failed", donor, part)
     2 => @log("broke", donor, part)
@@ -606,6 +640,8 @@ fn World.act(edit self, edit rng: Rng) {
     18..=23 => @plan()
     24 => @take_back(if rng.below(2) == 0 { "return" } else { "reject" }, donor, part)
     25..=26 => @bring_something_back(edit rng)
+    27 => @refit(donor, [part])
+    28..=29 => @refit_something(edit rng, donor)
     else => @need(job, part)
   }
 }
@@ -641,8 +677,23 @@ fn World.hand_over_and_back(edit self, edit rng: Rng) {
   for _ in 0..4 { @bring_something_back(edit rng) }
 }
 
+// Opens a donor before and after a plan, puts some of it back, and then hands parts over and back.
+fn World.open_and_close(edit self, edit rng: Rng) {
+  donor = rng.below(donor_count)
+  for _ in 0..2 { @open(donor, rng.below(max_parts)) }
+  for job in 0..job_count { @need(job, rng.below(max_parts)) }
+  @plan()
+  @open(donor, rng.below(max_parts))
+  @refit_something(edit rng, donor)
+  @check_old_sheets(edit rng)
+  @pull(donor, rng.below(max_parts))
+  @wind_up("done", rng.below(job_count), rng.below(max_parts))
+  @refit_something(edit rng, donor)
+  @bring_something_back(edit rng)
+}
+
 // An ordinary day has a little of everything. The others begin with what it seldom meets.
-pub type Day = ordinary | corrections | assemblies | returns
+pub type Day = ordinary | corrections | assemblies | returns | refits
 
 pub fn work_a_day(seed: u32, commands: Int, day: Day = :ordinary) {
   var rng = random.new(seed), world = World { designs: [] }
@@ -662,6 +713,7 @@ pub fn work_a_day(seed: u32, commands: Int, day: Day = :ordinary) {
       world.plan()
     }
     :returns => for _ in 0..2 { world.hand_over_and_back(edit rng) }
+    :refits => for _ in 0..5 { world.open_and_close(edit rng) }
   }
 
   // The world before each of the day's last five changes. What's undone never happened.
