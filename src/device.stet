@@ -182,6 +182,9 @@ pub fn Device.put_back(edit self, ids: [PartId], fitted: [PartId]) {
 
 // Puts parts that were set aside back in their places.
 pub fn Device.refit(edit self, ids: [PartId]) {
+  proved require every id in ids { @can_refit(id) }
+  claim @is_refitted(old self, ids)
+
   for id in ids { @states[id].place = :fitted }
 }
 

@@ -3,7 +3,7 @@ part of device
 
 spec fn Device.has(self, id: PartId) -> Bool { id < @states.size }
 
-spec fn Device.attached(self, id: PartId, out: [PartId]) -> Bool {
+pub spec fn Device.attached(self, id: PartId, out: [PartId]) -> Bool {
   @has(id) and @states[id].place == :fitted and not out.has(id)
 }
 
@@ -77,6 +77,20 @@ pub spec fn Device.is_left_by(self, before: Device, steps: [PartId], taken: [Par
       verdict: was.verdict,
       is_destroyed: was.is_destroyed or before.ruins(steps, id),
     }
+  }
+}
+
+// The part is set aside, and the assembly that it goes directly into, if any, isn't gone.
+pub spec fn Device.can_refit(self, id: PartId) -> Bool {
+  @has(id)
+    and @states[id].place == :loose
+    and not (@model.parts[id].assemblies.last() is some(outer) and @states[outer].place == :gone)
+}
+
+// These parts are fitted, and nothing else has changed.
+pub spec fn Device.is_refitted(self, before: Device, ids: [PartId]) -> Bool {
+  @model == before.model and @damage == before.damage and every id, was in before.states {
+    @states[id] == if ids.has(id) { State { ..was, place: :fitted } } else { was }
   }
 }
 

@@ -491,6 +491,14 @@ pub fn Donor.set_aside(edit self, steps: [PartId]) {
 
 // Puts parts back in their places, and withdraws the promises that this spoils.
 pub fn Donor.refit(edit self, ids: [PartId]) {
+  proved require every id in ids { @device.can_refit(id) }
+  claim @device.is_refitted(old @device, ids)
+
+  // No job is handed a part that wasn't promised to it, even inside one that was lifted clear.
+  claim every _, promise in @promises {
+    every id in promise.takes { @device.covers(promise.takes, id) }
+  }
+
   before = copy self
   @device.refit(ids)
   @promises.retain((_, promise) => before.outlasts_refit(promise, @device))

@@ -83,7 +83,7 @@ fn is_filled(device: Device, id: PartId, out: [PartId], gaps: [PartId]) -> Bool 
 
 // Some of the gaps stay closed, and the part couldn't come out if those were filled.
 pub spec fn is_hidden(device: Device, gaps: [PartId], id: PartId, out: [PartId]) -> Bool {
-  device.is_fitted(id, out) and any shut: List<PartId> {
+  device.attached(id, out) and any shut: List<PartId> {
     not shut.is_empty()
       and stay_closed(device, shut, gaps, out)
       and is_covered(device, id, out, shut)
@@ -98,8 +98,8 @@ spec fn stay_closed(device: Device, shut: [PartId], gaps: [PartId], out: [PartId
 // This is the opposite of Device.unblocked, with the gaps in `shut` counted as attached parts.
 spec fn is_covered(device: Device, id: PartId, out: [PartId], shut: [PartId]) -> Bool {
   id < device.states.size and any blocker in device.model.parts[id].after {
-    (device.is_fitted(blocker, out) or shut.has(blocker)) and every outer in 0..device.states.size {
-      device.is_fitted(outer, out)
+    (device.attached(blocker, out) or shut.has(blocker)) and every outer in 0..device.states.size {
+      device.attached(outer, out)
         or shut.has(outer)
         or device.model.holds(outer, id) == device.model.holds(outer, blocker)
     }
