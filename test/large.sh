@@ -54,3 +54,17 @@ grep -q '^Warning: p0 failed a test.$' out
 sed 's/^part p2$/&\ninside p0/' laptop.model > corrected.model
 "$PROGRAM" describe corrected.model > out
 grep -q '^Now gone from spare: p2, p3.$' out
+
+# Strip a donor, promise what's left in it, and close it up again.
+"$PROGRAM" add closed laptop > out
+"$PROGRAM" open closed p76 > out
+"$PROGRAM" open closed p77 > out
+"$PROGRAM" plan > out
+grep -q ': from closed ' out
+aside=$("$PROGRAM" show closed | awk '$2 == "set" { print $1 }')
+"$PROGRAM" refit closed $aside > out
+grep -q '^Logged as refitted in closed: ' out
+grep -q "no longer has closed's " out
+"$PROGRAM" show closed > out
+[ "$(grep -c 'set aside' out)" = 0 ]
+"$PROGRAM" plan > out
