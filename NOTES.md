@@ -1,9 +1,9 @@
 # Notes
 
 ## Open questions about the spec
-- What should a refit do to a promise that it spoils, as when a donor is closed over a promised part?
-  The ticket doesn't say. For now that promise is withdrawn, with the usual warning, and the next
-  `plan` picks again. Giving it new steps would leave a wrong sheet in someone's hands.
+- What should a refit do to a promise that it spoils, as when a donor is closed over a promised
+  part? The ticket doesn't say. For now that promise is withdrawn, with the usual warning, and the
+  next `plan` picks again. Giving it new steps would leave a wrong sheet in someone's hands.
 
 ## Rules that must always hold
 1. A physical part is promised to only one job, even when it's inside an assembly.
