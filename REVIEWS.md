@@ -36,7 +36,7 @@ part.
 
 **What it did:** it printed just `Logged as refitted in d2: antenna.`, and both promises stood. So
 nothing tells the technician to throw that sheet away. `done 1042` then logs "Remove antenna. Keep
-antenna safe for job 1041", which wasn't on the sheet, and 1041 is still offered the antenna as good.
+antenna safe for job 1041", which wasn't on the sheet, and 1041 is still offered the antenna.
 
 It's as silent when the latest sheet is only blocked. On a new phone-a donor d1, run
 `need 7 phone-a battery`, `plan`, `open d1 battery`, `plan` and `refit d1 battery display screws`.
