@@ -67,3 +67,74 @@ Each of these follows README.md or NOTES.md, but could hurt. All were seen.
    no earpiece, and doesn't mention the job.
 5. **Can a job's name be used again?** If job 7 got d1's port and closed, and a new job 7 waits for
    a phone-a camera, `reject d1 port` makes the new job wait for the port too.
+
+## 2027-01-09, a second look, where the first didn't go
+
+The code hasn't changed since the review above, so its bug and its questions are still open.
+
+Tried on the built program:
+- Each line of a description on inner parts, assemblies across two models, and the rules in NOTES.md
+  for `steps`, `pull` and `open`, by hand.
+- 4,600 random days with two models that share parts, 1,600 of them begun on one of four earlier
+  builds. Every old record loaded, nothing panicked, a second `plan` always matched the first, and
+  `done` always finished just what the plan had served.
+- Another program's JSON as the records, a run killed while saving, UTF-16 and piped descriptions,
+  and a history of 50,000 rows. Nothing was lost.
+- Shops with scarce parts, 80 interchangeable keycaps, or 20 choices of what to break on one route.
+  A `plan` took 6 s for 600 needs and 30 donors of 100 parts. It took 71 s for 900 new needs and 60
+  donors of 150 parts, which is more than a real shop would plan at once.
+
+### Bug (minor): `steps`, `pull` and `open` needlessly destroy a failed part that was asked for
+
+    model m
+    part bracket
+      destroys flex
+    part board
+    part flex
+      inside board
+      in-place
+      after bracket
+
+Describe that, and run `add d1 m`, `failed d1 flex` and `pull d1 flex`.
+
+**The right answer:** "Remove board", "Remove flex" and "Take flex", which destroys nothing, and is
+what `steps` prints before the flex has failed. NOTES.md says that these commands "only destroy the
+part that was asked for, or something in it, if it couldn't come out whole anyway". Someone who asks
+for a failed part may mean to mend it.
+
+**What it did:** it printed "Remove bracket. This destroys flex", and logged the flex as destroyed.
+`steps` and `open` choose the same route. So does `pull` for a sound flex that's a `consumable`, and
+`steps` likewise destroys a failed part inside the assembly that's asked for. The step does say what
+it destroys, and no promised part is harmed.
+
+### For the owner to decide
+
+All were seen, and none is plainly ruled out. The numbers go on from the review above.
+
+6. **Should an inner part's `after` and `destroys` count when its assembly comes out?** In phone-a,
+   add a bare `part dock` above the port, and put the port `inside dock`. The port still says
+   `after display` and `destroys antenna`. With the antenna promised to job 1, job 2's sheet for the
+   port is just "Remove dock. Remove port", on a phone that's screwed shut, and the antenna is taken
+   to be unharmed. Unless an inner part is `in-place`, such lines about parts outside its assembly
+   are accepted and have no effect. README.md doesn't say to put them on the assembly.
+7. **Should `#` start a comment in the middle of a word?** Give one model's lcd `fits pn#661-01`,
+   and another's battery `fits pn#616-77`. Both then fit the group `pn`, which is never printed. A
+   job that needs the lcd is promised the battery, and `done` closes it.
+8. **Should a part that "comes with" an assembly be flagged if it's doubtful?** After `passed d1
+   display`, `water d1 top` and `need 7 phone-a display earpiece`, the plan says "passed, trust 65"
+   and "comes with display". `show` gives that earpiece 45, and another donor's had passed at 100.
+9. **Should a job wait for a part that it was handed inside another model's assembly?** Say that
+   model a has a separate display and earpiece, and model b has the earpiece inside the display,
+   and that both pairs fit. With one b donor, `need 7 a display earpiece` gets "Take display, with
+   earpiece", yet after `done 7` it's still waiting for an earpiece. A second donor's good display
+   is then broken up for it.
+10. **Should the part that's asked for be the last to be sacrificed?** If a display can't come out
+    without losing the cable inside it, `steps` stops sparing the display too. Given a choice of
+    losing the good display or a hinge, it destroyed the display.
+11. **Should an older job get a poorer assembly for a newer job's sake?** With d1 whole and d2's
+    earpiece missing, job 1 for a display gets d2's ("lacks earpiece"), so that job 2 can have d1's
+    earpiece. README.md says just that the oldest job is served first, with the most complete one.
+12. **Should a route be the shortest of those that spoil nothing?** Say that `battery` is after an
+    `in-place` flex, which is after one clip, and whose cover is after ten screws and tears a seal.
+    The steps take out all ten screws and tear the seal: 12 removals, where 3 would do. "The fewest
+    steps" then ranks donors by the long route.
