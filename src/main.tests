@@ -11,6 +11,10 @@ const phone_b: [u8] = embed "../examples/phone-b.model"
 // The program's first build saved this. Job 7 is promised part a of d1, and d2 is untouched.
 const early_records: [u8] = embed "golden/first-build.json"
 
+// A build that didn't keep reprinted sheets saved this. Jobs 1041 and 1042 were promised d2's
+// antenna and port, and then the antenna was set aside.
+const records_without_reprints: [u8] = embed "golden/before-reprints.json"
+
 // Runs a test's commands on a machine where phone-a has been described.
 fn in_shop(scene: fn()) {
   scenarios.run(main, autostart: false, files: [("a.model", phone_a), ("b.model", phone_b)], () => {
@@ -1142,6 +1146,73 @@ test "an assembly and the part that's refitted in it can't go to two jobs" with 
       Job 8, earpiece: no donor has one to offer
         d1's earpiece is promised to job 7.
       """
+  })
+}
+
+// Jobs 1041 and 1042 have their first sheets, and the antenna has been set aside since.
+fn in_shop_with_antenna_aside(scene: fn()) {
+  in_shop(() => {
+    given(["add d2 phone-a", "need 1041 phone-a antenna", "need 1042 phone-a port", "plan"])
+    given(["open d2 antenna"])
+    scene()
+  })
+}
+
+const antenna_refitted = "Logged as refitted in d2: antenna."
+const both_withdrawn = """
+  Logged as refitted in d2: antenna.
+  Job 1041 no longer has d2's antenna. To pick again, run plan.
+  Job 1042 no longer has d2's port. To pick again, run plan.
+  """
+
+test "a refit withdraws a promise whose reprinted sheet it spoils, even in old records"
+    with scenarios {
+  in_shop_with_antenna_aside(() => {
+    if each(false, true) { write_file("donors.json", records_without_reprints) }
+    expect output("refit d2 antenna") == antenna_refitted
+    given(["undo"])
+    expect output("plan") == """
+      Job 1041, antenna: from d2 (untested, trust 80)
+        1. Take antenna (already set aside).
+
+      Job 1042, port: from d2 (untested, trust 80)
+        1. Remove port.
+        2. Take port.
+      """
+    expect output("refit d2 antenna") == both_withdrawn
+    given(["undo"])
+    expect output("refit d2 antenna") == both_withdrawn
+  })
+}
+
+test "a sheet in between counts, though the first and the latest are still right" with scenarios {
+  in_shop(() => {
+    describe_m("part fan;part lid;destroys fan;part cell;inside lid;in-place;part board;after cell")
+    given(["add d1 m", "need 7 m board"])
+    first = output("plan")
+    given(["pull d1 lid"])
+    expect output("plan").ends_with("1. Remove board.\n  2. Take board.")
+    given(["return d1 lid"])
+    expect output("plan") == first
+    expect output("refit d1 lid")
+      .ends_with("Job 7 no longer has d1's board. To pick again, run plan.")
+  })
+}
+
+test "a promise stands if all of its sheets are right, and a new one has no old sheets"
+    with scenarios {
+  in_shop_with_antenna_aside(() => {
+    given(["open d2 camera", "plan"])
+    expect output("refit d2 camera") == "Logged as refitted in d2: camera."
+    given(["refit d2 antenna", "plan", "open d2 antenna"])
+    expect output("refit d2 antenna") == antenna_refitted
+  })
+}
+
+test "undo skips a plan that only reprints" with scenarios {
+  in_shop_with_antenna_aside(() => {
+    given(["plan"])
+    expect output("undo") == "Undid: open d2 antenna"
   })
 }
 
