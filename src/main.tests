@@ -1258,6 +1258,11 @@ test "the same goes for donors that are opened and closed up again" (seed: u32) 
   scenarios.run(main, autostart: false, () => technician.work_a_day(seed, 15, :refits))
 }
 
+test "the same goes for sheets that are printed again as the work goes on" (seed: u32)
+    with scenarios {
+  scenarios.run(main, autostart: false, () => technician.work_a_day(seed, 15, :reprints))
+}
+
 test "the same goes for a day on which it mattered which inner part served which need"
     with scenarios {
   scenarios.run(main, autostart: false, () => technician.work_a_day(355032664, 15, :returns))

@@ -13,8 +13,10 @@ const job_count = 4
 // What some printed steps say to do. `takes` is in order, and is empty if nothing leaves the donor.
 data Sheet { steps: List<Int>, target: Int, takes: List<Int> }
 
-// `sheet` is what the plan printed when it made the promise.
-data Promise { job: Int, part: Int, donor: Int, sheet: Sheet }
+// `sheet` is what the plan printed when it made the promise, and `reprints` what later plans did.
+data Promise { job: Int, part: Int, donor: Int, sheet: Sheet, reprints: List<Sheet> = [] }
+
+fn Promise.sheets(self) -> List<Sheet> { [@sheet] + @reprints }
 
 data Job { number: Int, parts: List<Int> }
 
@@ -346,7 +348,10 @@ fn World.refit(edit self, donor: Int, parts: [Int]) {
   printed = output_if(is_valid, command) else return
   before = copy @benches[donor]
   @benches[donor].refit(parts)
-  spoiled = @promises_from(donor).filter(promise => not @is_still_right(promise, before))
+  spoiled = @promises_from(donor).filter(promise => {
+    not promise.sheets().all(sheet => is_still_right(sheet, @benches[donor], before))
+  })
+
   @promises.retain(promise => not spoiled.has(promise))
   news = spoiled.map(each => {
     "Job j{each.job} no longer has d{donor}'s p{each.sheet.target}. To pick again, run plan."
@@ -356,10 +361,8 @@ fn World.refit(edit self, donor: Int, parts: [Int]) {
   expect rows(printed, "")[1..].sorted() == news.sorted()
 }
 
-// Tries a promise's sheet on a bench that was `before` until some parts were refitted.
-fn World.is_still_right(self, promise: Promise, before: Bench) -> Bool {
-  on = @benches[promise.donor]
-  sheet = promise.sheet
+// Tries a sheet on a bench that was `before` until some parts were refitted.
+fn is_still_right(sheet: Sheet, on: Bench, before: Bench) -> Bool {
   losses = on.losses(sheet.steps) else return false
   foreseen = before.losses(sheet.steps) else panic("the sheet was right")
   (sheet.steps.has(sheet.target) or on.is_set_aside(sheet.target))
@@ -497,7 +500,7 @@ fn World.plan(edit self) {
   needs = @jobs.flat_map(job => job.parts.map(part => (job.number, part)))
   sections = printed.split_text("\n\n").list()
   expect sections.size == needs.size
-  earlier = copy @promises
+  earlier = copy self
   var served = List<(Int, Text)>()
   for at, (job, part) in needs {
     answer = sections[at].strip_prefix("Job j{job}, p{part}: ") else panic("it's out of order")
@@ -522,7 +525,7 @@ fn World.plan(edit self) {
   }
 
   // No part is taken for a job that's getting one anyway.
-  for promise in @promises.filter(each => not earlier.has(each)) {
+  for promise in @promises.filter(each => earlier.promise_for(each.job, each.part) is none) {
     expect @spares_for(promise.job, promise.part, @included(promise.job)).is_empty()
   }
 
@@ -534,9 +537,10 @@ fn World.plan(edit self) {
 }
 
 fn World.accept(edit self, offer: Promise) {
-  if @promise_for(offer.job, offer.part) is some(made) {
-    expect offer.donor == made.donor
-    return @check_unchanged(made, offer.sheet)
+  if @promises.find_where(each => each.job == offer.job and each.part == offer.part) is some(at) {
+    expect offer.donor == @promises[at].donor
+    @check_unchanged(@promises[at], offer.sheet)
+    return @promises[at].reprints.push_unique(offer.sheet)
   }
 
   on = @benches[offer.donor]
@@ -553,13 +557,14 @@ fn World.fits(self, job: Int, part: Int, donor: Int, piece: Int) -> Bool {
     or (wanted.has_group and offered.has_group and wanted.group == offered.group)
 }
 
-// Does all the repairs in a random order, from the sheets that were first printed for them.
+// Does all the repairs in a random order, each from any of the sheets that were printed for it.
 fn World.check_old_sheets(self, edit rng: Rng) {
   var benches = copy @benches, promises = copy @promises
   rng.shuffle(edit promises)
   for promise in promises {
     edit on = benches[promise.donor]
-    on.follow(promise.sheet.steps)
+    sheets = promise.sheets()
+    on.follow(sheets[rng.below(sheets.size)].steps)
     expect not on.pieces[promise.sheet.target].is_attached
     expect promise.sheet.takes.all(n => on.is_sound(n))
     carry_off(edit on, promise.sheet)
@@ -677,6 +682,15 @@ fn World.hand_over_and_back(edit self, edit rng: Rng) {
   for _ in 0..4 { @bring_something_back(edit rng) }
 }
 
+// Does a step of one promise's sheet, perhaps plans again, and perhaps puts parts back.
+fn World.start_and_reprint(edit self, edit rng: Rng) {
+  promise = copy (rng.choice(@promises) else return)
+  @open(promise.donor, rng.choice(promise.sheet.steps) else return)
+  if rng.below(4) > 0 { @plan() }
+  if rng.below(2) == 0 { @refit_something(edit rng, promise.donor) }
+  @check_old_sheets(edit rng)
+}
+
 // Opens a donor before and after a plan, puts some of it back, and then hands parts over and back.
 fn World.open_and_close(edit self, edit rng: Rng) {
   donor = rng.below(donor_count)
@@ -692,8 +706,13 @@ fn World.open_and_close(edit self, edit rng: Rng) {
   @bring_something_back(edit rng)
 }
 
+// Printing a sheet again isn't a change that can be undone.
+fn World.without_reprints(self) -> World {
+  World { ..self, promises: @promises.map(each => Promise { ..each, reprints: [] }) }
+}
+
 // An ordinary day has a little of everything. The others begin with what it seldom meets.
-pub type Day = ordinary | corrections | assemblies | returns | refits
+pub type Day = ordinary | corrections | assemblies | returns | refits | reprints
 
 pub fn work_a_day(seed: u32, commands: Int, day: Day = :ordinary) {
   var rng = random.new(seed), world = World { designs: [] }
@@ -714,6 +733,11 @@ pub fn work_a_day(seed: u32, commands: Int, day: Day = :ordinary) {
     }
     :returns => for _ in 0..2 { world.hand_over_and_back(edit rng) }
     :refits => for _ in 0..5 { world.open_and_close(edit rng) }
+    :reprints => for _ in 0..3 {
+      for job in 0..job_count { world.need(job, rng.below(max_parts)) }
+      world.plan()
+      for _ in 0..3 { world.start_and_reprint(edit rng) }
+    }
   }
 
   // The world before each of the day's last five changes. What's undone never happened.
@@ -727,7 +751,9 @@ pub fn work_a_day(seed: u32, commands: Int, day: Day = :ordinary) {
     } else {
       before = copy world
       world.act(edit rng)
-      if world != before { past = past.last_items(4) + [before] }
+      if world.without_reprints() != before.without_reprints() {
+        past = past.last_items(4) + [before]
+      }
     }
 
     world.check_old_sheets(edit rng)
