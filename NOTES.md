@@ -1,9 +1,7 @@
 # Notes
 
 ## Open questions about the spec
-- What should a refit do to a promise that it spoils, as when a donor is closed over a promised
-  part? The ticket doesn't say. For now that promise is withdrawn, with the usual warning, and the
-  next `plan` picks again. Giving it new steps would leave a wrong sheet in someone's hands.
+None.
 
 ## Rules that must always hold
 1. A physical part is promised to only one job, even when it's inside an assembly.
@@ -32,14 +30,15 @@
 16. Every part that's handed over gets a row in the history, and only `undo` removes one.
 17. A refit never brings back a part that's gone, and never changes a test result.
 18. A refit logs all of its parts or none of them.
+19. Unless I undo something, no sheet printed for a standing promise destroys another job's part.
 
 ## Other rules that a user would notice
 - Only `plan` makes promises. A promise keeps its part and its steps until the job is done, released
   or canceled, the donor is scrapped, something in it fails, breaks or goes missing, or a refit
   spoils it. New damage only brings a warning.
 - A refit spoils a promise if it puts a part that the promise doesn't take inside one that it does,
-  or if the promised steps can no longer be followed, or would now destroy a promised part or one
-  more useful part. That goes for the old sheet too, even if the promised part is already out.
+  or if one of its sheets can no longer be followed, or would now destroy a promised part or one
+  more useful part. That goes for an old sheet too, even if the promised part is already out.
 - A promise isn't planned again when things change, for the sake of printed sheets. So until it's
   released, it may destroy a good part to save one that has since failed.
 - Once a promised part has come out by another route, its remaining steps aren't printed or logged.

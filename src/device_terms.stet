@@ -59,6 +59,11 @@ pub spec fn Device.frees(self, steps: [PartId], target: PartId) -> Bool {
   not @attached(target, steps) and every at in 0..steps.size { @unblocked(steps[at], steps[..at]) }
 }
 
+// The steps that haven't been done yet. There are none once the target is out.
+pub spec fn Device.left_of(self, steps: [PartId], target: PartId) -> [PartId] {
+  steps.filter(id => @attached(target, []) and @attached(id, []))
+}
+
 // It's the same device as `before`, and nothing has been put back into it.
 pub spec fn Device.comes_from(self, before: Device) -> Bool {
   @model == before.model and every id in 0..@states.size {
@@ -139,6 +144,34 @@ pub spec fn Device.recalls(self, before: Device) -> Bool {
 pub proof fn still_spares(now: Device, before: Device, steps: [PartId], ids: [PartId]) {
   require now.comes_from(before), before.spares(steps, ids)
   claim now.spares(steps, ids)
+}
+
+// Leaving out the steps that have been done makes the rest no harder, and no more harmful.
+pub proof fn left_steps_stay_good(device: Device, steps: [PartId], target: PartId) {
+  claim if device.frees(steps, target) { device.frees(device.left_of(steps, target), target) }
+  claim every id: PartId {
+    if device.ruins(device.left_of(steps, target), id) { device.ruins(steps, id) }
+  }
+
+  left_steps_match(device, steps, target)
+}
+
+// Each step that's left is one of the `steps`, and finds the same parts out at its turn.
+proof fn left_steps_match(device: Device, steps: [PartId], target: PartId) {
+  claim every at, id in device.left_of(steps, target) {
+    any first in 0..steps.size {
+      steps[first] == id and device.same_out(device.left_of(steps, target)[..at], steps[..first])
+    }
+  }
+
+  last = steps.last() else return
+  rest = steps[..steps.size - 1]
+  left_steps_match(device, rest, target)
+  filter_join(rest, [last], id => device.attached(target, []) and device.attached(id, []))
+}
+
+spec fn Device.same_out(self, a: [PartId], b: [PartId]) -> Bool {
+  every id in 0..@states.size { @attached(id, a) == @attached(id, b) }
 }
 
 pub proof fn contents_are_here(device: Device, id: PartId, assembly: PartId) {

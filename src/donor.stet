@@ -1,7 +1,9 @@
 // A device that's kept for its parts, the promises that have been made from it, and where its parts
 // went.
 import json { Json }
-import ./device { Damage, Device, Place, State, contents_are_here, still_spares }
+import ./device {
+  Damage, Device, Place, State, contents_are_here, left_steps_stay_good, still_spares,
+}
 import ./gaps
 import ./handover { Handover, Row, Status, adds_rows, is_out_once }
 import ./model { Model, PartId }
@@ -21,6 +23,23 @@ pub data Removal {
   // and it still goes with the rest.
   takes: List<PartId>,
   steps: List<PartId>,
+  // For a promise, the shorter lists of steps that later plans have printed.
+  reprints: List<List<PartId>> = [],
+}
+
+// A promise's sheets are its steps and its reprints. Someone may follow any one of them.
+fn Removal.all_sheets(self, passes: fn([PartId]) -> Bool) -> Bool {
+  passes(@steps) and @reprints.all(sheet => passes(sheet))
+}
+
+spec fn Removal.has_sheet(self, sheet: [PartId]) -> Bool { @steps == sheet or @reprints.has(sheet) }
+
+spec fn Removal.sheets_free(self, device: Device) -> Bool {
+  device.frees(@steps, @part) and every sheet in @reprints { device.frees(sheet, @part) }
+}
+
+spec fn Removal.sheets_spare(self, device: Device, ids: [PartId]) -> Bool {
+  device.spares(@steps, ids) and every sheet in @reprints { device.spares(sheet, ids) }
 }
 
 // Why a part can't be offered.
@@ -69,6 +88,18 @@ pub type Donor {
     every _, other in @promises { @device.spares(promise.steps, other.takes) }
   }
 
+  // The same goes for every sheet that has been printed since.
+  // allow(slow-guard): a promise has a few sheets, each bounded by the parts of one device.
+  claim every _, promise in @promises {
+    every sheet in promise.reprints { @device.frees(sheet, promise.part) }
+  }
+  // allow(slow-guard): a promise has a few sheets, each bounded by the parts of one device.
+  claim every _, promise in @promises {
+    every _, other in @promises {
+      every sheet in promise.reprints { is_harmless(@device, sheet, other.takes) }
+    }
+  }
+
   // A part that has an `out` row is gone, and has no second one. A rejected part has failed.
   // allow(slow-guard): a donor's parts are seldom handed over more than once each.
   claim every row in @history { row.agrees_with(@device) }
@@ -91,10 +122,19 @@ pub type Donor {
     }
   }
 
-  // Only `promise` makes or alters a promise.
-  claim every method except [promise] {
+  // Only `promise` makes a promise. It's never altered, except to add a sheet.
+  claim every method except [promise, add_sheet, log_sheets] {
     every need, kept in @promises { (old @promises).get(need) == kept }
   }
+
+// This is Device.spares as code, in a form that can be tested on any records that are read.
+fn is_harmless(device: Device, sheet: [PartId], ids: [PartId]) -> Bool {
+  claim never panics
+  claim terminates
+  claim result == (device.has_parts(sheet) and device.spares(sheet, ids))
+
+  device.has_parts(sheet) and device.has_parts(ids) and device.steps_spare(sheet, ids)
+}
 
 pub Donor is Json
 
@@ -165,21 +205,27 @@ pub fn Donor.endangered_by(self, steps: [PartId]) -> Need? {
   none
 }
 
-// Returns a need whose steps would destroy one of these parts.
+// Returns a need with a sheet that would destroy one of these parts.
 fn Donor.threat_to(self, ids: [PartId]) -> Need? {
-  claim (result is none) == every _, promise in @promises { @device.spares(promise.steps, ids) }
+  claim (result is none) == every _, promise in @promises { promise.sheets_spare(@device, ids) }
 
   for need, promise in @promises {
-    if not @device.steps_spare(promise.steps, ids) { return need }
+    if not promise.all_sheets(sheet => @device.steps_spare(sheet, ids)) { return need }
   }
 
   none
 }
 
-// Returns what's left to do of a promise. If its part has come out by another route, the promised
-// steps aren't needed. The promise still keeps them, since someone may have them on paper.
+// Returns what's left to do of a promise. If its part has come out by another route, no steps are
+// needed. The promise still keeps them all, since someone may have them on paper.
 pub fn Donor.outstanding(self, promise: Removal) -> Removal {
-  if @device.is_fitted(promise.part) { promise } else { Removal { ..promise, steps: [] } }
+  claim result.part == promise.part and result.takes == promise.takes and result.reprints.is_empty()
+  claim result.steps == @device.left_of(promise.steps, promise.part)
+  claim if @can_follow(promise) { @can_follow(result) }
+
+  proof left_steps_stay_good(@device, promise.steps, promise.part)
+  steps = promise.steps.filter(id => @device.is_fitted(promise.part) and @device.is_fitted(id))
+  Removal { part: promise.part, takes: promise.takes, steps, reprints: [] }
 }
 
 // Returns the useful parts that the promised steps are going to destroy.
@@ -200,6 +246,7 @@ pub spec fn Donor.can_follow(self, removal: Removal) -> Bool {
 // already out needs no steps.
 pub spec fn Donor.gets_out(self, removal: Removal, part: PartId) -> Bool {
   removal.part == part
+    and removal.reprints.is_empty()
     and @can_follow(removal)
     and (@device.is_fitted(part) or removal.steps.is_empty())
     and every id in removal.takes { @device.inside(id, part) }
@@ -212,10 +259,11 @@ pub spec fn Donor.are_unpromised(self, ids: [PartId]) -> Bool {
 // The removal yields good parts that no other job has, whichever repair is done first.
 pub spec fn Donor.can_promise(self, removal: Removal) -> Bool {
   @can_follow(removal)
+    and removal.reprints.is_empty()
     and @are_unpromised(removal.takes)
     and (every id in removal.takes { @device.is_sound(id) })
     and @device.spares(removal.steps, removal.takes)
-    and every _, promise in @promises { @device.spares(promise.steps, removal.takes) }
+    and every _, promise in @promises { promise.sheets_spare(@device, removal.takes) }
 }
 
 // Plans a removal that spares `must_spare`, if that's possible. If it isn't, the Obstacle is the
@@ -273,10 +321,60 @@ pub fn Donor.promise(edit self, need: Need, take removal: Removal) {
   @promises[need] = removal
 }
 
+// The promises are those of `before`, and have lost none of their sheets. Nothing else has changed.
+pub spec fn Donor.only_adds_sheets(self, before: Donor) -> Bool {
+  @name == before.name
+    and @device == before.device
+    and @history == before.history
+    and (every need, _ in @promises { before.promises.has(need) })
+    and every need, was in before.promises {
+      @promises.get(need) is some(now)
+        and now.part == was.part
+        and now.takes == was.takes
+        and now.steps == was.steps
+        and every sheet in was.reprints { now.reprints.has(sheet) }
+    }
+}
+
+// Each sheet that a plan would print now is on record.
+pub spec fn Donor.has_logged_sheets(self) -> Bool {
+  every _, promise in @promises {
+    promise.has_sheet(@device.left_of(promise.steps, promise.part))
+  }
+}
+
+// Logs that what's left to do of each promise has been printed.
+pub fn Donor.log_sheets(edit self) {
+  claim @only_adds_sheets(old self) and @has_logged_sheets()
+
+  needs = @promises.keys()
+  for at, need in needs {
+    invariant @only_adds_sheets(old self)
+    invariant every done in needs[..at] {
+      @promises.get(done) is some(promise)
+        and promise.has_sheet(@device.left_of(promise.steps, promise.part))
+    }
+
+    @add_sheet(need, @outstanding(@promises[need]).steps)
+  }
+}
+
+fn Donor.add_sheet(edit self, need: Need, sheet: [PartId]) {
+  proved require @promises.get(need) is some(promise)
+    and @device.has_parts(sheet)
+    and @device.frees(sheet, promise.part)
+  proved require every _, other in @promises { @device.spares(sheet, other.takes) }
+  claim @only_adds_sheets(old self) and @promises[need].has_sheet(sheet)
+
+  edit promise = @promises[need]
+  if promise.steps != sheet { promise.reprints.push_unique(sheet) }
+}
+
 fn is_in_range(device: Device, removal: Removal) -> Bool {
   removal.part < device.states.size
     and device.has_parts(removal.takes)
     and device.has_parts(removal.steps)
+    and removal.reprints.all(sheet => device.has_parts(sheet))
 }
 
 pub fn Donor.release(edit self, needs: [Need]) {
@@ -469,14 +567,15 @@ pub fn Donor.take_back(edit self, part: PartId, is_rejected: Bool) {
 fn can_keep(device: Device, promises: Map<Need, Removal>) -> Bool {
   claim result == every _, promise in promises {
     device.covers(promise.takes, promise.part)
-      and device.frees(promise.steps, promise.part)
-      and every _, other in promises { device.spares(promise.steps, other.takes) }
+      and promise.sheets_free(device)
+      and every _, other in promises { promise.sheets_spare(device, other.takes) }
   }
 
   promises.all((_, promise) => {
-    device.contents(promise.part).all(id => promise.takes.has(id))
-      and device.steps_free(promise.steps, promise.part)
-      and promises.all((_, other) => device.steps_spare(promise.steps, other.takes))
+    device.contents(promise.part).all(id => promise.takes.has(id)) and promise.all_sheets(sheet => {
+      device.steps_free(sheet, promise.part)
+        and promises.all((_, other) => device.steps_spare(sheet, other.takes))
+    })
   })
 }
 
@@ -504,16 +603,32 @@ pub fn Donor.refit(edit self, ids: [PartId]) {
   @promises.retain((_, promise) => before.outlasts_refit(promise, @device))
 }
 
-// Says whether a promise's sheet is still right, now that parts are back in the `refitted` device.
+// Says whether all of a promise's sheets are still right in the `refitted` device.
 fn Donor.outlasts_refit(self, promise: Removal, refitted: Device) -> Bool {
-  spoiled = @device.spoiled_by(promise.steps)
+  claim if result {
+    (every id in promise.takes { refitted.covers(promise.takes, id) })
+      and promise.sheets_free(refitted)
+      and every _, other in @promises { promise.sheets_spare(refitted, other.takes) }
+  }
 
   // A part may have gone into one that was lifted out of the promised assembly, so each is checked.
   promise.takes.all(id => refitted.contents(id).all(inner => promise.takes.has(inner)))
-    and refitted.steps_free(promise.steps, promise.part)
-    and not gaps.hide_a_step(refitted, promise.steps)
-    and @promises.all((_, other) => refitted.steps_spare(promise.steps, other.takes))
-    and refitted.spoiled_by(promise.steps).all(id => spoiled.has(id))
+    and promise.all_sheets(
+      sheet => @is_right(sheet, promise.part, refitted, @device.spoiled_by(sheet))
+    )
+}
+
+// Says whether a sheet gets this part out of `device`, and destroys no promised part. Of the other
+// useful parts, it may only destroy the `foreseen` ones.
+fn Donor.is_right(self, sheet: [PartId], part: PartId, device: Device, foreseen: [PartId]) -> Bool {
+  claim if result {
+    device.frees(sheet, part) and every _, other in @promises { device.spares(sheet, other.takes) }
+  }
+
+  device.steps_free(sheet, part)
+    and not gaps.hide_a_step(device, sheet)
+    and @promises.all((_, other) => device.steps_spare(sheet, other.takes))
+    and device.spoiled_by(sheet).all(id => foreseen.has(id))
 }
 
 // Bad news about a part withdraws the promise that it belongs to.
@@ -579,18 +694,21 @@ pub proof fn never_promised(donor: Donor, row: Row) {
 proof fn steps_stay_good(now: Device, before: Device, promises: Map<Need, Removal>) {
   require now.comes_from(before)
   require every _, promise in promises { before.covers(promise.takes, promise.part) }
-  require every _, promise in promises { before.frees(promise.steps, promise.part) }
+  require every _, promise in promises { promise.sheets_free(before) }
   require every _, promise in promises {
-    every _, other in promises { before.spares(promise.steps, other.takes) }
+    every _, other in promises { promise.sheets_spare(before, other.takes) }
   }
 
   claim every _, promise in promises { now.covers(promise.takes, promise.part) }
 
-  claim every _, promise in promises { now.frees(promise.steps, promise.part) }
+  claim every _, promise in promises { promise.sheets_free(now) }
 
   claim every _, promise in promises {
-    every _, other in promises { now.spares(promise.steps, other.takes) }
+    every _, other in promises { promise.sheets_spare(now, other.takes) }
   } by {
     still_spares(now, before, promise.steps, other.takes)
+    prove every sheet in promise.reprints { now.spares(sheet, other.takes) } by {
+      still_spares(now, before, sheet, other.takes)
+    }
   }
 }

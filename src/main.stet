@@ -173,10 +173,7 @@ fn run(records: Path, command: Command) -> Text {
       shop.add_needs(job.text, model.text, texts(parts))
       report.waiting(shop, job.text)
     })
-    :plan => change(records, (edit shop) => {
-      shop.plan()
-      report.plan(shop)
-    })
+    :plan => storage.plan(records)
     :done(job, parts) => change(records, (edit shop) => done(edit shop, job.text, texts(parts)))
     :take_back(donor, part) =>
       change(records, (edit shop) => take_back(edit shop, donor.text, part.text))

@@ -1120,8 +1120,8 @@ test "a job loses its promise if the donor is closed over the part, and goes on 
 
 test "a promise stands through a refit if its sheet is still right" with scenarios {
   in_shop(() => {
-    given(["add d1 phone-a", "need 7 phone-a battery", "plan", "open d1 camera"])
-    given(["need 8 phone-a camera", "plan"])
+    given(["add d1 phone-a", "open d1 camera", "refit d1 display screws"])
+    given(["need 7 phone-a battery", "need 8 phone-a camera", "plan", "open d1 display"])
     expect output("refit d1 display screws") == "Logged as refitted in d1: display, screws."
     expect output("done 8").contains("1. Take camera (already set aside).")
     expect output("done 7")

@@ -84,12 +84,11 @@ pub fn donor(donor: Donor) -> Text {
   damage(donor) + unicode.format_table([heading] + rows, [])
 }
 
-// Words each step that's still to be done. The parts in `taken` are leaving the donor.
+// Words each step. The parts in `taken` are leaving the donor.
 fn removing(donor: Donor, steps: [PartId], taken: [PartId]) -> List<Text> {
   device = donor.device
   var lines = List<Text>()
   for at, id in steps {
-    if not device.is_fitted(id) { continue }
     part = device.model.parts[id]
     victims = part.destroys.filter(victim => {
       device.destroys(id, victim, steps[..at])
@@ -202,6 +201,8 @@ pub fn history(shop: Shop, name: Text?) -> Text {
 }
 
 pub fn plan(shop: Shop) -> Text {
+  proved require every source in shop.donors { source.has_logged_sheets() }
+
   if shop.jobs.is_empty() { return "No repairs are waiting.\n" }
   inclusions = shop.inclusions()
   shop.requests()
@@ -216,6 +217,9 @@ pub fn plan(shop: Shop) -> Text {
 }
 
 fn promised(source: Donor, need: Need) -> Text {
+  // No sheet is printed unless it's on record, where the rules for promises cover it.
+  proved require source.has_logged_sheets()
+
   device = source.device
   promise = source.promises[need]
   score = trust_in(device, promise)

@@ -564,6 +564,16 @@ pub fn Shop.plan(edit self) {
   planner.plan(edit @donors, requests)
 }
 
+// Logs that a plan has been printed, with a sheet for every promise.
+pub fn Shop.log_sheets(edit self) {
+  claim @jobs == old @jobs and @donors.size == (old @donors).size
+  claim every at, now in @donors {
+    now.only_adds_sheets((old @donors)[at]) and now.has_logged_sheets()
+  }
+
+  for edit donor in @donors { donor.log_sheets() }
+}
+
 // Returns the job's needs for these parts, or all of its needs if no part is named.
 fn Shop.needs_of(self, job_name: Str, part_names: [Text]) -> List<Need> {
   job = @jobs[@job_index(job_name)]

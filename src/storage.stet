@@ -33,17 +33,36 @@ pub fn load(path: Path) -> Shop {
 // Saves what `apply` does to the shop, unless it fails. Returns its message, and a warning for each
 // promise that has suffered.
 pub fn change<E>(path: Path, apply: pure fn(edit Shop) -> Text fails E) -> Text {
-  command = printf.replace_control_chars(Env.args().map(argument => "{argument}").join(" "))
+  command = command_line()
   update(path, (edit records) => {
     before = copy records.shop
     message = apply(edit records.shop)
-    if records.shop != before {
-      if records.past.size >= undo_depth { _ = records.past.remove(0) }
-      records.past.push(Snapshot { command, shop: before })
-    }
-
+    records.allow_undo(command, before)
     message
   })
+}
+
+// Saves a plan and the sheets that it prints. If it only reprints them, there's nothing to undo.
+pub fn plan(path: Path) -> Text {
+  command = command_line()
+  update(path, (edit records) => {
+    before = copy records.shop
+    records.shop.plan()
+    records.allow_undo(command, before)
+    records.shop.log_sheets()
+    report.plan(records.shop)
+  })
+}
+
+fn command_line() -> Text {
+  printf.replace_control_chars(Env.args().map(argument => "{argument}").join(" "))
+}
+
+// Keeps the shop as it was `before` a command, if that has changed it.
+fn Records.allow_undo(edit self, command: Str, take before: Shop) {
+  if @shop == before { return }
+  if @past.size >= undo_depth { _ = @past.remove(0) }
+  @past.push(Snapshot { command, shop: before })
 }
 
 pub fn undo(path: Path) -> Text {
