@@ -39,6 +39,8 @@ None.
 - A refit spoils a promise if it puts a part that the promise doesn't take inside one that it does,
   or if one of its sheets can no longer be followed, or would now destroy a promised part or one
   more useful part. That goes for an old sheet too, even if the promised part is already out.
+- A reprinted sheet still counts after `undo`, unless it would now be blocked or destroy a good part
+  that the first sheet spares. Then it's forgotten, with no warning, and the promise stands.
 - A promise isn't planned again when things change, for the sake of printed sheets. So until it's
   released, it may destroy a good part to save one that has since failed.
 - Once a promised part has come out by another route, its remaining steps aren't printed or logged.

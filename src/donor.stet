@@ -123,7 +123,7 @@ pub type Donor {
   }
 
   // Only `promise` makes a promise. It's never altered, except to add a sheet.
-  claim every method except [promise, add_sheet, log_sheets] {
+  claim every method except [promise, add_sheet, log_sheets, keep_sheets] {
     every need, kept in @promises { (old @promises).get(need) == kept }
   }
 
@@ -356,6 +356,24 @@ pub fn Donor.log_sheets(edit self) {
     }
 
     @add_sheet(need, @outstanding(@promises[need]).steps)
+  }
+}
+
+// Takes over the sheets that this donor had at a `later` time, which has been undone. One that's no
+// longer right left out work that's been undone too, and is forgotten.
+pub fn Donor.keep_sheets(edit self, later: Donor) {
+  claim @only_adds_sheets(old self)
+
+  for need, printed in later.promises {
+    invariant @only_adds_sheets(old self)
+
+    promise = copy (@promises.get(need) else continue)
+    foreseen = @device.spoiled_by(promise.steps)
+    for sheet in printed.reprints {
+      invariant @only_adds_sheets(old self) and @promises.get(need)?.part == promise.part
+
+      if @is_right(sheet, promise.part, @device, foreseen) { @add_sheet(need, sheet) }
+    }
   }
 }
 
@@ -622,7 +640,9 @@ fn Donor.outlasts_refit(self, promise: Removal, refitted: Device) -> Bool {
 // useful parts, it may only destroy the `foreseen` ones.
 fn Donor.is_right(self, sheet: [PartId], part: PartId, device: Device, foreseen: [PartId]) -> Bool {
   claim if result {
-    device.frees(sheet, part) and every _, other in @promises { device.spares(sheet, other.takes) }
+    device.has_parts(sheet)
+      and device.frees(sheet, part)
+      and every _, other in @promises { device.spares(sheet, other.takes) }
   }
 
   device.steps_free(sheet, part)

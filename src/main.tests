@@ -1216,6 +1216,22 @@ test "undo skips a plan that only reprints" with scenarios {
   })
 }
 
+test "a reprinted sheet still counts once an earlier slip is undone" with scenarios {
+  in_shop_with_antenna_aside(() => {
+    slip = each("add d3 phone-a", "failed d2 coil", "open d2 camera")
+    given([slip, "plan"])
+    expect output("undo") == "Undid: {slip}"
+    expect output("refit d2 antenna") == both_withdrawn
+  })
+}
+
+test "a sheet is forgotten if undo takes back the work that it left out" with scenarios {
+  in_shop_with_antenna_aside(() => {
+    given(["plan", "undo", "open d2 antenna"])
+    expect output("refit d2 antenna") == antenna_refitted
+  })
+}
+
 test "undo takes back a slip, and the plan that followed it" with scenarios {
   in_shop(() => {
     given(["add d1 phone-a", "add d2 phone-a", "need 7 phone-a port", "plan"])

@@ -574,6 +574,18 @@ pub fn Shop.log_sheets(edit self) {
   for edit donor in @donors { donor.log_sheets() }
 }
 
+// Takes over the sheets from a `later` shop that's been undone, since they're still on paper.
+pub fn Shop.keep_sheets(edit self, later: Shop) {
+  claim @jobs == old @jobs and @donors.size == (old @donors).size
+  claim every at, now in @donors { now.only_adds_sheets((old @donors)[at]) }
+
+  for edit donor in @donors {
+    if later.donors.first_where(each => each.name == donor.name) is some(same) {
+      donor.keep_sheets(same)
+    }
+  }
+}
+
 // Returns the job's needs for these parts, or all of its needs if no part is named.
 fn Shop.needs_of(self, job_name: Str, part_names: [Text]) -> List<Need> {
   job = @jobs[@job_index(job_name)]

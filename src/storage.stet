@@ -68,7 +68,8 @@ fn Records.allow_undo(edit self, command: Str, take before: Shop) {
 pub fn undo(path: Path) -> Text {
   update(path, (edit records) => {
     snapshot = records.past.pop() else fail refusal("there's nothing more to undo")
-    records.shop = snapshot.shop
+    undone = replace(edit records.shop, snapshot.shop)
+    records.shop.keep_sheets(undone)
     "Undid: {snapshot.command}\n"
   })
 }

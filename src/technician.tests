@@ -349,7 +349,10 @@ fn World.refit(edit self, donor: Int, parts: [Int]) {
   before = copy @benches[donor]
   @benches[donor].refit(parts)
   spoiled = @promises_from(donor).filter(promise => {
-    not promise.sheets().all(sheet => is_still_right(sheet, @benches[donor], before))
+    not promise.sheets().all(sheet => {
+      foreseen = before.losses(sheet.steps) else panic("the sheet was right")
+      is_right(sheet, @benches[donor], foreseen)
+    })
   })
 
   @promises.retain(promise => not spoiled.has(promise))
@@ -361,10 +364,9 @@ fn World.refit(edit self, donor: Int, parts: [Int]) {
   expect rows(printed, "")[1..].sorted() == news.sorted()
 }
 
-// Tries a sheet on a bench that was `before` until some parts were refitted.
-fn is_still_right(sheet: Sheet, on: Bench, before: Bench) -> Bool {
+// Tries a sheet on a bench, where it may only break the `foreseen` useful parts.
+fn is_right(sheet: Sheet, on: Bench, foreseen: [Int]) -> Bool {
   losses = on.losses(sheet.steps) else return false
-  foreseen = before.losses(sheet.steps) else panic("the sheet was right")
   (sheet.steps.has(sheet.target) or on.is_set_aside(sheet.target))
     and sheet.takes.flat_map(n => on.contents(n)).all(n => sheet.takes.has(n))
     and losses.all(n => foreseen.has(n))
@@ -706,6 +708,20 @@ fn World.open_and_close(edit self, edit rng: Rng) {
   @bring_something_back(edit rng)
 }
 
+// Goes back to an `earlier` world. The sheets that were printed since are still on the bench, apart
+// from any that would now be blocked, or would break more than the first sheet.
+fn World.undo(edit self, take earlier: World) {
+  _ = output("undo")
+  later = replace(edit self, earlier)
+  for edit promise in @promises {
+    on = @benches[promise.donor]
+    foreseen = on.losses(promise.sheet.steps) else panic("the sheet was right")
+    for sheet in (later.promise_for(promise.job, promise.part) else continue).reprints {
+      if is_right(sheet, on, foreseen) { promise.reprints.push_unique(sheet) }
+    }
+  }
+}
+
 // Printing a sheet again isn't a change that can be undone.
 fn World.without_reprints(self) -> World {
   World { ..self, promises: @promises.map(each => Promise { ..each, reprints: [] }) }
@@ -744,10 +760,7 @@ pub fn work_a_day(seed: u32, commands: Int, day: Day = :ordinary) {
   var past = List<World>()
   for _ in 0..commands {
     if rng.below(16) == 0 {
-      for _ in 0..rng.between(1, 3) {
-        world = past.pop() else break
-        _ = output("undo")
-      }
+      for _ in 0..rng.between(1, 3) { world.undo(past.pop() else break) }
     } else {
       before = copy world
       world.act(edit rng)
