@@ -63,6 +63,16 @@ test "a description that's wrong or missing is reported" with scenarios {
   })
 }
 
+test "a description is refused if an inner part's line would be ignored" with scenarios {
+  in_shop(() => {
+    text = read_file("a.model") else panic("it's on the machine")
+    write_file("dock.model", text.replace("part port", "part dock\npart port\n  inside dock"))
+    expect refused("describe dock.model")
+      == "dock.model:44: port can't name display,"
+        + " which is outside its assembly: put the line on the assembly, dock"
+  })
+}
+
 test "an option or a variable chooses the records" with scenarios {
   in_shop(() => {
     expect output("--file other.json models") == "No models are described."
