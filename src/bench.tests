@@ -101,7 +101,30 @@ pub fn Bench.rebuilt(self, design: Bench) -> Bench {
   now
 }
 
+// Returns the parts that this one's lines name, but that are never still attached to it by the time
+// that it can come out.
+pub fn Bench.named_in_vain(self, n: Int) -> List<Int> {
+  piece = @pieces[n]
+  if piece.is_in_place { return [] }
+  var opened = copy self
+  opened.pieces[piece.assembly else return []].is_attached = false
+  (piece.after + piece.destroys).filter(other => opened.root(other) != opened.root(n))
+}
+
+// Old records may hold models with lines that are in vain, so the tests go on using them. A part
+// that's `in-place` and after its assembly is recorded just as one that isn't `in-place` was.
 pub fn Bench.description(self, name: Str) -> Text {
+  var reworded = copy self
+  for n, piece in @pieces {
+    if piece.assembly is some(outer) and not @named_in_vain(n).is_empty() {
+      reworded.pieces[n] = Piece { ..piece, is_in_place: true, after: piece.after + [outer] }
+    }
+  }
+
+  reworded.literal_description(name)
+}
+
+pub fn Bench.literal_description(self, name: Str) -> Text {
   var text = "model {name}\narea a0\narea a1\nnext-to a0 a2\narea a2\n"
   for n in @listing {
     piece = @pieces[n]

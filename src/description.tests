@@ -1,3 +1,6 @@
+import random
+import ./bench { Bench }
+
 test "a description gives each part its assemblies, areas and removal order" {
   model = parse("""
     # A comment.
@@ -68,6 +71,24 @@ test "a removal order that nobody could follow is refused" {
     == "2: the removal order is a circle: a after b after c after a"
   expect mistake_in("model m;part a;after b;part b;inside a")
     == "2: the removal order is a circle: a after b after a"
+}
+
+test "a description is refused just when a line that isn't for in-place work would do nothing" (
+  seed: u32,
+) {
+  var rng = random.new(seed)
+  size = rng.between(2, 7)
+  on = Bench.scrambled(edit rng, size)
+  in_vain = on.all().flat_map(n => on.named_in_vain(n).map(other => "p{n} can't name p{other},"))
+  text = on.literal_description("m")
+  _ = parse(text) catch mistake {
+    expect in_vain.any(start => mistake.message.starts_with(start))
+    named = text.lines()[mistake.line_number - 1].words().last() else panic("it has words")
+    expect mistake.message.contains("name {named},")
+    return
+  }
+
+  expect in_vain == []
 }
 
 table Keyword | text: Str {
