@@ -1,7 +1,9 @@
 # Notes
 
 ## Open questions about the spec
-None.
+- Should `describe` also refuse an `in-place` part that's `after` its own assembly, if it names a
+  part outside that? Its line does nothing either, but the rule only covers parts that aren't
+  `in-place`, so for now it's accepted.
 
 ## Rules that must always hold
 1. A physical part is promised to only one job, even when it's inside an assembly.

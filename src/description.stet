@@ -54,7 +54,9 @@ pub fn parse(text: Str) -> Model {
   }
 
   check_removal_order(parts, part_blocks)
-  Model { name, areas, parts }
+  model = Model { name, areas, parts }
+  check_inner_parts(model, part_blocks)
+  model
 }
 
 fn split_lines(text: Str) -> List<Line> {
@@ -159,5 +161,23 @@ fn check_removal_order(parts: [Part], part_blocks: [Block]) {
   _ = order.reverse_toposort() catch cycle {
     circle = (cycle.nodes + [cycle.nodes[0]]).map(id => parts[id].name).join(" after ")
     fail part_blocks[cycle.nodes[0]].heading.mistake("the removal order is a circle: {circle}")
+  }
+}
+
+// Unless it's `in-place`, an inner part is only worked on once its assembly is out of the device.
+// A line about a part that stays behind would do nothing.
+fn check_inner_parts(model: Model, part_blocks: [Block]) {
+  for id, block in part_blocks {
+    assembly = model.parts[id].assemblies.last() else continue
+    if block.details.any(line => line.keyword == "in-place") { continue }
+    for line in block.details {
+      if line.keyword != "after" and line.keyword != "destroys" { continue }
+      named = line.resolve(part_blocks, "part")
+      outside = named.first_where(other => not model.holds(assembly, other)) else continue
+      fail line.mistake(
+        "{block.name} can't name {model.parts[outside].name}, which is outside its assembly:"
+          + " put the line on the assembly, {model.parts[assembly].name}"
+      )
+    }
   }
 }

@@ -73,6 +73,17 @@ test "a removal order that nobody could follow is refused" {
     == "2: the removal order is a circle: a after b after a"
 }
 
+test "an inner part may only name what its own assembly holds, unless it's in-place" {
+  lid = "model m;part fan;part lid;part mic;inside lid;part cam;inside lid;part lens;inside cam"
+  rest = "part ring;inside cam;part coat;inside ring"
+  (keyword, outside) = (each("after", "destroys"), each("fan", "lid", "mic"))
+  expect mistake_in("{lid};{keyword} cam ring coat;destroys lens;{rest}") == "no mistake"
+  expect mistake_in("{lid};{keyword} {outside};in-place;{rest}") == "no mistake"
+  expect mistake_in("{lid};{keyword} coat {outside};{rest}")
+    == "10: lens can't name {outside}, which is outside its assembly:"
+      + " put the line on the assembly, cam"
+}
+
 test "a description is refused just when a line that isn't for in-place work would do nothing" (
   seed: u32,
 ) {

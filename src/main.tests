@@ -73,6 +73,16 @@ test "a description is refused if an inner part's line would be ignored" with sc
   })
 }
 
+test "a model that was recorded with such a line works as before" with scenarios {
+  in_shop(() => {
+    describe_m("part lid;part dock;part port;inside dock")
+    saved = read_file("donors.json") else panic("a model was saved")
+    write_file("donors.json", saved.replace(`"after":[1]`, `"after":[0,1]`))
+    given(["add d1 m"])
+    expect output("steps d1 port") == "  1. Remove dock.\n  2. Remove port.\n  3. Take port."
+  })
+}
+
 test "an option or a variable chooses the records" with scenarios {
   in_shop(() => {
     expect output("--file other.json models") == "No models are described."
