@@ -332,6 +332,26 @@ test "parts with one name aren't interchangeable unless they fit one group" with
   })
 }
 
+test "groups that differ after a # aren't interchangeable" with scenarios {
+  in_shop(() => {
+    write_file("n.model", "model n\npart battery\n  fits pn#616-77")
+    describe_m("part lcd;fits pn#661-01")
+    given(["describe n.model", "add d1 n", "need 7 m lcd"])
+    expect output("plan") == "Job 7, lcd: no donor has one to offer"
+  })
+}
+
+test "a part's name may have a # in it" with scenarios {
+  in_shop(() => {
+    screws = "part screw#1\npart screw#2 # the long one\n"
+    lid = "part lid\t#plastic\n  after screw#1 screw#2\n"
+    write_file("hash.model", "# Two sizes of screw.\nmodel m\n{screws}{lid}")
+    expect output("describe hash.model") == "Described m, with 3 parts."
+    given(["add d1 m"])
+    expect output("open d1 screw#2").ends_with("1. Remove screw#2.")
+  })
+}
+
 test "a promise stands when a better donor comes, until it's released" with scenarios {
   in_shop(() => {
     given(["add d1 phone-a", "water d1", "missing d1 earpiece", "need 7 phone-a display", "plan"])
