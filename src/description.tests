@@ -1,4 +1,4 @@
-import random
+import random { Rng }
 import ./bench { Bench }
 
 test "a description gives each part its assemblies, areas and removal order" {
@@ -32,6 +32,32 @@ test "a description gives each part its assemblies, areas and removal order" {
     Part { name: "mesh", assemblies: [0, 1], areas: ["bottom"] },
     Part { name: "screws", is_consumable: true },
   ]
+}
+
+fn random_word(edit rng: Rng) -> Text {
+  symbols = ["a", "7", "é", "#", "#", "-", ".", "/", ";", ":", ",", "\"", "\\", "%", "="]
+  "x" + List.filled_by(rng.below(5), _ => symbols[rng.below(symbols.size)]).join("")
+}
+
+test "every name is read whole, whatever is in it and whatever comment follows" (seed: u32) {
+  var rng = random.new(seed)
+  (name, area, part) = (random_word(edit rng), random_word(edit rng), random_word(edit rng))
+  group = random_word(edit rng)
+  lines = ["model {name}", "", "area {area}", "part {part}", "fits {group}", "at {area}"]
+  blanks = [" ", "\t", " \t "]
+  var text = ""
+  for line in lines[..] + ["destroys {part}"] {
+    text.add(line)
+    if rng.below(2) == 0 {
+      if not line.is_empty() or rng.below(2) == 0 { text.add(blanks[rng.below(blanks.size)]) }
+      text.add("#{random_word(edit rng)[1..]} {random_word(edit rng)}")
+    }
+
+    text.add("\n")
+  }
+
+  parts: List<Part> = [Part { name: part, fits: group, areas: [area], destroys: [0] }]
+  expect parse(text) == Model { name, areas: [Area { name: area }], parts }
 }
 
 test "a file from a Windows editor reads the same" {
