@@ -63,7 +63,7 @@ fn split_lines(text: Str) -> List<Line> {
   var lines = List<Line>()
   for index, line in text.trim_prefix("\u{feff}").lines() {
     number = index + 1
-    words = line.cut('#').0.words().map(word => {
+    words = without_comment(line).words().map(word => {
       names.parse(word)
         else fail Mistake { line_number: number, message: "a name can't be '{word}'" }
     })
@@ -73,6 +73,12 @@ fn split_lines(text: Str) -> List<Line> {
   }
 
   lines
+}
+
+// A comment begins at a # that starts the line, or follows a space or a tab.
+fn without_comment(line: Str) -> Str {
+  if line.starts_with("#") { return "" }
+  line.cut_text(" #").0.cut_text("\t#").0
 }
 
 fn split_blocks(lines: [Line]) -> List<Block> {
