@@ -858,6 +858,61 @@ test "today's model says what comes back, but only of what was handed over" with
   })
 }
 
+test "a part that turns out to have left in an assembly comes back with it" with scenarios {
+  in_shop(() => {
+    describe_m("part display;part earpiece")
+    given(["add d1 m", "failed d1 earpiece", "pull d1 display", "need 7 m display"])
+    write_file(
+      "m.model",
+      "model m\npart display\npart earpiece\ninside display\n" + "part sensor\ninside display",
+    )
+    expect output("describe m.model") == "Described m, with 3 parts.\nNow gone from d1: earpiece."
+    expect output("return d1 display") == "Back in d1: display, with earpiece, sensor."
+    expect output("plan") == """
+      Job 7, display: no donor has one to offer
+        d1's display has earpiece inside, which failed a test.
+      """
+  })
+}
+
+test "its row has the assembly's job and goes last, even once its donor is scrapped"
+    with scenarios {
+  in_shop(() => {
+    describe_m("part lid;part fan;part cam")
+    given(["add d1 m", "add d2 m", "pull d2 lid", "need 7 m lid", "plan", "done 7", "pull d1 fan"])
+    describe_m("part lid;part fan;part blade;inside fan;part cam;inside lid;part lens;inside cam")
+    given(["pull d2 fan"])
+    if each(false, true) { given(["scrap d2"]) }
+    expect output("history") == """
+      DONOR  PART   JOB  STATUS
+      d2     lid    -    out
+      d1     lid    7    out
+      d1     fan    -    out
+      d1     blade  -    out
+      d1     cam    7    out
+      d1     lens   7    out
+      d2     cam    -    out
+      d2     lens   -    out
+      d2     fan    -    out
+      d2     blade  -    out
+      """
+    expect output("reject d1 cam") == "Back in d1: cam, with lens.\nLogged as failed in d1: cam."
+    expect output("reject d1 lid").ends_with("Job 7 is waiting for lid.")
+  })
+}
+
+test "a part gets no row if it was gone already, or its own assembly is only missing"
+    with scenarios {
+  in_shop(() => {
+    describe_m("part lid;part cam;inside lid;part lens;part mic;part fan")
+    given(["add d1 m", "missing d1 cam mic", "pull d1 lid", "pull d1 fan"])
+    history = output("history")
+    describe_m("{lid_parts};part fan;inside lid")
+    expect output("history") == history
+    expect output("return d1 lid") == "Back in d1: lid."
+  })
+}
+
 test "a promise keeps its steps when a part that was in their way comes back" with scenarios {
   in_shop(() => {
     describe_m(
