@@ -195,11 +195,23 @@ fn World.correct(edit self, model: Int, design: Bench) {
     now = @benches[donor].rebuilt(design)
     lost = design.listing.filter(n => @has_part(donor, n) and now.pieces[n].is_gone)
     if not lost.is_empty() { losses.push("Now gone from d{donor}: {names("p", lost)}.") }
+    @history.extend(@stowaways(donor, now))
     @benches[donor] = now
   }
 
   expect rows(printed, "Now gone") == losses
   @promises.retain(promise => not donors.has(promise.donor) and promise.job % model_count != model)
+}
+
+// Returns the parts that turn out to be in a bag that's out, now that a donor is `rebuilt`. Each
+// hangs from the nearest part above it that was known to be gone.
+fn World.stowaways(self, donor: Int, rebuilt: Bench) -> List<Handed> {
+  known = @benches[donor].all().filter(n => not @has_part(donor, n))
+  rebuilt.listing.filter(n => rebuilt.pieces[n].is_gone and not known.has(n)).filter_map(piece => {
+    host = try rebuilt.assemblies(piece).first_where(outer => known.has(outer))
+    handed = try @history.first_where(each => each.is_out_of(donor) and each.piece == host)
+    Handed { donor, piece, job: handed.job, need: none, bag: handed.bag, was_attached: true }
+  })
 }
 
 fn World.add(edit self, donor: Int) {
@@ -563,10 +575,13 @@ fn World.fits(self, job: Int, part: Int, donor: Int, piece: Int) -> Bool {
 fn World.check_old_sheets(self, edit rng: Rng) {
   var benches = copy @benches, promises = copy @promises
   rng.shuffle(edit promises)
+
+  // Picking the sheets mustn't change the day that a test's fixed seed gives.
+  var picker = copy rng
   for promise in promises {
     edit on = benches[promise.donor]
     sheets = promise.sheets()
-    on.follow(sheets[rng.below(sheets.size)].steps)
+    on.follow(sheets[picker.below(sheets.size)].steps)
     expect not on.pieces[promise.sheet.target].is_attached
     expect promise.sheet.takes.all(n => on.is_sound(n))
     carry_off(edit on, promise.sheet)
@@ -653,12 +668,13 @@ fn World.act(edit self, edit rng: Rng) {
   }
 }
 
-// Takes a few parts out of a donor, and then finds that its model was described wrongly.
+// Takes a few parts out of a donor, finds that its model was wrong, and may bring a part back.
 fn World.strip_and_correct(edit self, edit rng: Rng) {
   donor = rng.below(donor_count)
   @pull(donor, rng.below(max_parts))
   @open(donor, rng.below(max_parts))
   @correct(donor % model_count, Bench.scrambled(edit rng, max_parts))
+  if rng.below(2) == 0 { @bring_something_back(edit rng) }
 }
 
 // Asks for a part that has others inside it, if the model has one, and for most of those.
