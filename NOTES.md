@@ -9,7 +9,8 @@
 1. A physical part is promised to only one job, even when it's inside an assembly.
 2. Taking an assembly takes everything still inside it, and what's gone is never offered. It stays
    gone, unless `return` or `reject` brings it back, or its command is undone.
-3. A part that failed a test is never offered, alone or inside an assembly.
+3. A part that failed a test is never offered, alone or inside an assembly, even one that comes back
+   after a correction.
 4. No suggested removal destroys a part reserved for another repair, in whatever order the
    repairs are done.
 5. The suggested steps follow the model's removal order, even where a part in it is missing or set
@@ -87,7 +88,7 @@
   couldn't come out whole anyway. If just a promise prevents that, they refuse.
 - Correcting a model withdraws the promises from its donors and to its jobs. It can't drop a part or
   an area that a donor or a waiting job mentions, but the history doesn't stop it. A new part counts
-  as present, unless its assembly is gone, and then it doesn't come back with that assembly.
+  as present, unless its assembly is gone.
 - A part can't be renamed, so a misspelled one stays until its model's donors are scrapped.
 - Straight after "Described", `describe` lists the parts that each donor has lost, oldest donor
   first, in the model's order. A part that's new to the model isn't listed, since no donor had it.

@@ -5,7 +5,7 @@ import ./device {
   Damage, Device, Place, State, contents_are_here, left_steps_stay_good, still_spares,
 }
 import ./gaps
-import ./handover { Handover, Row, Status, adds_rows, is_out_once }
+import ./handover { Handover, Row, Status, adds_corrected_rows, adds_rows, is_out_once }
 import ./model { Model, PartId }
 import ./route
 import ./trust { Trust }
@@ -106,7 +106,7 @@ pub type Donor {
   // allow(slow-guard): a donor has at most one `out` row for each of its parts.
   claim is_out_once(@history)
 
-  // Only a handover adds rows, and only a return changes one.
+  // Only a handover adds rows, and only a return changes one. A correction makes a new Donor.
   claim every method except [pull, fulfill, take_back] { @history == old @history }
 
   // Apart from a return, nothing brings back a part that has failed, is gone or is destroyed.
@@ -696,12 +696,17 @@ pub fn Donor.add_damage(edit self, take damage: Damage) {
 }
 
 // The steps that were promised may be wrong under the new description, so no promise is kept.
-pub fn Donor.revised(self, take model: Model) -> Donor {
-  claim result.name == @name and result.promises.is_empty() and result.history == @history
+// Any new rows are added at `number`.
+pub fn Donor.revised(self, take model: Model, number: Int) -> Donor {
+  proved require model.is_well_formed()
+  claim result.name == @name and result.promises.is_empty()
+  claim adds_corrected_rows(result.history, @history, @device, result.device)
   claim result.device.model == old model
   claim result.device.corrects(@device) and result.device.recalls(@device)
 
-  Donor { name: @name, device: @device.revised(model), history: copy @history }
+  device = @device.revised(model)
+  history = handover.corrected_rows(@history, @device, device, number)
+  Donor { name: @name, device, history }
 }
 
 // No promise hands over a part that's out, or one that was rejected, even inside an assembly.

@@ -20,7 +20,12 @@ pub data Row {
   // Whether it left fitted to its assembly, and not set aside.
   was_fitted: Bool,
   status: Status = :out,
+  // If a correction added this row, the number that a new handover would have had then.
+  added_at: Int? = none,
 }
+
+// The history is listed in the order of these.
+pub fn Row.turn(self) -> Int { @added_at else @handover }
 
 pub fn Row.is_out(self, part_name: Str) -> Bool { @status == :out and @part == part_name }
 
@@ -94,4 +99,77 @@ pub fn Handover.rows(self, donor: Str, device: Device, taken: [PartId]) -> List<
   }
 
   rows
+}
+
+// Returns a donor's rows once a correction has made its device `now`. Each part that turns out to
+// have left in an assembly that's out joins that handover, in a row that's added at `number`.
+pub fn corrected_rows(rows: [Row], before: Device, now: Device, number: Int) -> List<Row> {
+  proved require now.model.is_well_formed(), is_out_once(rows)
+  proved require every row in rows { row.agrees_with(before) and row.agrees_with(now) }
+  claim is_out_once(result) and every row in result { row.agrees_with(now) }
+  claim adds_corrected_rows(result, rows, before, now)
+
+  var all = copy rows
+  for id, part in now.model.parts {
+    invariant all.size >= rows.size and all[..rows.size] == rows
+    invariant is_out_once(all) and every row in all { row.agrees_with(now) }
+    invariant every earlier in 0..id { has_joined(earlier, all, before, now) }
+    invariant every row in all[rows.size..] {
+      any earlier in 0..id { is_row_of_lost(row, earlier, all, before, now) }
+    }
+
+    if now.is_here(id) or before.state_named(part.name)?.place == :gone { continue }
+
+    // An assembly is described above its parts, so any row that it gets is there by now.
+    assembly = part.assemblies.last() else continue
+    host = all.first_where(row => row.is_out(now.model.parts[assembly].name)) else continue
+    all.push(Row { ..host, part: part.name, served: none, was_fitted: true, added_at: number })
+  }
+
+  all
+}
+
+// The earlier rows stand. Every part that the correction puts in an assembly that's out has a row
+// in that handover, and no other row is new.
+pub spec fn adds_corrected_rows(all: [Row], rows: [Row], before: Device, now: Device) -> Bool {
+  opaque
+  all.size >= rows.size
+    and all[..rows.size] == rows
+    and (every id in 0..now.states.size { has_joined(id, all, before, now) })
+    and every row in all[rows.size..] {
+      any id in 0..now.states.size { is_row_of_lost(row, id, all, before, now) }
+    }
+}
+
+// The correction has made this part gone, and `host` is its own assembly's `out` row.
+spec fn left_with(id: PartId, host: Row, before: Device, now: Device) -> Bool {
+  part = now.model.parts.get(id) else return false
+  now.states[id].place == :gone
+    and before.state_named(part.name)?.place != :gone
+    and part.assemblies.last() is some(assembly)
+    and host.is_out(now.model.parts[assembly].name)
+}
+
+// This is the `out` row of a part that was fitted in `host`'s, and served no need.
+spec fn Row.joins(self, host: Row, part_name: Text) -> Bool {
+  @is_out(part_name)
+    and @handover == host.handover
+    and @donor == host.donor
+    and @repair == host.repair
+    and @served is none
+    and @was_fitted
+}
+
+spec fn has_joined(id: PartId, all: [Row], before: Device, now: Device) -> Bool {
+  every host in all {
+    if left_with(id, host, before, now) {
+      any row in all { row.joins(host, now.model.parts[id].name) }
+    }
+  }
+}
+
+spec fn is_row_of_lost(row: Row, id: PartId, all: [Row], before: Device, now: Device) -> Bool {
+  any host in all {
+    left_with(id, host, before, now) and row.joins(host, now.model.parts[id].name)
+  }
 }

@@ -836,7 +836,7 @@ test "a part that was lifted out of its assembly comes back beside it" with scen
   })
 }
 
-test "today's model says what comes back, but only of what was handed over" with scenarios {
+test "today's model says what comes back, of all that has left in the handover" with scenarios {
   in_shop(() => {
     describe_m("{lid_parts};part fan")
     given(["add d1 m", "pull d1 lid"])
@@ -844,17 +844,27 @@ test "today's model says what comes back, but only of what was handed over" with
       "part mic;part lid;part ring;inside lid;part lens;inside ring;part cam;inside lid"
         + ";part fan;inside lid"
     )
-    expect output("return d1 lid") == "Back in d1: lid, with lens, cam."
+    expect output("return d1 lid") == "Back in d1: lid, with ring, lens, cam, fan."
     expect output("show d1").ends_with("""
       mic   gone
       lid   set aside  untested   80
-      ring  gone
-      lens  set aside  untested   80
+      ring  in lid     untested   80
+      lens  in ring    untested   80
       cam   in lid     untested   80
-      fan   gone
+      fan   in lid     untested   80
       """)
     expect output("return d1 mic") == "Back in d1: mic."
     expect output("show d1").contains("mic   set aside")
+  })
+}
+
+test "a part comes back set aside if its own assembly is now one that's missing" with scenarios {
+  in_shop(() => {
+    describe_m("part lid;part ring;part lens;inside lid")
+    given(["add d1 m", "missing d1 ring", "pull d1 lid"])
+    describe_m("part lid;part ring;inside lid;part lens;inside ring")
+    expect output("return d1 lid") == "Back in d1: lid, with lens."
+    expect output("show d1").ends_with("ring  gone\nlens  set aside  untested   80")
   })
 }
 

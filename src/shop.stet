@@ -2,7 +2,7 @@
 import json { Json }
 import ./device { Cause, Damage }
 import ./donor { Donor, Finding, Need, Obstacle, Removal }
-import ./handover { Handover, Repair, Row, adds_rows }
+import ./handover { Handover, Repair, Row, adds_corrected_rows, adds_rows }
 import ./model { Model, PartId }
 import ./planner { Inclusion, Request }
 import ./refusal { Refusal, refusal }
@@ -60,8 +60,9 @@ pub type Shop {
     }
   }
 
-  // Only a handover or a return changes a donor's rows, and only scrapping moves them.
-  claim every method except [pull, fulfill, take_back, reject] {
+  // Only a correction, a handover or a return changes a donor's rows, and only scrapping moves
+  // them.
+  claim every method except [describe, pull, fulfill, take_back, reject] {
     every now in @donors {
       every was in old @donors { now.name != was.name or now.history == was.history }
     }
@@ -115,7 +116,7 @@ pub fn Shop.source(self, need: Need) -> read Donor? {
 
 // Returns a row for each part that was ever handed over, oldest first.
 pub fn Shop.history(self) -> List<Row> {
-  (@scrapped_history + @donors.flat_map(donor => donor.history)).sorted_by(row => row.handover)
+  (@scrapped_history + @donors.flat_map(donor => donor.history)).sorted_by(row => row.turn())
 }
 
 // Every handover adds a row and none is removed, so their count never repeats.
@@ -145,6 +146,13 @@ pub fn Shop.describe(edit self, model: Model) {
     now.name == was.name and (now.device == was.device or now.device.corrects(was.device))
   }
 
+  // What turns out to have left in an assembly joins its handover, and no other row changes.
+  claim every at, now in @donors {
+    was = (old @donors)[at]
+    (now.device == was.device and now.history == was.history)
+      or adds_corrected_rows(now.history, was.history, was.device, now.device)
+  }
+
   at = @models.find_where(known => known.name == model.name) else return @models.push(model)
   if @models[at] == model { return }
   @check_revision(model)
@@ -159,15 +167,22 @@ pub fn Shop.describe(edit self, model: Model) {
 
   @withdraw(affected)
 
+  number = @next_handover()
   @models[at] = model
-  revise_donors(edit @donors, model)
+  revise_donors(edit @donors, model, number)
 }
 
-fn revise_donors(edit donors: [Donor], model: Model) {
+// Each donor's new rows get a number of their own, so they keep their order if it's scrapped.
+fn revise_donors(edit donors: [Donor], model: Model, next_handover: Int) {
+  proved require model.is_well_formed()
   claim every at, now in donors { is_revision(now, (old donors)[at], model) }
 
+  var number = next_handover
   for edit donor in donors {
-    if donor.device.model.name == model.name { donor = donor.revised(model) }
+    if donor.device.model.name != model.name { continue }
+    rows_before = donor.history.size
+    donor = donor.revised(model, number)
+    number += donor.history.size - rows_before
   }
 }
 
@@ -177,7 +192,7 @@ spec fn is_revision(now: Donor, was: Donor, model: Model) -> Bool {
   if was.device.model.name != model.name { return identical(now, was) }
   now.name == was.name
     and now.promises.is_empty()
-    and now.history == was.history
+    and adds_corrected_rows(now.history, was.history, was.device, now.device)
     and now.device.model == model
     and now.device.corrects(was.device)
     and now.device.recalls(was.device)
