@@ -936,6 +936,48 @@ test "a promise keeps its steps when a part that was in their way comes back" wi
   })
 }
 
+const flex_parts =
+  "part bracket;destroys flex;part board;part flex;inside board;in-place;after bracket"
+
+test "a failed part or a consumable that's asked for is kept whole" with scenarios {
+  in_shop(() => {
+    has_failed = each(true, false)
+    describe_m(if has_failed { flex_parts } else { "{flex_parts};consumable" })
+    given(["add d1 m"])
+    if has_failed { given(["failed d1 flex"]) }
+    removing = "  1. Remove board.\n  2. Remove flex."
+    steps = "{removing}\n  3. Take flex."
+      + if has_failed { "\nWarning: flex failed a test." } else { "" }
+    expect output("steps d1 flex") == steps
+    expect output("pull d1 flex") == "Logged in d1:\n{steps}"
+    given(["undo"])
+    expect output("open d1 flex") == "Logged as set aside in d1:\n{removing}"
+  })
+}
+
+test "so is a failed part inside the one that's asked for" with scenarios {
+  in_shop(() => {
+    describe_m(
+      "part lid;destroys mic tape;part mic;inside lid;in-place;part tape;inside lid;in-place;consumable"
+    )
+    given(["add d1 m", "failed d1 mic"])
+    expect output("steps d1 lid") == """
+        1. Remove mic.
+        2. Remove lid. This destroys tape.
+        3. Take lid, with mic, tape.
+      Warning: mic failed a test.
+      """
+  })
+}
+
+test "but not at the cost of a useful part, and it's never refused" with scenarios {
+  in_shop(() => {
+    describe_m(flex_parts.replace("part board", "part board;destroys board"))
+    given(["add d1 m", "failed d1 flex"])
+    expect output("steps d1 flex").starts_with("  1. Remove bracket. This destroys flex.")
+  })
+}
+
 // Job 7 has been given d1's display and earpiece, and job 8 is waiting for a display.
 fn in_shop_with_job_done(scene: fn()) {
   in_shop(() => {
