@@ -273,14 +273,20 @@ pub fn Bench.carry_off(edit self, top: Int) {
   }
 }
 
-// Tries every order of removals. Returns the fewest useful parts that have to be broken to free the
-// target while the spared ones stay whole, or none if that can't be done.
+// Returns the fewest useful parts that have to be broken to free the target while the spared ones
+// stay whole, or none if that can't be done.
 pub fn Bench.least_loss(self, target: Int, spared: [Int]) -> Int? {
-  var seen = Set<Bench>(), pending: List<Bench> = [self], losses = List<Int>()
+  @outcomes(target, spared).map(end => @all().count(n => @is_useful(n) and not end.is_useful(n))).min()
+}
+
+// Tries every order of removals. Returns each way that the bench can be left with the target free
+// and the spared parts whole.
+pub fn Bench.outcomes(self, target: Int, spared: [Int]) -> List<Bench> {
+  var seen = Set<Bench>(), pending: List<Bench> = [self], ends = List<Bench>()
   while pending.pop() is some(bench) {
     if not seen.add(bench) or spared.any(n => bench.pieces[n].is_broken) { continue }
     if not bench.pieces[target].is_attached {
-      losses.push(@all().count(n => @is_useful(n) and not bench.is_useful(n)))
+      ends.push(bench)
       continue
     }
 
@@ -290,5 +296,5 @@ pub fn Bench.least_loss(self, target: Int, spared: [Int]) -> Int? {
     }
   }
 
-  losses.min()
+  ends
 }

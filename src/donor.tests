@@ -1,3 +1,5 @@
+import random
+import ./bench { Bench }
 import ./description
 
 const first = Need { job: "1", part: "any" }
@@ -108,4 +110,60 @@ test "a part isn't handed over by being refitted in what's promised" {
   if each(true, false) { donor.set_aside([1]) }
   donor.refit([2])
   expect donor.promises.is_empty()
+}
+
+fn ints(ids: [PartId]) -> List<Int> { ids.map(id => Int(id)) }
+
+// What the technician minds about the `end` of a removal, most first: good parts that weren't
+// `doomed`, all good parts, the failed part or consumable that was asked for, and failed ones in
+// it.
+fn regret(on: Bench, end: Bench, target: Int, doomed: [Int]) -> (Int, Int, Bool, Int) {
+  broken = on.all().filter(n => end.pieces[n].is_broken and not on.pieces[n].is_broken)
+  good = broken.filter(n => on.is_useful(n))
+  (
+    good.count(n => not doomed.has(n)),
+    good.size,
+    broken.has(target) and not on.is_useful(target),
+    on.contents(target).count(n => n != target and broken.has(n) and on.pieces[n].has_failed),
+  )
+}
+
+test "no order of removals is better for a part that's asked for, whatever has failed" (seed: u32) {
+  var rng = random.new(seed)
+  var on = Bench.random(edit rng, 6)
+
+  // There's most to choose where an inner part can come out in place, and something may tear it.
+  for n in on.all().filter(n => on.pieces[n].assembly is not none) {
+    if rng.below(4) > 0 { on.pieces[n].is_in_place = true }
+    on.pieces[rng.below(6)].destroys.push_unique(n)
+  }
+
+  var donor = Donor("d", description.parse(on.description("m")))
+  for id in donor.device.ids() {
+    on.pieces[id].has_failed = rng.below(2) == 0
+    on.pieces[id].is_broken = rng.below(10) == 0
+    if on.pieces[id].has_failed { donor.record(id, :failed) }
+    if on.pieces[id].is_broken { donor.record(id, :destroyed) }
+  }
+
+  for need in [first, second] {
+    donor.promise_offer(need, rng.below(6)) catch _obstacle {}
+  }
+
+  promises = donor.promises.values()
+  reserved = promises.flat_map(promise => ints(promise.takes)).filter(n => on.is_useful(n))
+  doomed = promises.flat_map(promise => on.losses(ints(promise.steps)) else panic("it's right"))
+  for target in donor.device.ids() {
+    whole = on.contents(target).filter(n => on.is_useful(n))
+    spared = if on.least_loss(target, whole) is none { reserved } else { reserved + whole }
+    least = on.outcomes(target, spared).map(end => regret(on, end, target, doomed)).min()
+    removal = donor.removal(target) catch _obstacle {
+      expect least is none
+      continue
+    }
+
+    var opened = copy on
+    opened.follow(ints(removal.steps))
+    expect regret(on, opened, target, doomed) == least
+  }
 }
