@@ -84,8 +84,11 @@
   Neither may destroy a promised part, and `pull` may not take one.
 - After their steps, `steps` and `pull` warn of each part taken that has failed or, consumables
   apart, was already destroyed, in the model's order. A part that's both is said to have failed.
-- `steps`, `pull` and `open` only destroy the part that was asked for, or something in it, if it
-  couldn't come out whole anyway. If just a promise prevents that, they refuse.
+- `steps`, `pull` and `open` only destroy the useful part that was asked for, or a useful one in it,
+  if it couldn't come out whole anyway. If just a promise prevents that, they refuse.
+- If they can't keep every failed part or consumable that they'd like to, the one that was asked for
+  comes first, and then as many as possible. None is saved at the cost of a useful part, even one
+  that promised steps are going to destroy, and none is saved if it's already destroyed.
 - Correcting a model withdraws the promises from its donors and to its jobs. It can't drop a part or
   an area that a donor or a waiting job mentions, but the history doesn't stop it. A new part counts
   as present, unless its assembly is gone.

@@ -276,7 +276,9 @@ pub fn Bench.carry_off(edit self, top: Int) {
 // Returns the fewest useful parts that have to be broken to free the target while the spared ones
 // stay whole, or none if that can't be done.
 pub fn Bench.least_loss(self, target: Int, spared: [Int]) -> Int? {
-  @outcomes(target, spared).map(end => @all().count(n => @is_useful(n) and not end.is_useful(n))).min()
+  @outcomes(target, spared)
+    .map(end => @all().count(n => @is_useful(n) and not end.is_useful(n)))
+    .min()
 }
 
 // Tries every order of removals. Returns each way that the bench can be left with the target free

@@ -267,8 +267,9 @@ pub spec fn Donor.can_promise(self, removal: Removal) -> Bool {
 }
 
 // Plans a removal that spares `must_spare`, if that's possible. If it isn't, the Obstacle is the
-// promise that's in the way, or :fragile.
-fn Donor.plan(self, part: PartId, must_spare: [PartId]) -> Removal fails Obstacle {
+// promise that's in the way, or :fragile. It spares `hoped_for` too, where that costs nothing.
+fn Donor.plan(self, part: PartId, must_spare: [PartId], hoped_for: [PartId] = []) -> Removal
+    fails Obstacle {
   proved require @device.has_parts(must_spare)
   claim if succeeds { @gets_out(result, part) }
   claim if succeeds {
@@ -283,7 +284,7 @@ fn Donor.plan(self, part: PartId, must_spare: [PartId]) -> Removal fails Obstacl
   }
 
   spared = (must_spare + reserved).filter(id => @device.is_useful(id))
-  if route.find(@device, part, spared, @doomed()) is some(steps) {
+  if route.find(@device, part, spared, @doomed(), hoped_for) is some(steps) {
     return Removal { part, takes: @device.contents(part), steps }
   }
 
@@ -308,7 +309,15 @@ pub fn Donor.offer(self, part: PartId) -> Removal fails Obstacle {
 pub fn Donor.removal(self, part: PartId) -> Removal fails Obstacle {
   claim if succeeds { @gets_out(result, part) }
 
-  @plan(part, @device.contents(part)) catch Obstacle.fragile { @plan(part, []) }
+  // Someone who asks for a failed part or a consumable may mean to mend it, or to use it again.
+  contents = @device.contents(part)
+  hoped_for = contents.filter(id => {
+    state = @device.states[id]
+    is_asked_for_consumable = id == part and @device.model.parts[id].is_consumable
+    (state.verdict == :failed or is_asked_for_consumable) and not state.is_destroyed
+  })
+
+  @plan(part, contents, hoped_for) catch Obstacle.fragile { @plan(part, [], hoped_for) }
 }
 
 pub fn Donor.promise(edit self, need: Need, take removal: Removal) {

@@ -14,13 +14,32 @@ const extra_attempts = 1000
 // A guess at which parts can be saved, and which have to be lost.
 data Attempt { spared: List<PartId>, given_up: List<PartId> }
 
-// How many useful parts a route spoils: first those that weren't doomed anyway, and then all.
-data Loss { added: Int, total: Int }
+// Routes are compared by these fields, in this order. The lowest wins.
+data Loss {
+  added: Int,  // The useful parts spoiled that weren't doomed anyway.
+  total: Int,  // All the useful parts spoiled.
+  loses_hoped_for_target: Bool,
+  hoped_for_lost: Int,
+}
 
 Loss is Ordered
 
-fn loss_of(spoiled: [PartId], doomed: [PartId]) -> Loss {
-  Loss { added: spoiled.count(id => not doomed.has(id)), total: spoiled.size }
+// What a route is judged by. `find` says what each of these is.
+data Stakes { target: PartId, doomed: [PartId], hoped_for: [PartId] }
+
+// Returns the parts that these steps destroy, and that anyone would miss.
+fn Stakes.victims(self, device: Device, steps: [PartId]) -> List<PartId> {
+  @hoped_for.filter(id => device.steps_destroy(steps, id)) + device.spoiled_by(steps)
+}
+
+fn Stakes.loss(self, victims: [PartId]) -> Loss {
+  hoped_for_lost = victims.count(id => @hoped_for.has(id))
+  Loss {
+    added: victims.count(id => not @hoped_for.has(id) and not @doomed.has(id)),
+    total: victims.size - hoped_for_lost,
+    loses_hoped_for_target: @hoped_for.has(@target) and victims.has(@target),
+    hoped_for_lost,
+  }
 }
 
 // The steps follow the removal order, end with `target` out and destroy nothing in `spared`. There
@@ -34,19 +53,36 @@ pub spec fn is_route(device: Device, steps: [PartId], target: PartId, spared: [P
 
 // Returns steps that free `target` and destroy nothing in `must_spare`, or none if there aren't
 // any. Of all such routes, it picks one with the least Loss. The parts in `doomed` are to be
-// destroyed by other steps.
+// destroyed by other steps. Those in `hoped_for` aren't useful, but are kept whole if that's free.
 pub fn find(
   device: Device,
   target: PartId,
   must_spare: [PartId],
   doomed: [PartId] = [],
+  hoped_for: [PartId] = [],
 ) -> List<PartId>? {
   claim if result is some(found) { is_route(device, found, target, must_spare) }
 
-  var best = try sparing(device, target, must_spare)
-  var least = loss_of(device.spoiled_by(best), doomed)
-  unavoidable =
-    device.spoiled_by(best).filter(id => { sparing(device, target, must_spare + [id]) is none })
+  // The useful parts get a search of their own, so no hope can use up their attempts.
+  first = try sparing(device, target, must_spare)
+  best = improve(device, first, must_spare, Stakes { target, doomed, hoped_for: [] })
+  if not hoped_for.any(id => device.steps_destroy(best, id)) { return best }
+  improve(device, best, must_spare, Stakes { target, doomed, hoped_for })
+}
+
+// Returns a route with less Loss than `best`, if it finds one, or else that route.
+fn improve(
+  device: Device,
+  take best: List<PartId>,
+  must_spare: [PartId],
+  stakes: Stakes,
+) -> List<PartId> {
+  claim result == old best or is_route(device, result, stakes.target, must_spare)
+
+  target = stakes.target
+  at_risk = stakes.victims(device, best)
+  var least = stakes.loss(at_risk)
+  unavoidable = at_risk.filter(id => sparing(device, target, must_spare + [id]) is none)
 
   // The first dive tries to spare each part in turn, which takes two attempts a part at most.
   var attempts: List<Attempt> = [Attempt { spared: must_spare, given_up: unavoidable }]
@@ -56,16 +92,16 @@ pub fn find(
     }
 
     attempt = attempts.pop() else break
-    if loss_of(attempt.given_up, doomed) >= least { continue }
+    if stakes.loss(attempt.given_up) >= least { continue }
     steps = sparing(device, target, attempt.spared) else continue
-    spoiled = device.spoiled_by(steps)
-    loss = loss_of(spoiled, doomed)
+    victims = stakes.victims(device, steps)
+    loss = stakes.loss(victims)
     if loss < least {
       best = steps
       least = loss
     }
 
-    victim = spoiled.first_where(id => not attempt.given_up.has(id)) else continue
+    victim = victims.first_where(id => not attempt.given_up.has(id)) else continue
     attempts.push(Attempt { spared: attempt.spared, given_up: attempt.given_up + [victim] })
     attempts.push(Attempt { spared: attempt.spared + [victim], given_up: attempt.given_up })
   }
