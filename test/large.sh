@@ -9,8 +9,8 @@ set -eu
   n=0
   while [ $n -lt 80 ]; do
     echo "part p$n"
-    if [ $((n % 4)) = 3 ]; then echo "inside p$((n - 1))"; fi
     if [ $n -ge 3 ]; then echo "after p$((n - 3))"; fi
+    if [ $((n % 4)) = 3 ]; then printf 'inside p%s\nin-place\nafter p%s\n' $((n - 1)) $((n - 1)); fi
     if [ $((n % 7)) = 0 ] && [ $n -lt 75 ]; then echo "destroys p$((n + 4))"; fi
     n=$((n + 1))
   done
@@ -54,6 +54,8 @@ grep -q '^Warning: p0 failed a test.$' out
 sed 's/^part p2$/&\ninside p0/' laptop.model > corrected.model
 "$PROGRAM" describe corrected.model > out
 grep -q '^Now gone from spare: p2, p3.$' out
+"$PROGRAM" return spare p0 > out
+grep -q '^Back in spare: p0, with p2, p3.$' out
 
 # Strip a donor, promise what's left in it, and close it up again.
 "$PROGRAM" add closed laptop > out
@@ -68,3 +70,18 @@ grep -q "no longer has closed's " out
 "$PROGRAM" show closed > out
 [ "$(grep -c 'set aside' out)" = 0 ]
 "$PROGRAM" plan > out
+
+# Reprint a promise's sheet as its part comes out, and then put that part back.
+"$PROGRAM" need again laptop p1 > out
+"$PROGRAM" plan > out
+donor=$("$PROGRAM" jobs | awk '$1 == "again" { print $4 }')
+"$PROGRAM" open "$donor" p1 > out
+"$PROGRAM" plan > out
+"$PROGRAM" refit "$donor" p1 > out
+grep -q "^Job again no longer has $donor's p1" out
+
+# A failed part that can't come out whole is still handed over.
+"$PROGRAM" add dead laptop > out
+"$PROGRAM" failed dead $(seq -f 'p%g' 0 79) > out
+"$PROGRAM" pull dead p74 > out
+grep -q '^Warning: p74 failed a test.$' out
