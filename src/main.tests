@@ -133,6 +133,17 @@ test "early records still load, but not once they're edited to break the shop's 
   })
 }
 
+test "records that are edited so that a reprinted sheet is unsafe are refused" with scenarios {
+  in_shop_with_antenna_aside(() => {
+    given(["refit d2 antenna"])
+    saved = read_file("donors.json") else panic("a promise was saved")
+    sheet = each("[8]", "[0,2,8]", "[99]")
+    write_file("donors.json", saved.replace(`8],"reprints":[]`, `8],"reprints":[` + sheet + "]"))
+    result = run_command("plan")
+    expect result.exit_code == 2 and result.stderr.contains("breaks a rule")
+  })
+}
+
 test "records that are edited so that their rows don't match the donor are refused" with scenarios {
   in_shop(() => {
     given(["add d1 phone-a", "pull d1 camera", "return d1 camera", "pull d1 camera"])
@@ -957,9 +968,8 @@ test "a failed part or a consumable that's asked for is kept whole" with scenari
 
 test "so is a failed part inside the one that's asked for" with scenarios {
   in_shop(() => {
-    describe_m(
-      "part lid;destroys mic tape;part mic;inside lid;in-place;part tape;inside lid;in-place;consumable"
-    )
+    tape = "part tape;inside lid;in-place;consumable"
+    describe_m("part lid;destroys mic tape;part mic;inside lid;in-place;{tape}")
     given(["add d1 m", "failed d1 mic"])
     expect output("steps d1 lid") == """
         1. Remove mic.
@@ -1464,6 +1474,11 @@ test "two commands at once can't both bring a part back" with scenarios {
 test "a refit and another command at once act as if one ran after the other" with scenarios {
   other = each("refit d1 earpiece", "pull d1 display", "pull d1 battery")
   in_shop_with_parts_aside(() => check_concurrent("refit d1 display earpiece", other))
+}
+
+test "a refit counts a sheet that's reprinted at the same moment, if that came first"
+    with scenarios {
+  in_shop_with_antenna_aside(() => check_concurrent("plan", "refit d2 antenna"))
 }
 
 test "whatever fails, a refit logs all of its parts or none" with scenarios {

@@ -204,6 +204,7 @@ test "no return upsets a promise, whatever was planned before or while the part 
     }
 
     shop.plan()
+    shop.log_sheets()
   }
 }
 
@@ -223,12 +224,15 @@ test "nor does it after refits, and nothing is left inside a part that's gone" (
     }
 
     shop.plan()
+    shop.log_sheets()
     device = shop.donors[0].device
     for id in device.ids().filter(id => device.is_fitted(id)) {
       if device.model.parts[id].assemblies.last() is some(outer) { expect device.is_here(outer) }
     }
 
-    for _, promise in shop.donors[0].promises { expect not gaps.hide_a_step(device, promise.steps) }
+    for _, promise in shop.donors[0].promises {
+      for sheet in [promise.steps] + promise.reprints { expect not gaps.hide_a_step(device, sheet) }
+    }
   }
 }
 
