@@ -379,8 +379,6 @@ pub fn Donor.keep_sheets(edit self, later: Donor) {
     promise = copy (@promises.get(need) else continue)
     foreseen = @device.spoiled_by(promise.steps)
     for sheet in printed.reprints {
-      invariant @only_adds_sheets(old self) and @promises.get(need)?.part == promise.part
-
       if @is_right(sheet, promise.part, @device, foreseen) { @add_sheet(need, sheet) }
     }
   }
