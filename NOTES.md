@@ -92,6 +92,8 @@
 - Correcting a model withdraws the promises from its donors and to its jobs. It can't drop a part or
   an area that a donor or a waiting job mentions, but the history doesn't stop it. A new part counts
   as present, unless its assembly is gone.
+- `describe` refuses an inner part's line about a part outside its assembly even if that very model
+  is already recorded. The recorded model stays in use.
 - A part can't be renamed, so a misspelled one stays until its model's donors are scrapped.
 - Straight after "Described", `describe` lists the parts that each donor has lost, oldest donor
   first, in the model's order. A part that's new to the model isn't listed, since no donor had it.
