@@ -15,6 +15,10 @@ const early_records: [u8] = embed "golden/first-build.json"
 // antenna and port, and then the antenna was set aside.
 const records_without_reprints: [u8] = embed "golden/before-reprints.json"
 
+// Jobs 1041, 1042 and 1043 were promised d2's antenna, port and battery. The antenna was set aside,
+// and then their sheets were printed again.
+const records_with_reprints: [u8] = embed "golden/with-reprints.json"
+
 // Runs a test's commands on a machine where phone-a has been described.
 fn in_shop(scene: fn()) {
   scenarios.run(main, autostart: false, files: [("a.model", phone_a), ("b.model", phone_b)], () => {
@@ -70,6 +74,19 @@ test "a description is refused if an inner part's line would be ignored" with sc
     expect refused("describe dock.model")
       == "dock.model:44: port can't name display,"
         + " which is outside its assembly: put the line on the assembly, dock"
+  })
+}
+
+test "an in-place part may be after its own assembly, and its lines about other parts do nothing"
+    with scenarios {
+  in_shop(() => {
+    write_file(
+      "m.model",
+      "model m\npart lid\npart dock\npart port\ninside dock\nin-place\nafter dock lid",
+    )
+    expect output("describe m.model") == "Described m, with 3 parts."
+    given(["add d1 m"])
+    expect output("steps d1 port") == "  1. Remove dock.\n  2. Remove port.\n  3. Take port."
   })
 }
 
@@ -130,6 +147,51 @@ test "early records still load, but not once they're edited to break the shop's 
     write_file("donors.json", each(promised_twice, not_waiting, misfit))
     result = run_command("plan")
     expect result.exit_code == 2 and result.stderr.contains(`"shop": breaks a rule`)
+  })
+}
+
+test "records with reprinted sheets open with all of them, and keep them through undo"
+    with scenarios {
+  in_shop(() => {
+    write_file("donors.json", records_with_reprints)
+    expect output("impact d2 bottom") == """
+      d2 is a phone-a. Damage: impact at bottom.
+      Trust in d2's antenna is down to 75. To pick again, release job 1041.
+      Trust in d2's port is down to 55. To pick again, release job 1042.
+      Trust in d2's battery is down to 70. To pick again, release job 1043.
+      """
+    expect output("scrap d2") == """
+      Scrapped d2.
+      Job 1041 no longer has d2's antenna. To pick again, run plan.
+      Job 1042 no longer has d2's port. To pick again, run plan.
+      Job 1043 no longer has d2's battery. To pick again, run plan.
+      """
+    expect output("undo") == "Undid: scrap d2"
+    expect output("release 1043") == """
+      Job 1043 is waiting for battery.
+      Job 1043 no longer has d2's battery. To pick again, run plan.
+      """
+    expect output("jobs") == """
+      JOB   MODEL    PART     DONOR
+      1041  phone-a  antenna  d2
+      1042  phone-a  port     d2
+      1043  phone-b  battery  -
+      """
+    expect output("list") == """
+      DONOR  MODEL    USEFUL  PASSED  DAMAGE
+      d1     phone-a  9       0       water at bottom
+      d2     phone-a  9       1       impact at bottom
+      b1     phone-b  3       0       none
+      """
+    expect output("refit d2 antenna") == both_withdrawn
+  })
+}
+
+test "records are written back in the very form that they were read in" with scenarios {
+  in_shop(() => {
+    write_file("donors.json", records_with_reprints)
+    given(["plan"])
+    expect read_file("donors.json") == records_with_reprints.utf8_lossy()
   })
 }
 
