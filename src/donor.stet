@@ -7,40 +7,15 @@ import ./device {
 import ./gaps
 import ./handover { Handover, Row, Status, adds_corrected_rows, adds_rows, is_out_once }
 import ./model { Model, PartId }
+import ./promise { Need, Promise }
 import ./route
-import ./trust { Trust }
+import ./trust
 
 // Something that the technician has found out about one part.
 pub type Finding = passed | failed | destroyed | missing
 
-// One part that a job is waiting for, by its name in the model that's being repaired.
-pub data Need { job: Text, part: Text }
-
-// Some parts of a donor, and the steps that get them out.
-pub data Removal {
-  part: PartId,
-  // The part, and all that was inside it when this was planned. A step may lift one of them clear,
-  // and it still goes with the rest.
-  takes: List<PartId>,
-  steps: List<PartId>,
-  // For a promise, the shorter lists of steps that later plans have printed.
-  reprints: List<List<PartId>> = [],
-}
-
-// A promise's sheets are its steps and its reprints. Someone may follow any one of them.
-fn Removal.all_sheets(self, passes: fn([PartId]) -> Bool) -> Bool {
-  passes(@steps) and @reprints.all(sheet => passes(sheet))
-}
-
-spec fn Removal.has_sheet(self, sheet: [PartId]) -> Bool { @steps == sheet or @reprints.has(sheet) }
-
-spec fn Removal.sheets_free(self, device: Device) -> Bool {
-  device.frees(@steps, @part) and every sheet in @reprints { device.frees(sheet, @part) }
-}
-
-spec fn Removal.sheets_spare(self, device: Device, ids: [PartId]) -> Bool {
-  device.spares(@steps, ids) and every sheet in @reprints { device.spares(sheet, ids) }
-}
+// One way to get a part out of a donor as it lies now. `takes` are the parts that would leave.
+pub data Removal { part: PartId, takes: List<PartId>, steps: List<PartId> }
 
 // Why a part can't be offered.
 pub type Obstacle =
@@ -55,10 +30,10 @@ pub type Obstacle =
 pub type Donor {
   pub readonly name: Text,
   pub readonly device: Device,
-  pub readonly promises: Map<Need, Removal> = Map(),
+  pub readonly promises: Map<Need, Promise> = Map(),
   pub readonly history: List<Row> = [],
 }
-  claim every _, promise in @promises { is_in_range(@device, promise) }
+  claim every _, promise in @promises { promise.is_in_range(@device) }
 
   // A physical part is promised to only one job, and an assembly's promise covers all that's in it.
   // allow(slow-guard): a donor has at most one promise for each of its parts.
@@ -80,24 +55,12 @@ pub type Donor {
     }
   }
 
-  // The promised steps follow the removal order, and destroy no promised part.
-  // allow(slow-guard): it's bounded by the parts of one device.
-  claim every _, promise in @promises { @device.frees(promise.steps, promise.part) }
-  // allow(slow-guard): it's bounded by the parts of one device.
-  claim every _, promise in @promises {
-    every _, other in @promises { @device.spares(promise.steps, other.takes) }
-  }
-
-  // The same goes for every sheet that has been printed since.
+  // Every sheet of a promise follows the removal order, and destroys no promised part.
+  // allow(slow-guard): a promise has a few sheets, each bounded by the parts of one device.
+  claim every _, promise in @promises { promise.sheets_free(@device) }
   // allow(slow-guard): a promise has a few sheets, each bounded by the parts of one device.
   claim every _, promise in @promises {
-    every sheet in promise.reprints { @device.frees(sheet, promise.part) }
-  }
-  // allow(slow-guard): a promise has a few sheets, each bounded by the parts of one device.
-  claim every _, promise in @promises {
-    every _, other in @promises {
-      every sheet in promise.reprints { is_harmless(@device, sheet, other.takes) }
-    }
+    every _, other in @promises { promise.leaves_whole(@device, other.takes) }
   }
 
   // A part that has an `out` row is gone, and has no second one. A rejected part has failed.
@@ -115,8 +78,7 @@ pub type Donor {
   // Only a finding can raise the trust in what a job is promised. Moving parts about can't.
   claim every method except [record] {
     every _, promise in old @promises {
-      if trust_in(old @device, promise) returns before
-          and trust_in(@device, promise) returns after {
+      if promise.trust_in(old @device) returns before and promise.trust_in(@device) returns after {
         after <= before
       }
     }
@@ -127,33 +89,17 @@ pub type Donor {
     every need, kept in @promises { (old @promises).get(need) == kept }
   }
 
-// This is Device.spares as code, in a form that can be tested on any records that are read.
-fn is_harmless(device: Device, sheet: [PartId], ids: [PartId]) -> Bool {
-  claim never panics
-  claim terminates
-  claim result == (device.has_parts(sheet) and device.spares(sheet, ids))
-
-  device.has_parts(sheet) and device.has_parts(ids) and device.steps_spare(sheet, ids)
-}
-
 pub Donor is Json
 
 pub fn Donor.new(name: Str, take model: Model) -> Donor { Donor { name, device: Device(model) } }
 
 pub fn Donor.part_name(self, id: PartId) -> Str { @device.model.parts[id].name }
 
-// A part that has been lifted out of a promised assembly counts, since the job still gets it.
-pub fn trust_in(device: Device, removal: Removal) -> Trust {
-  trust.with_contents(device, removal.part, removal.takes)
-}
-
-// Returns the parts that a whole assembly would have, and this one doesn't.
-pub fn Donor.lacking(self, removal: Removal) -> List<PartId> {
+// Returns the parts that a whole assembly would have, and that aren't among those `taken` with it.
+pub fn Donor.lacking(self, assembly: PartId, taken: [PartId]) -> List<PartId> {
   model = @device.model
   model.ids().filter(id => {
-    model.holds(removal.part, id)
-      and not model.parts[id].is_consumable
-      and not removal.takes.has(id)
+    model.holds(assembly, id) and not model.parts[id].is_consumable and not taken.has(id)
   })
 }
 
@@ -210,7 +156,7 @@ fn Donor.threat_to(self, ids: [PartId]) -> Need? {
   claim (result is none) == every _, promise in @promises { promise.sheets_spare(@device, ids) }
 
   for need, promise in @promises {
-    if not promise.all_sheets(sheet => @device.steps_spare(sheet, ids)) { return need }
+    if not promise.leaves_whole(@device, ids) { return need }
   }
 
   none
@@ -218,14 +164,15 @@ fn Donor.threat_to(self, ids: [PartId]) -> Need? {
 
 // Returns what's left to do of a promise. If its part has come out by another route, no steps are
 // needed. The promise still keeps them all, since someone may have them on paper.
-pub fn Donor.outstanding(self, promise: Removal) -> Removal {
-  claim result.part == promise.part and result.takes == promise.takes and result.reprints.is_empty()
-  claim result.steps == @device.left_of(promise.steps, promise.part)
-  claim if @can_follow(promise) { @can_follow(result) }
+pub fn Donor.outstanding(self, promise: Promise) -> Removal {
+  claim result.part == promise.part and result.takes == promise.takes
+  claim result.steps == @device.left_of(promise.first_sheet(), promise.part)
+  claim if @can_follow(Removal { ..result, steps: promise.first_sheet() }) { @can_follow(result) }
 
-  proof left_steps_stay_good(@device, promise.steps, promise.part)
-  steps = promise.steps.filter(id => @device.is_fitted(promise.part) and @device.is_fitted(id))
-  Removal { part: promise.part, takes: promise.takes, steps, reprints: [] }
+  sheet = promise.first_sheet()
+  proof left_steps_stay_good(@device, sheet, promise.part)
+  steps = sheet.filter(id => @device.is_fitted(promise.part) and @device.is_fitted(id))
+  Removal { part: promise.part, takes: promise.takes, steps }
 }
 
 // Returns the useful parts that the promised steps are going to destroy.
@@ -236,7 +183,9 @@ pub fn Donor.doomed(self) -> List<PartId> {
 // The steps follow the removal order, end with the part out and destroy no promised part. What's
 // taken includes all that's still inside the part.
 pub spec fn Donor.can_follow(self, removal: Removal) -> Bool {
-  is_in_range(@device, removal)
+  removal.part < @device.states.size
+    and @device.has_parts(removal.takes)
+    and @device.has_parts(removal.steps)
     and @device.frees(removal.steps, removal.part)
     and @device.covers(removal.takes, removal.part)
     and every _, promise in @promises { @device.spares(removal.steps, promise.takes) }
@@ -246,7 +195,6 @@ pub spec fn Donor.can_follow(self, removal: Removal) -> Bool {
 // already out needs no steps.
 pub spec fn Donor.gets_out(self, removal: Removal, part: PartId) -> Bool {
   removal.part == part
-    and removal.reprints.is_empty()
     and @can_follow(removal)
     and (@device.is_fitted(part) or removal.steps.is_empty())
     and every id in removal.takes { @device.inside(id, part) }
@@ -259,7 +207,6 @@ pub spec fn Donor.are_unpromised(self, ids: [PartId]) -> Bool {
 // The removal yields good parts that no other job has, whichever repair is done first.
 pub spec fn Donor.can_promise(self, removal: Removal) -> Bool {
   @can_follow(removal)
-    and removal.reprints.is_empty()
     and @are_unpromised(removal.takes)
     and (every id in removal.takes { @device.is_sound(id) })
     and @device.spares(removal.steps, removal.takes)
@@ -320,14 +267,15 @@ pub fn Donor.removal(self, part: PartId) -> Removal fails Obstacle {
   @plan(part, contents, hoped_for) catch Obstacle.fragile { @plan(part, [], hoped_for) }
 }
 
-pub fn Donor.promise(edit self, need: Need, take removal: Removal) {
+pub fn Donor.promise(edit self, need: Need, removal: Removal) {
   proved require @can_promise(removal)
-  claim @promises.get(need) == old removal
+  claim @promises.get(need)
+    == Promise { part: removal.part, takes: removal.takes, sheets: [removal.steps] }
   claim every other: Need {
     other == need or @promises.get(other) == (old @promises).get(other)
   }
 
-  @promises[need] = removal
+  @promises[need] = Promise { part: removal.part, takes: removal.takes, sheets: [removal.steps] }
 }
 
 // The promises are those of `before`, and have lost none of their sheets. Nothing else has changed.
@@ -340,15 +288,15 @@ pub spec fn Donor.only_adds_sheets(self, before: Donor) -> Bool {
       @promises.get(need) is some(now)
         and now.part == was.part
         and now.takes == was.takes
-        and now.steps == was.steps
-        and every sheet in was.reprints { now.reprints.has(sheet) }
+        and now.first_sheet() == was.first_sheet()
+        and every sheet in was.sheets { now.sheets.has(sheet) }
     }
 }
 
 // Each sheet that a plan would print now is on record.
 pub spec fn Donor.has_logged_sheets(self) -> Bool {
   every _, promise in @promises {
-    promise.has_sheet(@device.left_of(promise.steps, promise.part))
+    promise.sheets.has(@device.left_of(promise.first_sheet(), promise.part))
   }
 }
 
@@ -361,7 +309,7 @@ pub fn Donor.log_sheets(edit self) {
     invariant @only_adds_sheets(old self)
     invariant every done in needs[..at] {
       @promises.get(done) is some(promise)
-        and promise.has_sheet(@device.left_of(promise.steps, promise.part))
+        and promise.sheets.has(@device.left_of(promise.first_sheet(), promise.part))
     }
 
     @add_sheet(need, @outstanding(@promises[need]).steps)
@@ -377,8 +325,8 @@ pub fn Donor.keep_sheets(edit self, later: Donor) {
     invariant @only_adds_sheets(old self)
 
     promise = copy (@promises.get(need) else continue)
-    foreseen = @device.spoiled_by(promise.steps)
-    for sheet in printed.reprints {
+    foreseen = @device.spoiled_by(promise.first_sheet())
+    for sheet in printed.sheets[1..] {
       if @is_right(sheet, promise.part, @device, foreseen) { @add_sheet(need, sheet) }
     }
   }
@@ -389,17 +337,9 @@ fn Donor.add_sheet(edit self, need: Need, sheet: [PartId]) {
     and @device.has_parts(sheet)
     and @device.frees(sheet, promise.part)
   proved require every _, other in @promises { @device.spares(sheet, other.takes) }
-  claim @only_adds_sheets(old self) and @promises[need].has_sheet(sheet)
+  claim @only_adds_sheets(old self) and @promises[need].sheets.has(sheet)
 
-  edit promise = @promises[need]
-  if promise.steps != sheet { promise.reprints.push_unique(sheet) }
-}
-
-fn is_in_range(device: Device, removal: Removal) -> Bool {
-  removal.part < device.states.size
-    and device.has_parts(removal.takes)
-    and device.has_parts(removal.steps)
-    and removal.reprints.all(sheet => device.has_parts(sheet))
+  @promises[need].sheets.push_unique(sheet)
 }
 
 pub fn Donor.release(edit self, needs: [Need]) {
@@ -589,7 +529,7 @@ pub fn Donor.take_back(edit self, part: PartId, is_rejected: Bool) {
 }
 
 // Says whether each promise takes all that's in its part, by steps that can be followed safely.
-fn can_keep(device: Device, promises: Map<Need, Removal>) -> Bool {
+fn can_keep(device: Device, promises: Map<Need, Promise>) -> Bool {
   claim result == every _, promise in promises {
     device.covers(promise.takes, promise.part)
       and promise.sheets_free(device)
@@ -597,7 +537,7 @@ fn can_keep(device: Device, promises: Map<Need, Removal>) -> Bool {
   }
 
   promises.all((_, promise) => {
-    device.contents(promise.part).all(id => promise.takes.has(id)) and promise.all_sheets(sheet => {
+    device.contents(promise.part).all(id => promise.takes.has(id)) and promise.sheets.all(sheet => {
       device.steps_free(sheet, promise.part)
         and promises.all((_, other) => device.steps_spare(sheet, other.takes))
     })
@@ -629,7 +569,7 @@ pub fn Donor.refit(edit self, ids: [PartId]) {
 }
 
 // Says whether all of a promise's sheets are still right in the `refitted` device.
-fn Donor.outlasts_refit(self, promise: Removal, refitted: Device) -> Bool {
+fn Donor.outlasts_refit(self, promise: Promise, refitted: Device) -> Bool {
   claim if result {
     (every id in promise.takes { refitted.covers(promise.takes, id) })
       and promise.sheets_free(refitted)
@@ -638,7 +578,7 @@ fn Donor.outlasts_refit(self, promise: Removal, refitted: Device) -> Bool {
 
   // A part may have gone into one that was lifted out of the promised assembly, so each is checked.
   promise.takes.all(id => refitted.contents(id).all(inner => promise.takes.has(inner)))
-    and promise.all_sheets(
+    and promise.sheets.all(
       sheet => @is_right(sheet, promise.part, refitted, @device.spoiled_by(sheet))
     )
 }
@@ -723,7 +663,7 @@ pub proof fn never_promised(donor: Donor, row: Row) {
 }
 
 // Taking parts out of a device can't make a promise's steps impossible, or more harmful.
-proof fn steps_stay_good(now: Device, before: Device, promises: Map<Need, Removal>) {
+proof fn steps_stay_good(now: Device, before: Device, promises: Map<Need, Promise>) {
   require now.comes_from(before)
   require every _, promise in promises { before.covers(promise.takes, promise.part) }
   require every _, promise in promises { promise.sheets_free(before) }
@@ -738,8 +678,7 @@ proof fn steps_stay_good(now: Device, before: Device, promises: Map<Need, Remova
   claim every _, promise in promises {
     every _, other in promises { promise.sheets_spare(now, other.takes) }
   } by {
-    still_spares(now, before, promise.steps, other.takes)
-    prove every sheet in promise.reprints { now.spares(sheet, other.takes) } by {
+    prove every sheet in promise.sheets { now.spares(sheet, other.takes) } by {
       still_spares(now, before, sheet, other.takes)
     }
   }

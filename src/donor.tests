@@ -45,7 +45,7 @@ test "a promised part is lifted clear, and is still there for its job" {
   var donor = donor_of("part port;destroys antenna;part antenna")
   donor.promise_offer(first, 1)
   donor.promise_offer(second, 0)
-  expect donor.promises[second].steps == [1, 0]
+  expect donor.promises[second].sheets == [[1, 0]]
   donor.fulfill(second, Handover { number: 0 })
   expect donor.device.is_sound(1) and donor.promises.keys() == [first]
 }
@@ -152,7 +152,8 @@ test "no order of removals is better for a part that's asked for, whatever has f
 
   promises = donor.promises.values()
   reserved = promises.flat_map(promise => ints(promise.takes)).filter(n => on.is_useful(n))
-  doomed = promises.flat_map(promise => on.losses(ints(promise.steps)) else panic("it's right"))
+  doomed =
+    promises.flat_map(promise => on.losses(ints(promise.first_sheet())) else panic("it's right"))
   for target in donor.device.ids() {
     whole = on.contents(target).filter(n => on.is_useful(n))
     spared = if on.least_loss(target, whole) is none { reserved } else { reserved + whole }

@@ -1,8 +1,9 @@
 // Chooses the donor for each part that a repair is waiting for.
 part inner_parts
 
-import ./donor { Donor, Need, Removal, trust_in }
+import ./donor { Donor, Removal }
 import ./model { Kind, PartId }
+import ./promise { Need }
 import ./trust
 
 pub data Request {
@@ -145,7 +146,7 @@ fn make_room(
     at = donors.find_where(donor => donor.promises.has(other.need)) else continue
     if donors[at].device.model.parts_of_kind(request.kind).is_empty() { continue }
     before = copy donors[at]
-    was_doubtful = trust.is_doubtful(trust_in(before.device, before.promises[other.need]))
+    was_doubtful = trust.is_doubtful(before.promises[other.need].trust_in(before.device))
     donors[at].release([other.need])
     prove if promise_once(old donors) {
       promise_once(donors) and not is_promised(donors, other.need)
@@ -225,12 +226,12 @@ fn best_choice(donors: [Donor], kind: Kind) -> Choice? {
 }
 
 fn cost_of(donor: Donor, removal: Removal) -> Cost {
-  score = trust_in(donor.device, removal)
+  score = trust.with_contents(donor.device, removal.part, removal.takes)
   doomed = donor.doomed()
   Cost {
     is_doubtful: trust.is_doubtful(score),
     parts_spoiled: donor.device.spoiled_by(removal.steps).count(id => not doomed.has(id)),
-    parts_lacking: donor.lacking(removal).size,
+    parts_lacking: donor.lacking(removal.part, removal.takes).size,
     assemblies_broken_up: assemblies_broken_up(donor, removal.part),
     distrust: 100 - score,
     steps: removal.steps.size,

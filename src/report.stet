@@ -1,9 +1,10 @@
 // Words the shop's records for the terminal.
 import unicode
 import ./device { Device }
-import ./donor { Donor, Finding, Need, Removal, trust_in }
+import ./donor { Donor, Finding, Removal }
 import ./model { PartId }
 import ./planner { Inclusion, Request }
+import ./promise { Need }
 import ./shop { Shop }
 import ./trust
 
@@ -222,10 +223,10 @@ fn promised(source: Donor, need: Need) -> Text {
 
   device = source.device
   promise = source.promises[need]
-  score = trust_in(device, promise)
+  score = promise.trust_in(device)
   var notes = "{condition(device, promise.part)}, trust {score}"
   if trust.is_doubtful(score) { notes.add(", doubtful") }
-  lacking = source.lacking(promise)
+  lacking = source.lacking(promise.part, promise.takes)
   if not lacking.is_empty() { notes.add("; lacks {device.model.names_of(lacking)}") }
   "Job {need.job}, {need.part}: from {source.name} ({notes})\n"
     + steps(source, source.outstanding(promise))
@@ -276,8 +277,8 @@ pub fn bad_news(before: Shop, after: Shop) -> Text {
     promise = was.promises[need]
     name = "{was.name}'s {was.part_name(promise.part)}"
     if after.source(need) is some(now) {
-      score = trust_in(now.device, now.promises[need])
-      if score < trust_in(was.device, promise) {
+      score = now.promises[need].trust_in(now.device)
+      if score < promise.trust_in(was.device) {
         text.add("Trust in {name} is down to {score}. To pick again, release job {need.job}.\n")
       }
     } else {

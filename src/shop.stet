@@ -1,10 +1,11 @@
 // All that the shop has on record, and the changes that can be made to it.
 import json { Json }
 import ./device { Cause, Damage }
-import ./donor { Donor, Finding, Need, Obstacle, Removal }
+import ./donor { Donor, Finding, Obstacle, Removal }
 import ./handover { Handover, Repair, Row, adds_corrected_rows, adds_rows }
 import ./model { Model, PartId }
 import ./planner { Inclusion, Request }
+import ./promise { Need }
 import ./refusal { Refusal, refusal }
 
 // A waiting repair of a device of this model. `parts` are those that it hasn't been given yet.

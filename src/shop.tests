@@ -22,11 +22,11 @@ fn World.random(edit rng: Rng) -> World {
 
 fn ints(ids: [PartId]) -> List<Int> { ids.map(id => Int(id)) }
 
-fn carry_out(edit on: Bench, removal: Removal) {
-  on.follow(ints(removal.steps))
-  expect not on.pieces[removal.part].is_attached
-  on.carry_off(removal.part)
-  for id in removal.takes { on.carry_off(id) }
+fn carry_out(edit on: Bench, steps: [PartId], part: PartId, takes: [PartId]) {
+  on.follow(ints(steps))
+  expect not on.pieces[part].is_attached
+  on.carry_off(part)
+  for id in takes { on.carry_off(id) }
 }
 
 // Does one thing that a technician might. The shop may refuse it.
@@ -53,7 +53,7 @@ fn World.act(edit self, edit rng: Rng) {
       removal = @shop.unpromised_removal(donor_name, part_name)
       expect ints(removal.takes) == @benches[at].contents(part)
       @shop.pull(donor_name, part_name)
-      carry_out(edit @benches[at], removal)
+      carry_out(edit @benches[at], removal.steps, removal.part, removal.takes)
     }
     5 => {
       removal = @shop.removal(donor_name, part_name)
@@ -64,9 +64,10 @@ fn World.act(edit self, edit rng: Rng) {
     7 => @shop.cancel(job_name, [])
     8..=9 => for need in @shop.promised_needs(job_name, []) {
       source = @shop.donors.find_where(donor => donor.promises.has(need)) else panic("promised")
-      var promise = copy @shop.donors[source].promises[need]
-      if not @benches[source].pieces[promise.part].is_attached { promise.steps.clear() }
-      carry_out(edit @benches[source], promise)
+      promise = @shop.donors[source].promises[need]
+      is_out = not @benches[source].pieces[promise.part].is_attached
+      steps: [PartId] = if is_out { [] } else { promise.first_sheet() }
+      carry_out(edit @benches[source], steps, promise.part, promise.takes)
       @shop.fulfill(need)
     }
     10..=13 => @plan()
@@ -123,7 +124,7 @@ fn World.written_down(self, at: Int) -> Bench {
   var on = copy @benches[at]
   for _, promise in @shop.donors[at].promises {
     var opened = copy @benches[at]
-    opened.follow(ints(promise.steps))
+    opened.follow(ints(promise.first_sheet()))
     for n in on.all() {
       if on.is_useful(n) and not opened.is_useful(n) { on.pieces[n].has_failed = true }
     }
@@ -171,7 +172,7 @@ fn World.check_promises(self, edit rng: Rng) {
       expect request.kind == :group("g{on.pieces[promise.part].group}")
       expect not promise.takes.any(id => on.pieces[id].is_gone or on.pieces[id].has_failed)
       expect on.contents(promise.part).all(n => ints(promise.takes).has(n))
-      carry_out(edit on, promise)
+      carry_out(edit on, promise.first_sheet(), promise.part, promise.takes)
       expect promise.takes.all(id => on.pieces[id].is_consumable or not on.pieces[id].is_broken)
     }
   }
@@ -231,7 +232,7 @@ test "nor does it after refits, and nothing is left inside a part that's gone" (
     }
 
     for _, promise in shop.donors[0].promises {
-      for sheet in [promise.steps] + promise.reprints { expect not gaps.hide_a_step(device, sheet) }
+      for sheet in promise.sheets { expect not gaps.hide_a_step(device, sheet) }
     }
   }
 }
@@ -249,7 +250,7 @@ test "no other donor or route would add less to what the promised repairs spoil"
 
     on = before.written_down(at)
     var opened = copy on
-    opened.follow(ints(world.shop.donors[at].promises[need].steps))
+    opened.follow(ints(world.shop.donors[at].promises[need].first_sheet()))
     added = on.all().count(each => on.is_useful(each) and not opened.is_useful(each))
     expect before.options(request.kind).min() == added
   }
