@@ -25,7 +25,7 @@ pub type Device {
   pub readonly states: List<State>,
   pub readonly damage: List<Damage> = [],
 } where states.size == model.parts.size
-  claim every method except [put_back] { @remembers(old self) }
+  claim every method except [mark_returned] { @remembers(old self) }
 
 pub Device is Json
 
@@ -168,7 +168,7 @@ pub fn Device.mark_gone(edit self, ids: [PartId]) {
 }
 
 // Brings back parts that were gone. They're set aside, unless they're among the `fitted`.
-pub fn Device.put_back(edit self, ids: [PartId], fitted: [PartId]) {
+pub fn Device.mark_returned(edit self, ids: [PartId], fitted: [PartId]) {
   claim @model == old @model and @damage == old @damage
   claim every id, was in old @states {
     place: Place = if fitted.has(id) { :fitted } else { :loose }

@@ -213,9 +213,9 @@ pub spec fn Donor.can_promise(self, removal: Removal) -> Bool {
     and every _, promise in @promises { promise.sheets_spare(@device, removal.takes) }
 }
 
-// Plans a removal that spares `must_spare`, if that's possible. If it isn't, the Obstacle is the
+// Finds a removal that spares `must_spare`, if that's possible. If it isn't, the Obstacle is the
 // promise that's in the way, or :fragile. It spares `hoped_for` too, where that costs nothing.
-fn Donor.plan(self, part: PartId, must_spare: [PartId], hoped_for: [PartId] = []) -> Removal
+fn Donor.find_removal(self, part: PartId, must_spare: [PartId], hoped_for: [PartId] = []) -> Removal
     fails Obstacle {
   proved require @device.has_parts(must_spare)
   claim if succeeds { @gets_out(result, part) }
@@ -240,7 +240,7 @@ fn Donor.plan(self, part: PartId, must_spare: [PartId], hoped_for: [PartId] = []
   fail Obstacle.endangers(@endangered_by(careless) else panic("only a promise stopped this route"))
 }
 
-// Plans a removal that could be promised to a job.
+// Finds a removal that could be promised to a job.
 pub fn Donor.offer(self, part: PartId) -> Removal fails Obstacle {
   claim if succeeds { @gets_out(result, part) and @can_promise(result) }
 
@@ -249,10 +249,10 @@ pub fn Donor.offer(self, part: PartId) -> Removal fails Obstacle {
   if takes.first_where(id => not @device.is_sound(id)) is some(bad) { fail Obstacle.unsound(bad) }
   if @holder(takes) is some(need) { fail Obstacle.promised(need) }
   if @threat_to(takes) is some(need) { fail Obstacle.doomed_by(need) }
-  @plan(part, takes)
+  @find_removal(part, takes)
 }
 
-// Plans a removal for a part that the technician chose, even if it's bad or can't come out whole.
+// Finds a removal for a part that the technician chose, even if it's bad or can't come out whole.
 pub fn Donor.removal(self, part: PartId) -> Removal fails Obstacle {
   claim if succeeds { @gets_out(result, part) }
 
@@ -264,7 +264,9 @@ pub fn Donor.removal(self, part: PartId) -> Removal fails Obstacle {
     (state.verdict == :failed or is_asked_for_consumable) and not state.is_destroyed
   })
 
-  @plan(part, contents, hoped_for) catch Obstacle.fragile { @plan(part, [], hoped_for) }
+  @find_removal(part, contents, hoped_for) catch Obstacle.fragile {
+    @find_removal(part, [], hoped_for)
+  }
 }
 
 pub fn Donor.promise(edit self, need: Need, removal: Removal) {
@@ -327,7 +329,7 @@ pub fn Donor.keep_sheets(edit self, later: Donor) {
     promise = copy (@promises.get(need) else continue)
     foreseen = @device.spoiled_by(promise.first_sheet())
     for sheet in printed.sheets[1..] {
-      if @is_right(sheet, promise.part, @device, foreseen) { @add_sheet(need, sheet) }
+      if @is_sheet_safe(sheet, promise.part, @device, foreseen) { @add_sheet(need, sheet) }
     }
   }
 }
@@ -407,6 +409,9 @@ pub fn Donor.pull(edit self, removal: Removal, handover: Handover) {
   proof steps_stay_good(@device, old @device, @promises)
 }
 
+// Why a part has come back: `return` logs one that's unused, and `reject` one that proved bad.
+pub type ReturnReason = unused | rejected
+
 // Returns the row of a part that's been handed over, and hasn't come back.
 pub fn Donor.out_row(self, part_name: Str) -> read Row? {
   @history.first_where(row => row.is_out(part_name))
@@ -464,7 +469,7 @@ spec fn Donor.comes_back_fitted(self, id: PartId, part: PartId) -> Bool {
 
 // This is `before` once `part` has come back. Nothing that failed or was destroyed is mended, and
 // no other part, row or promise has changed.
-pub spec fn Donor.has_taken_back(self, before: Donor, part: PartId, is_rejected: Bool) -> Bool {
+pub spec fn Donor.has_taken_back(self, before: Donor, part: PartId, reason: ReturnReason) -> Bool {
   opaque
   @name == before.name
     and @promises == before.promises
@@ -474,23 +479,23 @@ pub spec fn Donor.has_taken_back(self, before: Donor, part: PartId, is_rejected:
       place: Place = if before.comes_back_fitted(id, part) { :fitted } else { :loose }
       @device.states[id] == State {
         place: if before.comes_back(id, part) { place } else { was.place },
-        verdict: if is_rejected and id == part { :failed } else { was.verdict },
+        verdict: if reason == :rejected and id == part { :failed } else { was.verdict },
         is_destroyed: was.is_destroyed,
       }
     })
     and @history.size == before.history.size
     and every at, was in before.history {
-      is_bad = is_rejected and was.part == before.device.model.parts.get(part)?.name
+      is_bad = reason == :rejected and was.part == before.device.model.parts.get(part)?.name
       status: Status = if is_bad { :rejected } else { :returned }
       @history[at] == if before.closes(was, part) { Row { ..was, status } } else { was }
     }
 }
 
 // Logs that a part has come back, with all that comes with it. If it proved bad, it alone fails.
-pub fn Donor.take_back(edit self, part: PartId, is_rejected: Bool) {
+pub fn Donor.take_back(edit self, part: PartId, reason: ReturnReason) {
   proved require @device.model.is_well_formed()
   proved require part < @device.states.size and @out_row(@part_name(part)) is not none
-  claim @has_taken_back(old self, part, is_rejected)
+  claim @has_taken_back(old self, part, reason)
 
   // A part only comes back if it was handed over, and that uses up its row for good.
   claim every id, was in (old @device).states {
@@ -517,10 +522,10 @@ pub fn Donor.take_back(edit self, part: PartId, is_rejected: Bool) {
   }
 
   rows = @rows_coming_back(part)
-  rejected: Text? = if is_rejected { @part_name(part) } else { none }
+  rejected: Text? = if reason == :rejected { @part_name(part) } else { none }
   @history = @history.map(row => if rows.has(row) { row.closed(rejected) } else { row })
-  @device.put_back(ids, fitted)
-  if is_rejected { @device.mark_failed(part) }
+  @device.mark_returned(ids, fitted)
+  if reason == :rejected { @device.mark_failed(part) }
   prove every id, was in before.device.states { ids.has(id) or @device.states[id] == was }
 
   // The parts lie as if they'd only been set aside, and are joined to nothing that stayed. That
@@ -579,13 +584,19 @@ fn Donor.outlasts_refit(self, promise: Promise, refitted: Device) -> Bool {
   // A part may have gone into one that was lifted out of the promised assembly, so each is checked.
   promise.takes.all(id => refitted.contents(id).all(inner => promise.takes.has(inner)))
     and promise.sheets.all(
-      sheet => @is_right(sheet, promise.part, refitted, @device.spoiled_by(sheet))
+      sheet => @is_sheet_safe(sheet, promise.part, refitted, @device.spoiled_by(sheet))
     )
 }
 
 // Says whether a sheet gets this part out of `device`, and destroys no promised part. Of the other
 // useful parts, it may only destroy the `foreseen` ones.
-fn Donor.is_right(self, sheet: [PartId], part: PartId, device: Device, foreseen: [PartId]) -> Bool {
+fn Donor.is_sheet_safe(
+  self,
+  sheet: [PartId],
+  part: PartId,
+  device: Device,
+  foreseen: [PartId],
+) -> Bool {
   claim if result {
     device.has_parts(sheet)
       and device.frees(sheet, part)

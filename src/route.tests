@@ -140,7 +140,7 @@ test "the same goes for a device that was closed up with parts left out" (seed: 
   var device = Device(description.parse(on.description("m")))
   left_out = device.ids().filter(_ => rng.below(3) == 0)
   device.mark_gone(left_out)
-  device.put_back(left_out, fitted: [])
+  device.mark_returned(left_out, fitted: [])
   for id in left_out { on.pieces[id].is_attached = false }
   on.cover_gaps()
   check_routes(device, on, edit rng)

@@ -1,7 +1,7 @@
 // All that the shop has on record, and the changes that can be made to it.
 import json { Json }
 import ./device { Cause, Damage }
-import ./donor { Donor, Finding, Obstacle, Removal }
+import ./donor { Donor, Finding, Obstacle, Removal, ReturnReason }
 import ./handover { Handover, Repair, Row, adds_corrected_rows, adds_rows }
 import ./model { Model, PartId }
 import ./planner { Inclusion, Request }
@@ -271,7 +271,7 @@ pub fn Shop.add_damage(edit self, donor_name: Str, cause: Cause, areas: [Text]) 
   for area in areas { donor.add_damage(Damage { cause, area }) }
 }
 
-// Plans how to get a part out, when the technician has chosen the donor.
+// Finds how to get a part out, when the technician has chosen the donor.
 pub fn Shop.removal(self, donor_name: Str, part_name: Str) -> Removal {
   donor = @donor(donor_name)
   part = remaining_part(donor, part_name)
@@ -294,7 +294,13 @@ fn blocked(donor: Donor, part: PartId, obstacle: Obstacle) -> Refusal {
 }
 
 // This removal has been logged in the donor with this name, and no other device has changed.
-spec fn logs(now: [Donor], before: [Donor], name: Str, steps: [PartId], taken: [PartId]) -> Bool {
+spec fn only_takes_apart(
+  now: [Donor],
+  before: [Donor],
+  name: Str,
+  steps: [PartId],
+  taken: [PartId],
+) -> Bool {
   now.size == before.size and every at, was in before {
     device = now[at].device
     if was.name == name {
@@ -306,7 +312,7 @@ spec fn logs(now: [Donor], before: [Donor], name: Str, steps: [PartId], taken: [
 }
 
 // The donor with this name has a new row for each part taken, and no other row has changed.
-spec fn records(now: [Donor], before: [Donor], name: Str, taken: [PartId]) -> Bool {
+spec fn only_adds_rows_for(now: [Donor], before: [Donor], name: Str, taken: [PartId]) -> Bool {
   now.size == before.size and every at, was in before {
     rows = now[at].history
     if was.name == name {
@@ -321,8 +327,8 @@ pub fn Shop.pull(edit self, donor_name: Str, part_name: Str) {
   // What's logged is the removal that `steps` prints.
   claim if succeeds {
     shown = (old self).unpromised_removal(donor_name, part_name)
-    logs(@donors, old @donors, donor_name, shown.steps, shown.takes)
-      and records(@donors, old @donors, donor_name, shown.takes)
+    only_takes_apart(@donors, old @donors, donor_name, shown.steps, shown.takes)
+      and only_adds_rows_for(@donors, old @donors, donor_name, shown.takes)
   }
 
   removal = @unpromised_removal(donor_name, part_name)
@@ -343,17 +349,17 @@ pub fn Shop.out_part(self, donor_name: Str, part_name: Str) -> PartId {
 }
 
 // This part has come back to the donor with this name, and no other donor has changed.
-spec fn logs_return(
+spec fn only_takes_back(
   now: [Donor],
   before: [Donor],
   name: Str,
   part_name: Str,
-  is_rejected: Bool,
+  reason: ReturnReason,
 ) -> Bool {
   now.size == before.size and every at, was in before {
     if was.name == name {
       was.device.model.find_part(part_name) is some(part)
-        and now[at].has_taken_back(was, part, is_rejected)
+        and now[at].has_taken_back(was, part, reason)
     } else {
       identical(now[at], was)
     }
@@ -367,21 +373,21 @@ pub fn Shop.take_back(edit self, donor_name: Str, part_name: Str) {
   }
 
   claim if succeeds {
-    logs_return(@donors, old @donors, donor_name, part_name, false)
+    only_takes_back(@donors, old @donors, donor_name, part_name, :unused)
   }
 
   claim if fails { identical(self, old self) }
   claim @jobs == old @jobs
 
   part = @out_part(donor_name, part_name)
-  @donors[@donor_index(donor_name)].take_back(part, false)
+  @donors[@donor_index(donor_name)].take_back(part, :unused)
 }
 
 // Logs that a part came back because it proved bad. Returns the job that's waiting again, if the
 // parts that came back had served one.
 pub fn Shop.reject(edit self, donor_name: Str, part_name: Str) -> Text? {
   claim if succeeds {
-    logs_return(@donors, old @donors, donor_name, part_name, true)
+    only_takes_back(@donors, old @donors, donor_name, part_name, :rejected)
   }
 
   claim if fails { identical(@donors, old @donors) }
@@ -401,7 +407,7 @@ pub fn Shop.reject(edit self, donor_name: Str, part_name: Str) -> Text? {
   served = rows.filter_map(row => row.served)
   repair = rows.first_where(row => row.served is not none)?.repair
   if repair is some(again) { @wait_again(again, served) }
-  @donors[at].take_back(part, true)
+  @donors[at].take_back(part, :rejected)
   repair?.job
 }
 
@@ -427,7 +433,8 @@ fn Shop.wait_again(edit self, repair: Repair, part_names: [Text]) {
 // Takes a part out, and keeps it with its donor.
 pub fn Shop.set_aside(edit self, donor_name: Str, part_name: Str) {
   claim if succeeds {
-    logs(@donors, old @donors, donor_name, (old self).removal(donor_name, part_name).steps, [])
+    shown = (old self).removal(donor_name, part_name)
+    only_takes_apart(@donors, old @donors, donor_name, shown.steps, [])
   }
 
   steps = @removal(donor_name, part_name).steps
@@ -439,7 +446,7 @@ pub fn Shop.set_aside(edit self, donor_name: Str, part_name: Str) {
 }
 
 // These parts are fitted in the donor with this name, and no other part or donor has changed.
-spec fn logs_refit(now: [Donor], before: [Donor], name: Str, part_names: [Text]) -> Bool {
+spec fn only_refits(now: [Donor], before: [Donor], name: Str, part_names: [Text]) -> Bool {
   now.size == before.size and every at, was in before {
     if was.name == name {
       ids = part_names.filter_map(part_name => was.device.model.find_part(part_name))
@@ -459,7 +466,7 @@ pub fn Shop.refit(edit self, donor_name: Str, part_names: [Text]) {
   }
 
   // It logs all of the parts, or none of them.
-  claim if succeeds { logs_refit(@donors, old @donors, donor_name, part_names) }
+  claim if succeeds { only_refits(@donors, old @donors, donor_name, part_names) }
   claim if fails { identical(self, old self) }
   claim @jobs == old @jobs
 
@@ -512,12 +519,12 @@ pub fn Shop.add_needs(edit self, job_name: Str, model_name: Str, part_names: [Te
 
 pub fn Shop.requests(self) -> List<Request> {
   claim if succeeds {
-    every request in result { is_right(request, @jobs, @models) }
+    every request in result { asks_for_wanted_parts(request, @jobs, @models) }
   }
 
   var requests = List<Request>()
   for job in @jobs {
-    invariant every request in requests { is_right(request, @jobs, @models) }
+    invariant every request in requests { asks_for_wanted_parts(request, @jobs, @models) }
 
     model = @model(job.model)
     for need in job.needs() {
@@ -536,7 +543,7 @@ pub fn Shop.requests(self) -> List<Request> {
 
 // Any part that's of the request's kind is one that a waiting job wants, and its assemblies are
 // that job's too.
-spec fn is_right(request: Request, jobs: [Job], models: [Model]) -> Bool {
+spec fn asks_for_wanted_parts(request: Request, jobs: [Job], models: [Model]) -> Bool {
   opaque
   (every assembly in request.assemblies { assembly.job == request.need.job })
     and every source: Model {
@@ -689,13 +696,14 @@ pub fn Shop.promised_needs(self, job_name: Str, part_names: [Text]) -> List<Need
 pub fn Shop.fulfill(edit self, need: Need) {
   claim every source in old @donors {
     if source.promises.get(need) is some(promise) {
-      logs(@donors, old @donors, source.name, source.outstanding(promise).steps, promise.takes)
+      shown = source.outstanding(promise)
+      only_takes_apart(@donors, old @donors, source.name, shown.steps, promise.takes)
     }
   }
 
   claim every source in old @donors {
     if source.promises.get(need) is some(promise) {
-      records(@donors, old @donors, source.name, promise.takes)
+      only_adds_rows_for(@donors, old @donors, source.name, promise.takes)
     }
   }
 

@@ -73,7 +73,8 @@ fn World.act(edit self, edit rng: Rng) {
     10..=13 => @plan()
     14..=17 => {
       out = @shop.donors[at].history.filter(row => row.status == :out)
-      @take_back(at, (rng.choice(out) else return).part, rng.below(2) == 0)
+      row = rng.choice(out) else return
+      @take_back(at, row.part, if rng.below(2) == 0 { :rejected } else { :unused })
     }
     18..=20 => {
       on = copy @benches[at]
@@ -87,8 +88,8 @@ fn World.act(edit self, edit rng: Rng) {
 
 // The technician's tests check what comes back. Here it's put on the bench as the records say, to
 // check the promises and plans that follow.
-fn World.take_back(edit self, at: Int, part_name: Str, is_rejected: Bool) {
-  if is_rejected {
+fn World.take_back(edit self, at: Int, part_name: Str, reason: ReturnReason) {
+  if reason == :rejected {
     _ = @shop.reject("d{at}", part_name)
   } else {
     @shop.take_back("d{at}", part_name)
@@ -99,7 +100,7 @@ fn World.take_back(edit self, at: Int, part_name: Str, is_rejected: Bool) {
     if not piece.is_gone { continue }
     piece.is_gone = state.place == :gone
     piece.is_attached = state.place == :fitted
-    if is_rejected and part_name == "p{n}" { piece.has_failed = true }
+    if reason == :rejected and part_name == "p{n}" { piece.has_failed = true }
   }
 }
 
