@@ -103,32 +103,6 @@ pub fn Donor.lacking(self, assembly: PartId, taken: [PartId]) -> List<PartId> {
   })
 }
 
-// Says what's wrong with a part that's here, but isn't sound.
-pub fn Donor.fault(self, id: PartId) -> Text {
-  if @device.states[id].verdict == :failed { "failed a test" } else { "is destroyed" }
-}
-
-pub fn Donor.explain(self, part: PartId, obstacle: Obstacle) -> Text {
-  reason = match obstacle {
-    :gone => "is gone"
-    :unsound(bad) => if bad == part {
-      @fault(bad)
-    } else {
-      "has {@part_name(bad)} inside, which {@fault(bad)}"
-    }
-    :promised(need) => if @promises[need].takes.has(part) {
-      "is promised to job {need.job}"
-    } else {
-      "has a part inside that's promised to job {need.job}"
-    }
-    :doomed_by(need) => "is destroyed by the steps for job {need.job}"
-    :endangers(need) => "can't come out without destroying a part promised to job {need.job}"
-    :fragile => "can't come out whole"
-  }
-
-  "{@name}'s {@part_name(part)} {reason}"
-}
-
 // Returns a need that one of these parts is promised for.
 pub fn Donor.holder(self, ids: [PartId]) -> Need? {
   claim (result is none) == @are_unpromised(ids)

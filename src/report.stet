@@ -5,6 +5,7 @@ import ./donor { Donor, Finding, Removal }
 import ./model { PartId }
 import ./planner { Inclusion, Request }
 import ./promise { Need }
+import ./reasons
 import ./shop { Shop }
 import ./trust
 
@@ -140,7 +141,7 @@ pub fn coming_back(shop: Shop, donor_name: Str, part_name: Str) -> Text {
 fn warnings(donor: Donor, taken: [PartId]) -> Text {
   taken
     .filter(id => not donor.device.is_sound(id))
-    .map(id => "Warning: {donor.part_name(id)} {donor.fault(id)}.\n")
+    .map(id => "Warning: {donor.part_name(id)} {reasons.fault(donor, id)}.\n")
     .join("")
 }
 
@@ -237,7 +238,7 @@ fn unserved(shop: Shop, request: Request) -> Text {
   for source in shop.donors {
     for part in source.device.model.parts_of_kind(request.kind) {
       _ = source.offer(part) catch obstacle {
-        if obstacle is not :gone { text.add("  {source.explain(part, obstacle)}.\n") }
+        if obstacle is not :gone { text.add("  {reasons.explain(source, part, obstacle)}.\n") }
       }
     }
   }

@@ -6,6 +6,7 @@ import ./handover { Handover, Repair, Row, adds_corrected_rows, adds_rows }
 import ./model { Model, PartId }
 import ./planner { Inclusion, Request }
 import ./promise { Need }
+import ./reasons
 import ./refusal { Refusal, refusal }
 
 // A waiting repair of a device of this model. `parts` are those that it hasn't been given yet.
@@ -290,7 +291,7 @@ pub fn Shop.unpromised_removal(self, donor_name: Str, part_name: Str) -> Removal
 }
 
 fn blocked(donor: Donor, part: PartId, obstacle: Obstacle) -> Refusal {
-  refusal(donor.explain(part, obstacle))
+  refusal(reasons.explain(donor, part, obstacle))
 }
 
 // This removal has been logged in the donor with this name, and no other device has changed.
