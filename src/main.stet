@@ -3,14 +3,11 @@ import cli
 import io
 import settings
 import system
-import ./description
-import ./device { Cause }
-import ./donor { Finding }
+import ./commands
 import ./names
-import ./refusal { Refusal, refusal }
-import ./report
+import ./refusal { Refusal }
 import ./shop { Shop }
-import ./storage { change, load }
+import ./storage
 
 // The only way to write is io.update, which takes turns with other runs and saves all or nothing.
 claim never uses files except [files.read, io.update]
@@ -68,75 +65,6 @@ Name is FromText {
 
 fn texts(typed: [Name]) -> List<Text> { typed.map(name => name.text) }
 
-fn describe(records: Path, file: cli.File) -> Text {
-  model = description.parse(io.read_text(file.path())) catch description.Mistake(mistake) {
-    fail refusal("{file.text()}:{mistake.line_number}: {mistake.message}")
-  }
-
-  change(records, (edit shop) => {
-    before = copy shop
-
-    // allow(slow-guard): it looks at one model's parts, once.
-    shop.describe(model)
-    "Described {model.name}, with {model.parts.size.with_noun("part", "parts")}.\n"
-      + report.now_gone(before, shop)
-  })
-}
-
-fn add_damage(records: Path, donor_name: Name, cause: Cause, areas: [Name]) -> Text {
-  change(records, (edit shop) => {
-    shop.add_damage(donor_name.text, cause, texts(areas))
-    report.damage(shop.donor(donor_name.text))
-  })
-}
-
-fn record(records: Path, donor_name: Name, parts: [Name], finding: Finding) -> Text {
-  change(records, (edit shop) => {
-    shop.record(donor_name.text, texts(parts), finding)
-    report.finding(donor_name.text, texts(parts), finding)
-  })
-}
-
-fn steps(shop: Shop, donor_name: Str, part_name: Str) -> Text {
-  report.steps(shop.donor(donor_name), shop.unpromised_removal(donor_name, part_name))
-}
-
-fn open(edit shop: Shop, donor_name: Str, part_name: Str) -> Text {
-  removal = shop.removal(donor_name, part_name)
-  logged = report.steps_to_set_aside(shop.donor(donor_name), removal)
-  shop.set_aside(donor_name, part_name)
-  "Logged as set aside in {donor_name}:\n{logged}"
-}
-
-fn pull(edit shop: Shop, donor_name: Str, part_name: Str) -> Text {
-  logged = steps(shop, donor_name, part_name)
-  shop.pull(donor_name, part_name)
-  "Logged in {donor_name}:\n{logged}"
-}
-
-fn done(edit shop: Shop, job_name: Str, part_names: [Text]) -> Text {
-  var logged = ""
-  for need in shop.promised_needs(job_name, part_names) {
-    logged.add(report.fulfilling(shop, need))
-    shop.fulfill(need)
-  }
-
-  logged + report.waiting(shop, job_name)
-}
-
-fn take_back(edit shop: Shop, donor_name: Str, part_name: Str) -> Text {
-  logged = report.coming_back(shop, donor_name, part_name)
-  shop.take_back(donor_name, part_name)
-  logged
-}
-
-fn reject(edit shop: Shop, donor_name: Str, part_name: Str) -> Text {
-  var logged = report.coming_back(shop, donor_name, part_name)
-  logged.add(report.finding(donor_name, [part_name], :failed))
-  if shop.reject(donor_name, part_name) is some(job) { logged.add(report.waiting(shop, job)) }
-  logged
-}
-
 // Returns what to print.
 fn run(records: Path, command: Command) -> Text {
   // No other command uses the two exceptions to the rule that what's gone stays gone.
@@ -144,51 +72,32 @@ fn run(records: Path, command: Command) -> Text {
   claim if command is not :reject(_, _) { Shop.reject never called }
 
   match command {
-    :describe(file) => describe(records, file)
-    :models => report.models(load(records))
-    :add(donor, model) => change(records, (edit shop) => {
-      shop.add_donor(donor.text, model.text)
-      "Added {donor}, a {model}.\n"
-    })
-    :water(donor, areas) => add_damage(records, donor, :water, areas)
-    :impact(donor, areas) => add_damage(records, donor, :impact, areas)
-    :missing(donor, parts) => record(records, donor, parts, :missing)
-    :passed(donor, parts) => record(records, donor, parts, :passed)
-    :failed(donor, parts) => record(records, donor, parts, :failed)
-    :broke(donor, parts) => record(records, donor, parts, :destroyed)
-    :steps(donor, part) => steps(load(records), donor.text, part.text)
-    :open(donor, part) => change(records, (edit shop) => open(edit shop, donor.text, part.text))
-    :pull(donor, part) => change(records, (edit shop) => pull(edit shop, donor.text, part.text))
-    :refit(donor, parts) => change(records, (edit shop) => {
-      shop.refit(donor.text, texts(parts))
-      report.logged_as("refitted", donor.text, texts(parts))
-    })
-    :scrap(donor) => change(records, (edit shop) => {
-      shop.scrap(donor.text)
-      "Scrapped {donor}.\n"
-    })
-    :list => report.donors(load(records))
-    :show(donor) => report.donor(load(records).donor(donor.text))
-    :need(job, model, parts) => change(records, (edit shop) => {
-      shop.add_needs(job.text, model.text, texts(parts))
-      report.waiting(shop, job.text)
-    })
-    :plan => storage.plan(records)
-    :done(job, parts) => change(records, (edit shop) => done(edit shop, job.text, texts(parts)))
-    :take_back(donor, part) =>
-      change(records, (edit shop) => take_back(edit shop, donor.text, part.text))
-    :reject(donor, part) => change(records, (edit shop) => reject(edit shop, donor.text, part.text))
-    :release(job, parts) => change(records, (edit shop) => {
-      shop.release(job.text, texts(parts))
-      report.waiting(shop, job.text)
-    })
-    :cancel(job, parts) => change(records, (edit shop) => {
-      shop.cancel(job.text, texts(parts))
-      report.waiting(shop, job.text)
-    })
-    :jobs => report.jobs(load(records))
-    :history(name) => report.history(load(records), name?.text)
-    :undo => storage.undo(records)
+    :describe(file) => commands.describe(records, file)
+    :models => commands.models(records)
+    :add(donor, model) => commands.add(records, donor.text, model.text)
+    :water(donor, areas) => commands.add_damage(records, donor.text, :water, texts(areas))
+    :impact(donor, areas) => commands.add_damage(records, donor.text, :impact, texts(areas))
+    :missing(donor, parts) => commands.record(records, donor.text, texts(parts), :missing)
+    :passed(donor, parts) => commands.record(records, donor.text, texts(parts), :passed)
+    :failed(donor, parts) => commands.record(records, donor.text, texts(parts), :failed)
+    :broke(donor, parts) => commands.record(records, donor.text, texts(parts), :destroyed)
+    :steps(donor, part) => commands.steps(records, donor.text, part.text)
+    :open(donor, part) => commands.open(records, donor.text, part.text)
+    :pull(donor, part) => commands.pull(records, donor.text, part.text)
+    :refit(donor, parts) => commands.refit(records, donor.text, texts(parts))
+    :scrap(donor) => commands.scrap(records, donor.text)
+    :list => commands.list(records)
+    :show(donor) => commands.show(records, donor.text)
+    :need(job, model, parts) => commands.need(records, job.text, model.text, texts(parts))
+    :plan => commands.plan(records)
+    :done(job, parts) => commands.done(records, job.text, texts(parts))
+    :take_back(donor, part) => commands.take_back(records, donor.text, part.text)
+    :reject(donor, part) => commands.reject(records, donor.text, part.text)
+    :release(job, parts) => commands.release(records, job.text, texts(parts))
+    :cancel(job, parts) => commands.cancel(records, job.text, texts(parts))
+    :jobs => commands.jobs(records)
+    :history(name) => commands.history(records, name?.text)
+    :undo => commands.undo(records)
   }
 }
 
