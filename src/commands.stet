@@ -1,13 +1,24 @@
 // What each command does. Each is given the path of the records, and returns what to print.
 import cli
 import io
+import printf
 import ./description
 import ./device { Cause }
 import ./donor { Finding }
 import ./refusal { refusal }
 import ./report
 import ./shop { Shop }
-import ./storage { change, load }
+import ./storage { load }
+
+// Saves what `apply` does to the shop, unless it fails. Returns its message, and a warning for each
+// promise that has suffered.
+fn change<E>(records: Path, apply: pure fn(edit Shop) -> Text fails E) -> Text {
+  typed = printf.replace_control_chars(Env.args().map(argument => "{argument}").join(" "))
+  storage.change(records, typed, (edit shop, before) => {
+    message = apply(edit shop)
+    message + report.bad_news(before, shop)
+  })
+}
 
 pub fn describe(records: Path, file: cli.File) -> Text {
   model = description.parse(io.read_text(file.path())) catch description.Mistake(mistake) {
@@ -97,7 +108,13 @@ pub fn need(records: Path, job: Str, model: Str, parts: [Text]) -> Text {
   })
 }
 
-pub fn plan(records: Path) -> Text { storage.plan(records) }
+pub fn plan(records: Path) -> Text {
+  change(records, (edit shop) => {
+    shop.plan()
+    shop.log_sheets()
+    report.plan(shop)
+  })
+}
 
 pub fn done(records: Path, job: Str, parts: [Text]) -> Text {
   change(records, (edit shop) => {
@@ -147,4 +164,8 @@ pub fn jobs(records: Path) -> Text { report.jobs(load(records)) }
 
 pub fn history(records: Path, name: Text?) -> Text { report.history(load(records), name) }
 
-pub fn undo(records: Path) -> Text { storage.undo(records) }
+pub fn undo(records: Path) -> Text {
+  storage.undo(records, (command, before, after) => {
+    "Undid: {command}\n" + report.bad_news(before, after)
+  })
+}

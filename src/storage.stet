@@ -1,9 +1,7 @@
-// Keeps the shop's records in one JSON file.
+// Keeps the shop's records in one JSON file, along with what `undo` needs.
 import io
 import json { Json }
-import printf
 import ./refusal { refusal }
-import ./report
 import ./shop { Shop }
 
 // Each change that can be undone keeps a whole copy of the shop.
@@ -30,60 +28,45 @@ pub fn load(path: Path) -> Shop {
   decode(saved).shop
 }
 
-// Saves what `apply` does to the shop, unless it fails. Returns its message, and a warning for each
-// promise that has suffered.
-pub fn change<E>(path: Path, apply: pure fn(edit Shop) -> Text fails E) -> Text {
-  command = command_line()
+// Saves what `apply` does to the shop, unless it fails, and returns its answer. It's also given the
+// shop as it was. If `command` only reprints sheets, there's nothing to undo.
+pub fn change<E>(
+  path: Path,
+  command: Str,
+  apply: pure fn(edit Shop, Shop) -> Text fails E,
+) -> Text {
   update(path, (edit records) => {
     before = copy records.shop
-    message = apply(edit records.shop)
-    records.allow_undo(command, before)
-    message
+    answer = apply(edit records.shop, before)
+    if not records.shop.is_same_but_for_reprints(before) { records.allow_undo(command, before) }
+    answer
   })
 }
 
-// Saves a plan and the sheets that it prints. If it only reprints them, there's nothing to undo.
-pub fn plan(path: Path) -> Text {
-  command = command_line()
-  update(path, (edit records) => {
-    before = copy records.shop
-    records.shop.plan()
-    records.allow_undo(command, before)
-    records.shop.log_sheets()
-    report.plan(records.shop)
-  })
-}
-
-fn command_line() -> Text {
-  printf.replace_control_chars(Env.args().map(argument => "{argument}").join(" "))
-}
-
-// Keeps the shop as it was `before` a command, if that has changed it.
 fn Records.allow_undo(edit self, command: Str, take before: Shop) {
-  if @shop == before { return }
   if @past.size >= undo_depth { _ = @past.remove(0) }
   @past.push(Snapshot { command, shop: before })
 }
 
-pub fn undo(path: Path) -> Text {
+// Takes back the last change. `answer` is given its command, and the shop before and after the
+// undo.
+pub fn undo(path: Path, answer: pure fn(Str, Shop, Shop) -> Text) -> Text {
   update(path, (edit records) => {
     snapshot = records.past.pop() else fail refusal("there's nothing more to undo")
     undone = replace(edit records.shop, snapshot.shop)
     records.shop.keep_sheets(undone)
-    "Undid: {snapshot.command}\n"
+    answer(snapshot.command, undone, records.shop)
   })
 }
 
 // Other runs wait from the read to the save.
 fn update<E>(path: Path, apply: pure fn(edit Records) -> Text fails E) -> Text {
-  var message = ""
+  var answer = ""
   io.update(path, contents => {
     var records = decode(contents)
-    before = copy records.shop
-    message = apply(edit records)
-    message.add(report.bad_news(before, records.shop))
+    answer = apply(edit records)
     json.encode(records).into_bytes()
   })
 
-  message
+  answer
 }

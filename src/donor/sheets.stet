@@ -77,6 +77,22 @@ fn Donor.is_sheet_safe(
     and device.spoiled_by(sheet).all(id => foreseen.has(id))
 }
 
+// Says whether nothing has happened since `before`, except that sheets may have been printed again.
+pub fn Donor.is_same_but_for_reprints(self, before: Donor) -> Bool {
+  // This pattern has to list every field, so a new one isn't overlooked.
+  Donor { name, device, promises, history } = before
+  @name == name
+    and @device == device
+    and @history == history
+    and @promises.size == promises.size
+    and @promises.all((need, now) => {
+      promises.get(need) is some(was)
+        and now.part == was.part
+        and now.takes == was.takes
+        and now.first_sheet() == was.first_sheet()
+    })
+}
+
 // The promises are those of `before`, and have lost none of their sheets. Nothing else has changed.
 pub spec fn Donor.only_adds_sheets(self, before: Donor) -> Bool {
   @name == before.name

@@ -22,3 +22,14 @@ pub fn Shop.keep_sheets(edit self, later: Shop) {
     }
   }
 }
+
+// Says whether nothing has happened since `before`, except that sheets may have been printed again.
+pub fn Shop.is_same_but_for_reprints(self, before: Shop) -> Bool {
+  // This pattern has to list every field, so a new one isn't overlooked.
+  Shop { models, donors, jobs, scrapped_history } = before
+  @models == models
+    and @jobs == jobs
+    and @scrapped_history == scrapped_history
+    and @donors.size == donors.size
+    and every at, donor in @donors { donor.is_same_but_for_reprints(donors[at]) }
+}
