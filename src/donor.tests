@@ -1,25 +1,21 @@
 import random
 import ./bench { Bench }
 import ./description
+import ./samples { donor_of, ints }
 
 const first = Need { job: "1", part: "any" }
 const second = Need { job: "2", part: "any" }
 
-// Takes a description's parts, with semicolons for line breaks.
-fn donor_of(parts: Str) -> Donor {
-  Donor("d", description.parse("model m\n" + parts.replace(";", "\n")))
-}
-
 fn Donor.promise_offer(edit self, need: Need, part: PartId) { @promise(need, @offer(part)) }
 
 test "an assembly and a part inside it aren't both promised" {
-  var donor = donor_of("part display;part earpiece;inside display")
+  var donor = donor_of("d", "part display;part earpiece;inside display")
   donor.promise_offer(first, each(0, 1))
   expect donor.offer(each(0, 1)) fails Obstacle.promised(first)
 }
 
 test "an assembly isn't offered until the bad part inside it is out" {
-  var donor = donor_of("part display;part earpiece;inside display")
+  var donor = donor_of("d", "part display;part earpiece;inside display")
   donor.record(1, each(Finding.failed, Finding.destroyed))
   expect donor.offer(each(0, 1)) fails Obstacle.unsound(1)
   donor.set_aside([0, 1])
@@ -27,7 +23,7 @@ test "an assembly isn't offered until the bad part inside it is out" {
 }
 
 test "bad news withdraws just the promise that it's about" {
-  var donor = donor_of("part display;part earpiece;inside display;part battery")
+  var donor = donor_of("d", "part display;part earpiece;inside display;part battery")
   donor.promise_offer(first, 0)
   donor.promise_offer(second, 2)
   donor.record(each(0, 1), each(Finding.failed, Finding.destroyed, Finding.missing))
@@ -35,14 +31,14 @@ test "bad news withdraws just the promise that it's about" {
 }
 
 test "of two parts that destroy each other, only one is promised" {
-  var donor = donor_of("part a;destroys b;part b;destroys a")
+  var donor = donor_of("d", "part a;destroys b;part b;destroys a")
   donor.promise_offer(first, 0)
   expect donor.offer(1) fails Obstacle.doomed_by(first)
   expect donor.removal(1) fails Obstacle.endangers(first)
 }
 
 test "a promised part is lifted clear, and is still there for its job" {
-  var donor = donor_of("part port;destroys antenna;part antenna")
+  var donor = donor_of("d", "part port;destroys antenna;part antenna")
   donor.promise_offer(first, 1)
   donor.promise_offer(second, 0)
   expect donor.promises[second].sheets == [[1, 0]]
@@ -51,7 +47,7 @@ test "a promised part is lifted clear, and is still there for its job" {
 }
 
 test "a part that's lifted out of a promised assembly still goes with it" {
-  var donor = donor_of("part case;part battery;inside case;in-place;part board;after battery")
+  var donor = donor_of("d", "part case;part battery;inside case;in-place;part board;after battery")
   donor.promise_offer(first, 0)
   donor.set_aside([1])
   expect donor.offer(1) fails Obstacle.promised(first)
@@ -60,13 +56,13 @@ test "a part that's lifted out of a promised assembly still goes with it" {
 }
 
 test "a part that its own removal destroys isn't offered, but a torn seal is no matter" {
-  expect donor_of("part glass;destroys glass").offer(0) fails Obstacle.fragile
-  sealed = donor_of("part display;destroys seal;part seal;inside display;consumable")
+  expect donor_of("d", "part glass;destroys glass").offer(0) fails Obstacle.fragile
+  sealed = donor_of("d", "part display;destroys seal;part seal;inside display;consumable")
   expect sealed.offer(0).takes == [0, 1]
 }
 
 test "a refit withdraws just the promises whose steps it blocks" {
-  var donor = donor_of("part lid;part cell;after lid;part fan")
+  var donor = donor_of("d", "part lid;part cell;after lid;part fan")
   donor.set_aside([0])
   donor.promise_offer(first, 1)
   donor.promise_offer(second, 2)
@@ -75,7 +71,7 @@ test "a refit withdraws just the promises whose steps it blocks" {
 }
 
 test "a promise's steps are blocked by what's refitted over a gap" {
-  var donor = donor_of("part lid;part cell;after lid;part board;after cell")
+  var donor = donor_of("d", "part lid;part cell;after lid;part board;after cell")
   donor.set_aside([0, 1])
   if each(true, false) { donor.record(1, :missing) }
   donor.promise_offer(first, 2)
@@ -84,7 +80,7 @@ test "a promise's steps are blocked by what's refitted over a gap" {
 }
 
 test "a promise is withdrawn if its steps would tear a refitted part that's any good" {
-  var donor = donor_of("part port;destroys antenna;part antenna;part seal;consumable")
+  var donor = donor_of("d", "part port;destroys antenna;part antenna;part seal;consumable")
   donor.set_aside([1, 2])
   donor.promise_offer(first, 0)
   is_good = each(true, false)
@@ -94,7 +90,7 @@ test "a promise is withdrawn if its steps would tear a refitted part that's any 
 }
 
 test "a promise is withdrawn if its steps would tear another job's refitted part" {
-  var donor = donor_of("part port;destroys antenna;part antenna")
+  var donor = donor_of("d", "part port;destroys antenna;part antenna")
   donor.promise_offer(first, 1)
   donor.set_aside([1])
   donor.promise_offer(second, 0)
@@ -103,7 +99,7 @@ test "a promise is withdrawn if its steps would tear another job's refitted part
 }
 
 test "a part isn't handed over by being refitted in what's promised" {
-  var donor = donor_of("part lid;part cam;inside lid;part lens;inside cam")
+  var donor = donor_of("d", "part lid;part cam;inside lid;part lens;inside cam")
   donor.set_aside([0, 1, 2])
   donor.refit([1])
   donor.promise_offer(first, 0)
@@ -111,8 +107,6 @@ test "a part isn't handed over by being refitted in what's promised" {
   donor.refit([2])
   expect donor.promises.is_empty()
 }
-
-fn ints(ids: [PartId]) -> List<Int> { ids.map(id => Int(id)) }
 
 // What the technician minds about the `end` of a removal, most first: good parts that weren't
 // `doomed`, all good parts, the failed part or consumable that was asked for, and failed ones in

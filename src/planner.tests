@@ -1,10 +1,5 @@
-import ./description
 import ./device { Damage }
-
-// Takes a description's parts, with semicolons for line breaks.
-fn donor_of(name: Str, parts: Str) -> Donor {
-  Donor(name, description.parse("model m\n" + parts.replace(";", "\n")))
-}
+import ./samples { donor_of }
 
 fn request_for(job: Str, group: Str) -> Request {
   Request { need: Need { job, part: group }, kind: :group(group) }

@@ -1,11 +1,7 @@
 import random { Rng }
 import ./bench { Bench }
 import ./description
-
-// Takes a description's parts, with semicolons for line breaks.
-fn device_of(parts: Str) -> Device {
-  Device(description.parse("model m\n" + parts.replace(";", "\n")))
-}
+import ./samples { device_of, ints }
 
 fn Device.id(self, name: Str) -> PartId { @model.find_part(name) else panic("no such part") }
 
@@ -102,14 +98,14 @@ fn check_routes(device: Device, on: Bench, edit rng: Rng) {
   here = device.ids().filter(id => device.is_here(id))
   spared = here.filter(_ => rng.below(4) == 0)
   for target in here.filter(id => device.is_fitted(id)) {
-    least = on.least_loss(target, spared.map(id => Int(id)))
+    least = on.least_loss(target, ints(spared))
     steps = find(device, target, spared) else {
       expect least is none
       continue
     }
 
     var opened = copy on
-    opened.follow(steps.map(id => Int(id)))
+    opened.follow(ints(steps))
     expect steps.last() == target and not spared.any(id => opened.pieces[id].is_broken)
     expect on.all().count(n => on.is_useful(n) and not opened.is_useful(n)) == least
   }
@@ -121,7 +117,7 @@ test "a route is found whenever there is one, and no order of removals spoils le
   check_routes(Device(description.parse(whole.description("m"))), whole, edit rng)
 }
 
-test "the same goes for a device that came in with parts missing" (seed: u32) {
+test "a device that came in with parts missing gets the best route, if it has one" (seed: u32) {
   var rng = random.new(seed)
   var on = Bench.random(edit rng, 7)
   var device = Device(description.parse(on.description("m")))
@@ -134,7 +130,9 @@ test "the same goes for a device that came in with parts missing" (seed: u32) {
   check_routes(device, on, edit rng)
 }
 
-test "the same goes for a device that was closed up with parts left out" (seed: u32) {
+test "a device that was closed up with parts left out gets the best route, if it has one" (
+  seed: u32,
+) {
   var rng = random.new(seed)
   var on = Bench.random(edit rng, 7)
   var device = Device(description.parse(on.description("m")))

@@ -4,6 +4,7 @@ import ./bench { Bench }
 import ./description
 import ./gaps
 import ./model { Kind }
+import ./samples { ints }
 
 const parts_in_model = 6
 const donor_count = 3
@@ -19,8 +20,6 @@ fn World.random(edit rng: Rng) -> World {
   for n in 0..donor_count { shop.add_donor("d{n}", "m{n % 2}") }
   World { shop, benches: List.filled_by(donor_count, n => designs[n % 2]) }
 }
-
-fn ints(ids: [PartId]) -> List<Int> { ids.map(id => Int(id)) }
 
 fn carry_out(edit on: Bench, steps: [PartId], part: PartId, takes: [PartId]) {
   on.follow(ints(steps))
@@ -190,52 +189,52 @@ test "the records match the bench, and every promise can be kept in any order" (
   }
 }
 
-// A return checks that the promises can still be kept, and panics if they can't.
-test "no return upsets a promise, whatever was planned before or while the part was out" (
-  seed: u32,
-) {
+type Move = need | pull | open | done | refit | take_back
+
+// Makes random moves on one donor, each drawn from `moves`, and plans after each. A return checks
+// that the promises can still be kept, and panics if they can't.
+fn move_parts_about(seed: u32, count: Int, moves: [Move]) {
   var rng = random.new(seed), shop = Shop()
   shop.describe(description.parse(Bench.random(edit rng, 10).description("m")))
   shop.add_donor("d", "m")
-  for n in 0..60 {
+  for n in 0..count {
     part = "p{rng.below(10)}"
-    match rng.below(6) {
-      0 => shop.add_needs("j{n}", "m", [part]) catch _consumable {}
-      1..=2 => shop.pull("d", part) catch _refusal {}
-      else => shop.take_back("d", part) catch _refusal {}
+    match moves[rng.below(moves.size)] {
+      :need => shop.add_needs("j{n}", "m", [part]) catch _consumable {}
+      :pull => shop.pull("d", part) catch _refusal {}
+      :open => shop.set_aside("d", part) catch _refusal {}
+      :done => if rng.choice(shop.donors[0].promises.keys()) is some(need) { shop.fulfill(need) }
+      :refit => shop.refit("d", [part]) catch _refusal {}
+      :take_back => shop.take_back("d", part) catch _refusal {}
     }
 
     shop.plan()
     shop.log_sheets()
+    check_parts_and_sheets(shop.donors[0])
   }
 }
 
-test "nor does it after refits, and nothing is left inside a part that's gone" (seed: u32) {
-  var rng = random.new(seed), shop = Shop()
-  shop.describe(description.parse(Bench.random(edit rng, 10).description("m")))
-  shop.add_donor("d", "m")
-  for n in 0..120 {
-    part = "p{rng.below(10)}"
-    match rng.below(12) {
-      0 => shop.add_needs("j{n}", "m", [part]) catch _consumable {}
-      1 => shop.pull("d", part) catch _refusal {}
-      2 => shop.set_aside("d", part) catch _refusal {}
-      3 => if rng.choice(shop.donors[0].promises.keys()) is some(need) { shop.fulfill(need) }
-      4..=7 => shop.refit("d", [part]) catch _refusal {}
-      else => shop.take_back("d", part) catch _refusal {}
-    }
-
-    shop.plan()
-    shop.log_sheets()
-    device = shop.donors[0].device
-    for id in device.ids().filter(id => device.is_fitted(id)) {
-      if device.model.parts[id].assemblies.last() is some(outer) { expect device.is_here(outer) }
-    }
-
-    for _, promise in shop.donors[0].promises {
-      for sheet in promise.sheets { expect not gaps.hide_a_step(device, sheet) }
-    }
+// Nothing is left inside a part that's gone, and no sheet reaches under a gap that's closed.
+fn check_parts_and_sheets(donor: Donor) {
+  device = donor.device
+  for id in device.ids().filter(id => device.is_fitted(id)) {
+    if device.model.parts[id].assemblies.last() is some(outer) { expect device.is_here(outer) }
   }
+
+  for _, promise in donor.promises {
+    for sheet in promise.sheets { expect not gaps.hide_a_step(device, sheet) }
+  }
+}
+
+test "no return upsets a promise, whatever was planned before or while the part was out" (
+  seed: u32,
+) {
+  move_parts_about(seed, 60, [:need, :pull, :pull] + List.filled(3, Move.take_back))
+}
+
+test "no return upsets a promise in a donor that's also opened and refitted" (seed: u32) {
+  usual = List.filled(4, Move.refit) + List.filled(4, Move.take_back)
+  move_parts_about(seed, 120, [:need, :pull, :open, :done] + usual)
 }
 
 test "no other donor or route would add less to what the promised repairs spoil" (seed: u32) {
