@@ -3,6 +3,7 @@ import server/scenarios {
   CommandResult, check_all_or_nothing, check_concurrent, read_file, run_command, start_command,
   write_file,
 }
+import ./samples { description_of }
 import ./technician
 
 const phone_a: [u8] = embed "../examples/phone-a.model"
@@ -47,6 +48,14 @@ fn refused(command: Str) -> Text {
   result.stderr.trim_prefix("donors: ").trim_suffix("\n")
 }
 
+// Describes model m by its parts, with semicolons for line breaks. Returns what that prints.
+fn output_describing_m(parts: Str) -> Text {
+  write_file("m.model", description_of(parts))
+  output("describe m.model")
+}
+
+fn describe_m(parts: Str) { _ = output_describing_m(parts) }
+
 test "a model is remembered" with scenarios {
   in_shop(() => {
     expect output("describe b.model") == "Described phone-b, with 3 parts."
@@ -80,17 +89,14 @@ test "a description is refused if an inner part's line would be ignored" with sc
 test "an in-place part may be after its own assembly, and its lines about other parts do nothing"
     with scenarios {
   in_shop(() => {
-    write_file(
-      "m.model",
-      "model m\npart lid\npart dock\npart port\ninside dock\nin-place\nafter dock lid",
-    )
-    expect output("describe m.model") == "Described m, with 3 parts."
+    expect output_describing_m("part lid;part dock;part port;inside dock;in-place;after dock lid")
+      == "Described m, with 3 parts."
     given(["add d1 m"])
     expect output("steps d1 port") == "  1. Remove dock.\n  2. Remove port.\n  3. Take port."
   })
 }
 
-test "a model that was recorded with such a line works as before" with scenarios {
+test "a model that was recorded with an inner part's ignored line stays in use" with scenarios {
   in_shop(() => {
     describe_m("part lid;part dock;part port;inside dock")
     saved = read_file("donors.json") else panic("a model was saved")
@@ -574,8 +580,8 @@ test "a part comes with its assembly from any depth, and serves one need" with s
   in_shop(() => {
     lid = "part lid;part cam;inside lid;part lens;inside cam"
     hinges = "part left;inside lid;fits hinge;part right;inside lid;fits hinge"
-    write_file("m.model", "model m;{lid};{hinges}".replace(";", "\n"))
-    given(["describe m.model", "add d1 m", "missing d1 left", "need 7 m lens left right cam lid"])
+    describe_m("{lid};{hinges}")
+    given(["add d1 m", "missing d1 left", "need 7 m lens left right cam lid"])
     expect output("plan") == """
       Job 7, lens: comes with lid
 
@@ -598,9 +604,8 @@ test "a part comes with its assembly from any depth, and serves one need" with s
 test "of two needs for one inner part, the shallower gets it, whatever is done first"
     with scenarios {
   in_shop(() => {
-    parts = "part lid;part cam;inside lid;part a;inside cam;fits led;part b;inside lid;fits led"
-    write_file("m.model", "model m;{parts}".replace(";", "\n"))
-    given(["describe m.model", "add d1 m", "pull d1 a", "need 7 m a b cam lid"])
+    describe_m("part lid;part cam;inside lid;part a;inside cam;fits led;part b;inside lid;fits led")
+    given(["add d1 m", "pull d1 a", "need 7 m a b cam lid"])
     expect output("plan").contains("Job 7, b: comes with lid")
     expect output("done 7").ends_with("Job 7 is waiting for a.")
   })
@@ -608,9 +613,8 @@ test "of two needs for one inner part, the shallower gets it, whatever is done f
 
 test "an inner assembly is served before a part inside it that fits the same group" with scenarios {
   in_shop(() => {
-    parts = "part lid;part cam;inside lid;fits eye;part lens;inside cam;fits eye"
-    write_file("m.model", "model m;{parts}".replace(";", "\n"))
-    given(["describe m.model", "add d1 m", "add d2 m", "missing d1 lens", "failed d2 lid"])
+    describe_m("part lid;part cam;inside lid;fits eye;part lens;inside cam;fits eye")
+    given(["add d1 m", "add d2 m", "missing d1 lens", "failed d2 lid"])
     given(["need 7 m lid lens cam"])
     plan = output("plan")
     expect plan.contains("Job 7, lens: from d2") and plan.ends_with("Job 7, cam: comes with lid")
@@ -621,8 +625,8 @@ test "a part that's set aside is kept for just the jobs whose parts it holds" wi
   in_shop(() => {
     lid =
       "part lid;destroys mic;part mic;inside lid;in-place;part cam;inside lid;part led;inside lid"
-    write_file("m.model", "model m;{lid};part board;after lid".replace(";", "\n"))
-    given(["describe m.model", "add d1 m", "need 7 m mic", "need 8 m cam", "need 9 m led", "plan"])
+    describe_m("{lid};part board;after lid")
+    given(["add d1 m", "need 7 m mic", "need 8 m cam", "need 9 m led", "plan"])
     expect output("pull d1 board") == """
       Logged in d1:
         1. Remove mic. Keep mic safe for job 7.
@@ -637,8 +641,8 @@ test "a part that's set aside is kept for just the jobs whose parts it holds" wi
 test "nothing is destroyed to get at a part that's already out" with scenarios {
   in_shop(() => {
     flex = "part flex;destroys clip;part mic;inside flex;part clip;after flex"
-    write_file("m.model", "model m;part port;destroys flex mic;{flex}".replace(";", "\n"))
-    given(["describe m.model", "add d1 m", "need 7 m port"])
+    describe_m("part port;destroys flex mic;{flex}")
+    given(["add d1 m", "need 7 m port"])
     expect output("plan").contains("1. Remove flex. This destroys clip.")
 
     // The flex is no longer worth saving, so the port comes out by a shorter route.
@@ -675,9 +679,8 @@ test "the technician is told when a job loses its part, and the next plan replac
 test "a promised assembly is as exposed as a part that's lifted out, and still goes with it"
     with scenarios {
   in_shop(() => {
-    parts = "area top;area low;part case;at top;part cell;inside case;in-place;at low"
-    write_file("m.model", "model m;{parts}".replace(";", "\n"))
-    given(["describe m.model", "add d1 m", "water d1 low", "need 7 m case", "plan", "open d1 cell"])
+    describe_m("area top;area low;part case;at top;part cell;inside case;in-place;at low")
+    given(["add d1 m", "water d1 low", "need 7 m case", "plan", "open d1 cell"])
     expect output("plan").starts_with("Job 7, case: from d1 (untested, trust 45, doubtful)")
     expect output("impact d1 low")
       .ends_with("Trust in d1's case is down to 20. To pick again, release job 7.")
@@ -865,12 +868,6 @@ test "a scrapped donor's part can't come back, even to a new donor with its name
   })
 }
 
-// Describes model m by its parts, with semicolons for line breaks.
-fn describe_m(parts: Str) {
-  write_file("m.model", "model m;{parts}".replace(";", "\n"))
-  given(["describe m.model"])
-}
-
 const lid_parts = "part lid;part cam;inside lid;part lens;inside cam;part mic;inside lid"
 
 test "an inner part can come back alone, and its assembly stays out" with scenarios {
@@ -945,11 +942,8 @@ test "a part that turns out to have left in an assembly comes back with it" with
   in_shop(() => {
     describe_m("part display;part earpiece")
     given(["add d1 m", "failed d1 earpiece", "pull d1 display", "need 7 m display"])
-    write_file(
-      "m.model",
-      "model m\npart display\npart earpiece\ninside display\n" + "part sensor\ninside display",
-    )
-    expect output("describe m.model") == "Described m, with 3 parts.\nNow gone from d1: earpiece."
+    nested = "part display;part earpiece;inside display;part sensor;inside display"
+    expect output_describing_m(nested) == "Described m, with 3 parts.\nNow gone from d1: earpiece."
     expect output("return d1 display") == "Back in d1: display, with earpiece, sensor."
     expect output("plan") == """
       Job 7, display: no donor has one to offer
@@ -958,7 +952,7 @@ test "a part that turns out to have left in an assembly comes back with it" with
   })
 }
 
-test "its row has the assembly's job and goes last, even once its donor is scrapped"
+test "a row that a correction adds has the assembly's job and goes last, even after a scrap"
     with scenarios {
   in_shop(() => {
     describe_m("part lid;part fan;part cam")
@@ -984,7 +978,7 @@ test "its row has the assembly's job and goes last, even once its donor is scrap
   })
 }
 
-test "a part gets no row if it was gone already, or its own assembly is only missing"
+test "a correction adds no row for a part that was gone already, or whose assembly is only missing"
     with scenarios {
   in_shop(() => {
     describe_m("part lid;part cam;inside lid;part lens;part mic;part fan")
@@ -1028,7 +1022,7 @@ test "a failed part or a consumable that's asked for is kept whole" with scenari
   })
 }
 
-test "so is a failed part inside the one that's asked for" with scenarios {
+test "a failed part inside the one that's asked for is kept whole" with scenarios {
   in_shop(() => {
     tape = "part tape;inside lid;in-place;consumable"
     describe_m("part lid;destroys mic tape;part mic;inside lid;in-place;{tape}")
@@ -1042,7 +1036,8 @@ test "so is a failed part inside the one that's asked for" with scenarios {
   })
 }
 
-test "but not at the cost of a useful part, and it's never refused" with scenarios {
+test "a failed part that's asked for isn't saved at the cost of a useful one, or refused"
+    with scenarios {
   in_shop(() => {
     describe_m(flex_parts.replace("part board", "part board;destroys board"))
     given(["add d1 m", "failed d1 flex"])
@@ -1196,7 +1191,8 @@ test "of an assembly's interchangeable parts, the one with the need's name serve
   })
 }
 
-test "needs are added in the order of their rows, whatever the model says now" with scenarios {
+test "a reopened job waits for its parts in their rows' order, whatever the model says now"
+    with scenarios {
   in_shop(() => {
     describe_m(lid_parts)
     given(["add d1 m", "need 7 m mic lid cam", "plan", "done 7"])
@@ -1271,7 +1267,7 @@ test "a refit is refused whole if one of its parts can't go back" with scenarios
   })
 }
 
-test "names can come in any order or twice, and undo takes a refit back" with scenarios {
+test "a refit's names can come in any order or twice, and undo takes it back" with scenarios {
   in_shop_with_parts_aside(() => {
     before = output("show d1")
     given(["refit d1 screws display earpiece"])
@@ -1404,7 +1400,8 @@ test "a refit withdraws a promise whose reprinted sheet it spoils, even in old r
   })
 }
 
-test "a sheet in between counts, though the first and the latest are still right" with scenarios {
+test "a refit checks a sheet in between, though the first and the latest are still right"
+    with scenarios {
   in_shop(() => {
     describe_m("part fan;part lid;destroys fan;part cell;inside lid;in-place;part board;after cell")
     given(["add d1 m", "need 7 m board"])
@@ -1475,30 +1472,35 @@ test "a technician who does what's printed finds just what the records say" (see
   scenarios.run(main, autostart: false, () => technician.work_a_day(seed, 100))
 }
 
-test "the same goes after corrections to donors that have been stripped" (seed: u32)
+test "a technician finds what the records say after corrections to stripped donors" (seed: u32)
     with scenarios {
   scenarios.run(main, autostart: false, () => technician.work_a_day(seed, 15, :corrections))
 }
 
-test "the same goes for jobs that wait for assemblies, and for what's in them" (seed: u32)
-    with scenarios {
+test "a technician finds what the records say when jobs wait for assemblies and their parts" (
+  seed: u32,
+) with scenarios {
   scenarios.run(main, autostart: false, () => technician.work_a_day(seed, 30, :assemblies))
 }
 
-test "the same goes for parts that are handed over and come back" (seed: u32) with scenarios {
+test "a technician finds what the records say when parts are handed over and come back" (seed: u32)
+    with scenarios {
   scenarios.run(main, autostart: false, () => technician.work_a_day(seed, 15, :returns))
 }
 
-test "the same goes for donors that are opened and closed up again" (seed: u32) with scenarios {
+test "a technician finds what the records say when donors are opened and closed up again" (
+  seed: u32,
+) with scenarios {
   scenarios.run(main, autostart: false, () => technician.work_a_day(seed, 15, :refits))
 }
 
-test "the same goes for sheets that are printed again as the work goes on" (seed: u32)
-    with scenarios {
+test "a technician finds what the records say when sheets are reprinted as the work goes on" (
+  seed: u32,
+) with scenarios {
   scenarios.run(main, autostart: false, () => technician.work_a_day(seed, 15, :reprints))
 }
 
-test "the same goes for a day on which it mattered which inner part served which need"
+test "a technician finds what the records say when it mattered which inner part served which need"
     with scenarios {
   scenarios.run(main, autostart: false, () => technician.work_a_day(355032664, 15, :returns))
 }
