@@ -9,6 +9,78 @@ import ./technician
 const phone_a: [u8] = embed "../examples/phone-a.model"
 const phone_b: [u8] = embed "../examples/phone-b.model"
 
+// Runs a test's commands on a machine where phone-a has been described.
+pub fn in_shop(scene: fn()) {
+  scenarios.run(main, autostart: false, files: [("a.model", phone_a), ("b.model", phone_b)], () => {
+    given(["describe a.model"])
+    scene()
+  })
+}
+
+// Job 7 has been given d1's display and earpiece, and job 8 is waiting for a display.
+pub fn in_shop_with_job_done(scene: fn()) {
+  in_shop(() => {
+    given(["add d1 phone-a", "add d2 phone-a", "need 7 phone-a display earpiece", "plan"])
+    given(["need 8 phone-a display"])
+    expect output("done 7") == """
+      Logged in d1:
+        1. Remove screws.
+        2. Remove display. This destroys seal.
+        3. Take display, with earpiece.
+      Job 7 is closed.
+      """
+    scene()
+  })
+}
+
+// Each earpiece has come back. d1's camera is out, and so is d2's display.
+pub fn in_shop_with_parts_aside(scene: fn()) {
+  in_shop(() => {
+    given(["add d1 phone-a", "passed d1 display", "pull d1 camera", "pull d1 earpiece"])
+    given(["add d2 phone-a", "pull d2 display", "return d1 earpiece", "return d2 earpiece"])
+    scene()
+  })
+}
+
+// Jobs 1041 and 1042 have their first sheets, and the antenna has been set aside since.
+pub fn in_shop_with_antenna_aside(scene: fn()) {
+  in_shop(() => {
+    given(["add d2 phone-a", "need 1041 phone-a antenna", "need 1042 phone-a port", "plan"])
+    given(["open d2 antenna"])
+    scene()
+  })
+}
+
+// Runs a command that has to succeed, and returns what it prints without the last line break.
+pub fn output(command: Str) -> Text {
+  result = run_command(command)
+  expect (command, result.exit_code, result.stderr) == (command, 0, "")
+  result.stdout.trim_suffix("\n")
+}
+
+pub fn given(commands: [Str]) {
+  for command in commands { _ = output(command) }
+}
+
+// Runs a command that has to be refused and change nothing, and returns the reason.
+pub fn refused(command: Str) -> Text {
+  before = read_file("donors.json")
+  result = run_command(command)
+  expect (command, result.exit_code, result.stdout) == (command, 1, "")
+  expect read_file("donors.json") == before
+  result.stderr.trim_prefix("donors: ").trim_suffix("\n")
+}
+
+// Describes model m by its parts, with semicolons for line breaks. Returns what that prints.
+pub fn output_describing_m(parts: Str) -> Text {
+  write_file("m.model", description_of(parts))
+  output("describe m.model")
+}
+
+pub fn describe_m(parts: Str) { _ = output_describing_m(parts) }
+
+pub const lid_parts = "part lid;part cam;inside lid;part lens;inside cam;part mic;inside lid"
+
 // The program's first build saved this. Job 7 is promised part a of d1, and d2 is untouched.
 const early_records: [u8] = embed "golden/first-build.json"
 
@@ -19,92 +91,6 @@ const records_without_reprints: [u8] = embed "golden/before-reprints.json"
 // Jobs 1041, 1042 and 1043 were promised d2's antenna, port and battery. The antenna was set aside,
 // and then their sheets were printed again.
 const records_with_reprints: [u8] = embed "golden/with-reprints.json"
-
-// Runs a test's commands on a machine where phone-a has been described.
-fn in_shop(scene: fn()) {
-  scenarios.run(main, autostart: false, files: [("a.model", phone_a), ("b.model", phone_b)], () => {
-    given(["describe a.model"])
-    scene()
-  })
-}
-
-// Runs a command that has to succeed, and returns what it prints without the last line break.
-fn output(command: Str) -> Text {
-  result = run_command(command)
-  expect (command, result.exit_code, result.stderr) == (command, 0, "")
-  result.stdout.trim_suffix("\n")
-}
-
-fn given(commands: [Str]) {
-  for command in commands { _ = output(command) }
-}
-
-// Runs a command that has to be refused and change nothing, and returns the reason.
-fn refused(command: Str) -> Text {
-  before = read_file("donors.json")
-  result = run_command(command)
-  expect (command, result.exit_code, result.stdout) == (command, 1, "")
-  expect read_file("donors.json") == before
-  result.stderr.trim_prefix("donors: ").trim_suffix("\n")
-}
-
-// Describes model m by its parts, with semicolons for line breaks. Returns what that prints.
-fn output_describing_m(parts: Str) -> Text {
-  write_file("m.model", description_of(parts))
-  output("describe m.model")
-}
-
-fn describe_m(parts: Str) { _ = output_describing_m(parts) }
-
-test "a model is remembered" with scenarios {
-  in_shop(() => {
-    expect output("describe b.model") == "Described phone-b, with 3 parts."
-    expect output("models") == """
-      MODEL    PARTS
-      phone-a  11
-      phone-b  3
-      """
-  })
-}
-
-test "a description that's wrong or missing is reported" with scenarios {
-  in_shop(() => {
-    write_file("bad.model", "model m\npart a\n  after b\n")
-    expect refused("describe bad.model") == "bad.model:3: there's no part b"
-    expect run_command("describe x")
-      == CommandResult { exit_code: 2, stderr: "donors: \"x\": no such file or folder\n" }
-  })
-}
-
-test "a description is refused if an inner part's line would be ignored" with scenarios {
-  in_shop(() => {
-    text = read_file("a.model") else panic("it's on the machine")
-    write_file("dock.model", text.replace("part port", "part dock\npart port\n  inside dock"))
-    expect refused("describe dock.model")
-      == "dock.model:44: port can't name display,"
-        + " which is outside its assembly: put the line on the assembly, dock"
-  })
-}
-
-test "an in-place part may be after its own assembly, and its lines about other parts do nothing"
-    with scenarios {
-  in_shop(() => {
-    expect output_describing_m("part lid;part dock;part port;inside dock;in-place;after dock lid")
-      == "Described m, with 3 parts."
-    given(["add d1 m"])
-    expect output("steps d1 port") == "  1. Remove dock.\n  2. Remove port.\n  3. Take port."
-  })
-}
-
-test "a model that was recorded with an inner part's ignored line stays in use" with scenarios {
-  in_shop(() => {
-    describe_m("part lid;part dock;part port;inside dock")
-    saved = read_file("donors.json") else panic("a model was saved")
-    write_file("donors.json", saved.replace(`"after":[1]`, `"after":[0,1]`))
-    given(["add d1 m"])
-    expect output("steps d1 port") == "  1. Remove dock.\n  2. Remove port.\n  3. Take port."
-  })
-}
 
 test "an option or a variable chooses the records" with scenarios {
   in_shop(() => {
@@ -411,26 +397,6 @@ test "parts with one name aren't interchangeable unless they fit one group" with
   })
 }
 
-test "groups that differ after a # aren't interchangeable" with scenarios {
-  in_shop(() => {
-    write_file("n.model", "model n\npart battery\n  fits pn#616-77")
-    describe_m("part lcd;fits pn#661-01")
-    given(["describe n.model", "add d1 n", "need 7 m lcd"])
-    expect output("plan") == "Job 7, lcd: no donor has one to offer"
-  })
-}
-
-test "a part's name may have a # in it" with scenarios {
-  in_shop(() => {
-    screws = "part screw#1\npart screw#2 # the long one\n"
-    lid = "part lid\t#plastic\n  after screw#1 screw#2\n"
-    write_file("hash.model", "# Two sizes of screw.\nmodel m\n{screws}{lid}")
-    expect output("describe hash.model") == "Described m, with 3 parts."
-    given(["add d1 m"])
-    expect output("open d1 screw#2").ends_with("1. Remove screw#2.")
-  })
-}
-
 test "a promise stands when a better donor comes, until it's released" with scenarios {
   in_shop(() => {
     given(["add d1 phone-a", "water d1", "missing d1 earpiece", "need 7 phone-a display", "plan"])
@@ -687,108 +653,6 @@ test "a promised assembly is as exposed as a part that's lifted out, and still g
   })
 }
 
-test "a corrected description keeps what's known, and withdraws the promises" with scenarios {
-  in_shop(() => {
-    given(["add d1 phone-a", "failed d1 port", "missing d1 display", "need 7 phone-a coil", "plan"])
-    expect output("describe a.model") == "Described phone-a, with 11 parts."
-    expect output("jobs").ends_with("coil  d1")
-
-    text = read_file("a.model") else panic("it's on the machine")
-    write_file(
-      "a.model",
-      text
-        .replace("part screws", "part frame\npart screws")
-        .replace("part camera", "part mesh\ninside earpiece\npart camera\ninside display"),
-    )
-    expect output("describe a.model")
-      .ends_with("Job 7 no longer has d1's coil. To pick again, run plan.")
-    shown = output("show d1")
-    expect shown.contains("port        fitted  failed") and shown.contains("display     gone")
-    expect shown.contains("frame       fitted") and shown.contains("mesh        gone")
-    expect shown.contains("camera      gone")
-  })
-}
-
-// The lap's lid is pulled from x before the model says what's in it.
-fn in_shop_with_lid_pulled(scene: fn()) {
-  in_shop(() => {
-    flat = "model lap;part lid;part cam;part light;inside cam;part mic;part fan"
-    nested = flat.replace("part cam", "part cam;inside lid").replace("mic", "mic;inside lid")
-    write_file("flat.model", flat.replace(";", "\n"))
-    write_file("nested.model", nested.replace(";", "\n"))
-    given(["describe flat.model", "add x lap", "pull x lid", "open x mic"])
-    scene()
-  })
-}
-
-test "a part that turns out to have left with its assembly is gone, unless it was set aside"
-    with scenarios {
-  in_shop_with_lid_pulled(() => {
-    given(["add y lap"])
-    expect output("describe nested.model") == """
-      Described lap, with 5 parts.
-      Now gone from x: cam, light.
-      """
-    expect output("show x") == """
-      x is a lap. Damage: none.
-      PART   PLACE      CONDITION  TRUST  JOB
-      lid    gone
-      cam    gone
-      light  gone
-      mic    set aside  untested   80
-      fan    fitted     untested   80
-      """
-    given(["scrap y", "need 7 lap cam"])
-    expect output("plan") == "Job 7, cam: no donor has one to offer"
-  })
-}
-
-test "a correction lists the lost parts by donor, before the lost promises" with scenarios {
-  in_shop_with_lid_pulled(() => {
-    given(["add a lap", "missing a lid light", "need 7 lap cam", "plan"])
-    expect output("describe nested.model") == """
-      Described lap, with 5 parts.
-      Now gone from x: cam, light.
-      Now gone from a: cam, mic.
-      Job 7 no longer has x's cam. To pick again, run plan.
-      """
-  })
-}
-
-test "a part that's really still there is kept by undo, open and correcting again" with scenarios {
-  in_shop_with_lid_pulled(() => {
-    given(["describe nested.model", "undo", "open x cam"])
-    expect output("describe nested.model") == "Described lap, with 5 parts."
-    expect output("steps x cam") == "  1. Take cam (already set aside), with light."
-  })
-}
-
-test "a job loses a part from another model once that no longer fits" with scenarios {
-  in_shop(() => {
-    given(["describe b.model", "add d1 phone-a", "need 7 phone-b battery", "plan"])
-    write_file("b.model", "model phone-b\npart battery")
-    given(["describe b.model"])
-    expect output("plan") == "Job 7, battery: no donor has one to offer"
-  })
-}
-
-test "a description can't drop what the records mention" with scenarios {
-  in_shop(() => {
-    write_file("old.model", "model m\narea top\npart a\npart b")
-    write_file("no-b.model", "model m\narea top\npart a")
-    write_file("no-top.model", "model m\npart a\npart b")
-    given(["describe old.model", "add d1 m", "water d1 top", "need 7 m b"])
-    expect refused("describe no-top.model")
-      == "area top can't be dropped, since donor d1 is damaged there"
-    expect refused("describe no-b.model")
-      == "part b can't be dropped, since donor d1 has a record of it"
-    given(["scrap d1"])
-    expect refused("describe no-b.model")
-      == "part b can't be dropped, since job 7 is waiting for it"
-    given(["cancel 7", "describe no-b.model"])
-  })
-}
-
 test "the history has a row for each part that was taken, oldest first" with scenarios {
   in_shop(() => {
     given(["add d1 phone-a", "add d2 phone-a", "missing d1 coil", "open d1 battery"])
@@ -868,8 +732,6 @@ test "a scrapped donor's part can't come back, even to a new donor with its name
   })
 }
 
-const lid_parts = "part lid;part cam;inside lid;part lens;inside cam;part mic;inside lid"
-
 test "an inner part can come back alone, and its assembly stays out" with scenarios {
   in_shop(() => {
     describe_m(lid_parts)
@@ -903,90 +765,6 @@ test "a part that was lifted out of its assembly comes back beside it" with scen
       lens  in cam     untested   80
       mic   gone
       """)
-  })
-}
-
-test "today's model says what comes back, of all that has left in the handover" with scenarios {
-  in_shop(() => {
-    describe_m("{lid_parts};part fan")
-    given(["add d1 m", "pull d1 lid"])
-    describe_m(
-      "part mic;part lid;part ring;inside lid;part lens;inside ring;part cam;inside lid"
-        + ";part fan;inside lid"
-    )
-    expect output("return d1 lid") == "Back in d1: lid, with ring, lens, cam, fan."
-    expect output("show d1").ends_with("""
-      mic   gone
-      lid   set aside  untested   80
-      ring  in lid     untested   80
-      lens  in ring    untested   80
-      cam   in lid     untested   80
-      fan   in lid     untested   80
-      """)
-    expect output("return d1 mic") == "Back in d1: mic."
-    expect output("show d1").contains("mic   set aside")
-  })
-}
-
-test "a part comes back set aside if its own assembly is now one that's missing" with scenarios {
-  in_shop(() => {
-    describe_m("part lid;part ring;part lens;inside lid")
-    given(["add d1 m", "missing d1 ring", "pull d1 lid"])
-    describe_m("part lid;part ring;inside lid;part lens;inside ring")
-    expect output("return d1 lid") == "Back in d1: lid, with lens."
-    expect output("show d1").ends_with("ring  gone\nlens  set aside  untested   80")
-  })
-}
-
-test "a part that turns out to have left in an assembly comes back with it" with scenarios {
-  in_shop(() => {
-    describe_m("part display;part earpiece")
-    given(["add d1 m", "failed d1 earpiece", "pull d1 display", "need 7 m display"])
-    nested = "part display;part earpiece;inside display;part sensor;inside display"
-    expect output_describing_m(nested) == "Described m, with 3 parts.\nNow gone from d1: earpiece."
-    expect output("return d1 display") == "Back in d1: display, with earpiece, sensor."
-    expect output("plan") == """
-      Job 7, display: no donor has one to offer
-        d1's display has earpiece inside, which failed a test.
-      """
-  })
-}
-
-test "a row that a correction adds has the assembly's job and goes last, even after a scrap"
-    with scenarios {
-  in_shop(() => {
-    describe_m("part lid;part fan;part cam")
-    given(["add d1 m", "add d2 m", "pull d2 lid", "need 7 m lid", "plan", "done 7", "pull d1 fan"])
-    describe_m("part lid;part fan;part blade;inside fan;part cam;inside lid;part lens;inside cam")
-    given(["pull d2 fan"])
-    if each(false, true) { given(["scrap d2"]) }
-    expect output("history") == """
-      DONOR  PART   JOB  STATUS
-      d2     lid    -    out
-      d1     lid    7    out
-      d1     fan    -    out
-      d1     blade  -    out
-      d1     cam    7    out
-      d1     lens   7    out
-      d2     cam    -    out
-      d2     lens   -    out
-      d2     fan    -    out
-      d2     blade  -    out
-      """
-    expect output("reject d1 cam") == "Back in d1: cam, with lens.\nLogged as failed in d1: cam."
-    expect output("reject d1 lid").ends_with("Job 7 is waiting for lid.")
-  })
-}
-
-test "a correction adds no row for a part that was gone already, or whose assembly is only missing"
-    with scenarios {
-  in_shop(() => {
-    describe_m("part lid;part cam;inside lid;part lens;part mic;part fan")
-    given(["add d1 m", "missing d1 cam mic", "pull d1 lid", "pull d1 fan"])
-    history = output("history")
-    describe_m("{lid_parts};part fan;inside lid")
-    expect output("history") == history
-    expect output("return d1 lid") == "Back in d1: lid."
   })
 }
 
@@ -1042,22 +820,6 @@ test "a failed part that's asked for isn't saved at the cost of a useful one, or
     describe_m(flex_parts.replace("part board", "part board;destroys board"))
     given(["add d1 m", "failed d1 flex"])
     expect output("steps d1 flex").starts_with("  1. Remove bracket. This destroys flex.")
-  })
-}
-
-// Job 7 has been given d1's display and earpiece, and job 8 is waiting for a display.
-fn in_shop_with_job_done(scene: fn()) {
-  in_shop(() => {
-    given(["add d1 phone-a", "add d2 phone-a", "need 7 phone-a display earpiece", "plan"])
-    given(["need 8 phone-a display"])
-    expect output("done 7") == """
-      Logged in d1:
-        1. Remove screws.
-        2. Remove display. This destroys seal.
-        3. Take display, with earpiece.
-      Job 7 is closed.
-      """
-    scene()
   })
 }
 
@@ -1214,15 +976,6 @@ test "rejecting an assembly casts doubt on a promised part that came out of it" 
   })
 }
 
-// Each earpiece has come back. d1's camera is out, and so is d2's display.
-fn in_shop_with_parts_aside(scene: fn()) {
-  in_shop(() => {
-    given(["add d1 phone-a", "passed d1 display", "pull d1 camera", "pull d1 earpiece"])
-    given(["add d2 phone-a", "pull d2 display", "return d1 earpiece", "return d2 earpiece"])
-    scene()
-  })
-}
-
 test "refitted parts are back in their places, and later steps remove them again" with scenarios {
   in_shop_with_parts_aside(() => {
     history = output("history")
@@ -1361,15 +1114,6 @@ test "an assembly and the part that's refitted in it can't go to two jobs" with 
       Job 8, earpiece: no donor has one to offer
         d1's earpiece is promised to job 7.
       """
-  })
-}
-
-// Jobs 1041 and 1042 have their first sheets, and the antenna has been set aside since.
-fn in_shop_with_antenna_aside(scene: fn()) {
-  in_shop(() => {
-    given(["add d2 phone-a", "need 1041 phone-a antenna", "need 1042 phone-a port", "plan"])
-    given(["open d2 antenna"])
-    scene()
   })
 }
 
