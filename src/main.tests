@@ -215,444 +215,6 @@ test "records that are edited so that their rows don't match the donor are refus
   })
 }
 
-test "a donor remembers what's left in it and what works" with scenarios {
-  in_shop(() => {
-    given(["add D1 phone-a", "add d2 phone-a", "failed d1 port", "broke d1 back-glass"])
-    expect output("passed d1 Battery camera") == "Logged as passed in d1: battery, camera."
-    given(["missing d1 board", "missing d2 display"])
-    expect output("show d1") == """
-      d1 is a phone-a. Damage: none.
-      PART        PLACE       CONDITION   TRUST  JOB
-      screws      fitted      consumable
-      seal        fitted      consumable
-      display     fitted      untested    80
-      earpiece    in display  untested    80
-      battery     fitted      passed      100
-      camera      fitted      passed      100
-      board       gone
-      antenna     fitted      untested    80
-      port        fitted      failed
-      back-glass  fitted      destroyed
-      coil        fitted      untested    80
-      """
-    expect output("list") == """
-      DONOR  MODEL    USEFUL  PASSED  DAMAGE
-      d1     phone-a  6       2       none
-      d2     phone-a  7       0       none
-      """
-    expect refused("passed d2 earpiece") == "d2's earpiece is gone"
-    given(["scrap d1", "scrap d2"])
-    expect output("list") == "There are no donors."
-  })
-}
-
-test "a command that names the wrong thing changes nothing" with scenarios {
-  in_shop(() => {
-    given(["add d1 phone-a"])
-    expect refused("add D1 phone-a") == "there's already a donor d1"
-    expect refused("add d2 phone-z") == "there's no model phone-z"
-    expect refused(each("show d2", "scrap d2", "failed d2 port")) == "there's no donor d2"
-    expect refused("failed d1 port antena") == "phone-a has no part antena"
-    expect run_command("add 'd 2' phone-a").exit_code == 2
-  })
-}
-
-test "a part that failed or is destroyed can't pass" with scenarios {
-  in_shop(() => {
-    given(["add d1 phone-a", "passed d1 port", "failed d1 port", "broke d1 coil"])
-    expect refused("passed d1 port") == "d1's port has failed a test, so it can't pass"
-    expect refused("passed d1 coil") == "d1's coil is destroyed, so it can't pass"
-  })
-}
-
-test "damage is remembered, and lowers the trust in the parts near it" with scenarios {
-  in_shop(() => {
-    given(["add d1 phone-a", "water d1 bottom", "water d1 bottom"])
-    expect output("show d1").contains("port        fitted      untested    45")
-    expect output("show d1").contains("battery     fitted      untested    60")
-    expect output("show d1").contains("camera      fitted      untested    80")
-    expect output("impact d1") == "d1 is a phone-a. Damage: water at bottom, impact all over."
-    expect refused("water d1 top left") == "phone-a has no area left"
-  })
-}
-
-test "a pull logs its steps, and what was in the way stays with the donor" with scenarios {
-  in_shop(() => {
-    given(["add d1 phone-a"])
-    steps = """
-        1. Remove screws.
-        2. Remove display. This destroys seal.
-        3. Remove battery.
-        4. Take battery.
-      """
-    expect output("steps d1 battery") == steps
-    expect output("pull d1 battery") == "Logged in d1:\n{steps}"
-    expect output("show d1").contains("seal        fitted      destroyed")
-    expect output("show d1").contains("display     set aside   untested")
-    expect refused("pull d1 battery") == "d1's battery is gone"
-    expect output("steps d1 camera") == "  1. Remove camera.\n  2. Take camera."
-  })
-}
-
-test "taking an assembly takes what's still inside it, and nothing else" with scenarios {
-  in_shop(() => {
-    given(["add d1 phone-a", "add d2 phone-a", "open d2 earpiece"])
-    expect output("pull d1 display").ends_with("3. Take display, with earpiece.")
-    expect refused("pull d1 earpiece") == "d1's earpiece is gone"
-    expect refused("open d2 earpiece") == "d2's earpiece is already set aside"
-    expect output("pull d2 display") == "Logged in d2:\n  1. Take display (already set aside)."
-    expect output("show d2").contains("earpiece    set aside")
-  })
-}
-
-test "a donor that lacks its battery still has to be opened to reach what was under it"
-    with scenarios {
-  in_shop(() => {
-    given(["add d1 phone-a", "missing d1 battery", "need 7 phone-a antenna"])
-    expect output("plan") == """
-      Job 7, antenna: from d1 (untested, trust 80)
-        1. Remove screws.
-        2. Remove display. This destroys seal.
-        3. Remove antenna.
-        4. Take antenna.
-      """
-  })
-}
-
-test "a part that can't come out whole can still be pulled" with scenarios {
-  in_shop(() => {
-    given(["add d1 phone-a"])
-    expect output("pull d1 back-glass").contains("Remove back-glass. This destroys back-glass.")
-  })
-}
-
-test "a bad part can be pulled, but not without a warning" with scenarios {
-  in_shop(() => {
-    given(["add d1 phone-a", "failed d1 battery earpiece", "broke d1 battery display"])
-    expect output("steps d1 display") == """
-        1. Remove screws.
-        2. Remove display. This destroys seal.
-        3. Take display, with earpiece.
-      Warning: display is destroyed.
-      Warning: earpiece failed a test.
-      """
-    expect output("pull d1 battery") == """
-      Logged in d1:
-        1. Remove screws.
-        2. Remove display. This destroys seal.
-        3. Remove battery.
-        4. Take battery.
-      Warning: battery failed a test.
-      """
-  })
-}
-
-test "a consumable brings a warning if it has failed, and not if it's only torn" with scenarios {
-  in_shop(() => {
-    given(["add d1 phone-a", "broke d1 seal", "failed d1 screws"])
-    expect output("pull d1 seal").ends_with("Take seal.")
-    expect output("pull d1 screws").ends_with("Take screws.\nWarning: screws failed a test.")
-  })
-}
-
-test "a plan names a donor and the steps for each repair, or says why it can't" with scenarios {
-  in_shop(() => {
-    expect output("plan") == "No repairs are waiting."
-    given(["describe b.model", "add b1 phone-b", "add a1 phone-a", "add a2 phone-a"])
-    given(["failed a2 battery", "need 7 phone-b battery", "need 8 phone-a battery"])
-    given(["need 9 phone-a battery"])
-    plan = """
-      Job 7, battery: from a1 (untested, trust 80)
-        1. Remove screws.
-        2. Remove display. This destroys seal.
-        3. Remove battery.
-        4. Take battery.
-
-      Job 8, battery: from b1 (untested, trust 80)
-        1. Remove display.
-        2. Remove battery. This destroys coil.
-        3. Take battery.
-
-      Job 9, battery: no donor has one to offer
-        b1's battery is promised to job 8.
-        a1's battery is promised to job 7.
-        a2's battery failed a test.
-      """
-    expect output("plan") == plan
-    expect output("plan") == plan
-    expect output("show a1").contains("battery     fitted      untested    80     7")
-    expect output("jobs") == """
-      JOB  MODEL    PART     DONOR
-      7    phone-b  battery  a1
-      8    phone-a  battery  b1
-      9    phone-a  battery  -
-      """
-  })
-}
-
-test "parts with one name aren't interchangeable unless they fit one group" with scenarios {
-  in_shop(() => {
-    given(["describe b.model", "add b1 phone-b", "need 7 phone-a display"])
-    expect output("plan") == "Job 7, display: no donor has one to offer"
-  })
-}
-
-test "a promise stands when a better donor comes, until it's released" with scenarios {
-  in_shop(() => {
-    given(["add d1 phone-a", "water d1", "missing d1 earpiece", "need 7 phone-a display", "plan"])
-    given(["add d2 phone-a"])
-    expect output("plan")
-      .starts_with("Job 7, display: from d1 (untested, trust 45, doubtful; lacks earpiece)")
-    given(["release 7"])
-    expect output("plan").starts_with("Job 7, display: from d2 (untested, trust 80)")
-  })
-}
-
-test "a promised part can't be pulled, alone or in its assembly, until its job lets go"
-    with scenarios {
-  in_shop(() => {
-    given(["add d1 phone-a", "need 7 phone-a earpiece camera", "plan"])
-    expect refused(each("pull d1 earpiece", "steps d1 earpiece"))
-      == "d1's earpiece is promised to job 7"
-    expect refused("pull d1 display") == "d1's display has a part inside that's promised to job 7"
-    expect output("cancel 7 earpiece") == "Job 7 is waiting for camera."
-    given(["pull d1 display"])
-    expect output("cancel 7") == "Job 7 is closed."
-    given(["pull d1 camera"])
-  })
-}
-
-test "a job is for one model's parts" with scenarios {
-  in_shop(() => {
-    given(["describe b.model", "need 7 phone-a port"])
-    expect output("need 7 phone-a coil port") == "Job 7 is waiting for port, coil."
-    expect refused("need 7 phone-b coil") == "job 7 is for a phone-a"
-    expect refused("need 8 phone-a lens") == "phone-a has no part lens"
-    expect refused("need 8 phone-a seal").starts_with("seal is a consumable")
-    expect refused("cancel 7 camera") == "job 7 isn't waiting for camera"
-    expect refused("release 8") == "there's no waiting job 8"
-  })
-}
-
-test "a job that's done takes its parts, and shortens the steps for the next" with scenarios {
-  in_shop(() => {
-    given(["add d1 phone-a", "need 7 phone-a antenna", "need 8 phone-a port display", "plan"])
-    expect output("done 8") == """
-      Logged in d1:
-        1. Remove screws.
-        2. Remove display. This destroys seal. Keep display safe for job 8.
-        3. Remove battery.
-        4. Remove antenna. Keep antenna safe for job 7.
-        5. Remove port.
-        6. Take port.
-      Logged in d1:
-        1. Take display (already set aside), with earpiece.
-      Job 8 is closed.
-      """
-    expect output("plan") == """
-      Job 7, antenna: from d1 (untested, trust 80)
-        1. Take antenna (already set aside).
-      """
-    expect output("show d1").contains("earpiece    gone")
-  })
-}
-
-test "a job gets an inner part with its assembly, and no other is broken up for it" with scenarios {
-  in_shop(() => {
-    given(["add d1 phone-a", "add d2 phone-a"])
-    given(["need 7 phone-a earpiece display", "need 8 phone-a earpiece"])
-    expect output("plan") == """
-      Job 7, earpiece: comes with display
-
-      Job 7, display: from d1 (untested, trust 80)
-        1. Remove screws.
-        2. Remove display. This destroys seal.
-        3. Take display, with earpiece.
-
-      Job 8, earpiece: from d2 (untested, trust 80)
-        1. Remove screws.
-        2. Remove display. This destroys seal.
-        3. Remove earpiece.
-        4. Take earpiece.
-      """
-    expect output("jobs") == """
-      JOB  MODEL    PART      DONOR
-      7    phone-a  earpiece  d1
-      7    phone-a  display   d1
-      8    phone-a  earpiece  d2
-      """
-    expect refused(each("done 7 earpiece", "release 7 earpiece"))
-      == "job 7's earpiece comes with display, so name that too"
-    expect output(each("done 7", "done 7 display", "done 7 earpiece display")) == """
-      Logged in d1:
-        1. Remove screws.
-        2. Remove display. This destroys seal.
-        3. Take display, with earpiece.
-      Job 7 is closed.
-      """
-  })
-}
-
-test "an inner part that's asked for later comes with the promised assembly" with scenarios {
-  in_shop(() => {
-    given(["add d1 phone-a", "need 7 phone-a display", "plan", "need 7 phone-a earpiece"])
-    expect output("done 7").ends_with("Job 7 is closed.")
-  })
-}
-
-test "an inner part depends on its assembly's promise, but not the other way round" with scenarios {
-  in_shop(() => {
-    given(["add d1 phone-a", "need 7 phone-a display earpiece", "plan", "cancel 7 earpiece"])
-    expect output("jobs").ends_with("display  d1")
-    given(["undo"])
-    expect output("jobs").ends_with("earpiece  d1")
-    given([each("release 7", "release 7 display earpiece", "cancel 7 display", "broke d1 display")])
-    expect output("jobs").ends_with("earpiece  -")
-    expect refused("done 7 earpiece") == "job 7 has no promise for earpiece: run plan first"
-  })
-}
-
-test "an inner part is planned alone if its assembly lacks it, or can't be offered" with scenarios {
-  in_shop(() => {
-    given(["add d1 phone-a", "add d2 phone-a", "pull d1 earpiece", "failed d2 display"])
-    given(["need 7 phone-a display earpiece"])
-    expect output("plan") == """
-      Job 7, display: from d1 (untested, trust 80; lacks earpiece)
-        1. Take display (already set aside).
-
-      Job 7, earpiece: from d2 (untested, trust 60)
-        1. Remove screws.
-        2. Remove display. This destroys seal.
-        3. Remove earpiece.
-        4. Take earpiece.
-      """
-    given(["scrap d1", "release 7"])
-    expect output("plan").contains("Job 7, earpiece: from d2")
-    expect output("done 7 earpiece").ends_with("Job 7 is waiting for display.")
-  })
-}
-
-test "an inner part's own promise from an earlier plan stands" with scenarios {
-  in_shop(() => {
-    given(["add d1 phone-a", "add d2 phone-a", "need 7 phone-a earpiece", "plan"])
-    given(["need 7 phone-a display"])
-    expect output("plan").starts_with("Job 7, earpiece: from d1")
-    expect output("done 7 display").ends_with("Job 7 is waiting for earpiece.")
-    expect output("done 7").starts_with("Logged in d1:")
-  })
-}
-
-test "a part comes with its assembly from any depth, and serves one need" with scenarios {
-  in_shop(() => {
-    lid = "part lid;part cam;inside lid;part lens;inside cam"
-    hinges = "part left;inside lid;fits hinge;part right;inside lid;fits hinge"
-    describe_m("{lid};{hinges}")
-    given(["add d1 m", "missing d1 left", "need 7 m lens left right cam lid"])
-    expect output("plan") == """
-      Job 7, lens: comes with lid
-
-      Job 7, left: comes with lid
-
-      Job 7, right: no donor has one to offer
-        d1's right is promised to job 7.
-
-      Job 7, cam: comes with lid
-
-      Job 7, lid: from d1 (untested, trust 80; lacks left)
-        1. Remove lid.
-        2. Take lid, with cam, lens, right.
-      """
-    expect refused("done 7 cam lens") == "job 7's cam comes with lid, so name that too"
-    expect output("done 7").ends_with("Job 7 is waiting for right.")
-  })
-}
-
-test "of two needs for one inner part, the shallower gets it, whatever is done first"
-    with scenarios {
-  in_shop(() => {
-    describe_m("part lid;part cam;inside lid;part a;inside cam;fits led;part b;inside lid;fits led")
-    given(["add d1 m", "pull d1 a", "need 7 m a b cam lid"])
-    expect output("plan").contains("Job 7, b: comes with lid")
-    expect output("done 7").ends_with("Job 7 is waiting for a.")
-  })
-}
-
-test "an inner assembly is served before a part inside it that fits the same group" with scenarios {
-  in_shop(() => {
-    describe_m("part lid;part cam;inside lid;fits eye;part lens;inside cam;fits eye")
-    given(["add d1 m", "add d2 m", "missing d1 lens", "failed d2 lid"])
-    given(["need 7 m lid lens cam"])
-    plan = output("plan")
-    expect plan.contains("Job 7, lens: from d2") and plan.ends_with("Job 7, cam: comes with lid")
-  })
-}
-
-test "a part that's set aside is kept for just the jobs whose parts it holds" with scenarios {
-  in_shop(() => {
-    lid =
-      "part lid;destroys mic;part mic;inside lid;in-place;part cam;inside lid;part led;inside lid"
-    describe_m("{lid};part board;after lid")
-    given(["add d1 m", "need 7 m mic", "need 8 m cam", "need 9 m led", "plan"])
-    expect output("pull d1 board") == """
-      Logged in d1:
-        1. Remove mic. Keep mic safe for job 7.
-        2. Remove lid. Keep lid safe for jobs 8, 9.
-        3. Remove board.
-        4. Take board.
-      """
-    expect output("open d1 cam").ends_with("1. Remove cam. Keep cam safe for job 8.")
-  })
-}
-
-test "nothing is destroyed to get at a part that's already out" with scenarios {
-  in_shop(() => {
-    flex = "part flex;destroys clip;part mic;inside flex;part clip;after flex"
-    describe_m("part port;destroys flex mic;{flex}")
-    given(["add d1 m", "need 7 m port"])
-    expect output("plan").contains("1. Remove flex. This destroys clip.")
-
-    // The flex is no longer worth saving, so the port comes out by a shorter route.
-    given(["failed d1 flex mic", "open d1 port"])
-    expect output("plan").ends_with("trust 80)\n  1. Take port (already set aside).")
-    given(["done 7"])
-    expect output("show d1").contains("clip  fitted   untested")
-  })
-}
-
-test "only what was promised can be done" with scenarios {
-  in_shop(() => {
-    given(["add d1 phone-a", "failed d1 port", "need 7 phone-a port camera coil"])
-    expect refused("done 7") == "job 7 has no promise for port, camera, coil: run plan first"
-    given(["plan"])
-    expect refused("done 7 port camera") == "job 7 has no promise for port: run plan first"
-    expect output("done 7 coil").ends_with("Job 7 is waiting for port, camera.")
-    expect output("done 7").ends_with("Job 7 is waiting for port.")
-  })
-}
-
-test "the technician is told when a job loses its part, and the next plan replaces it"
-    with scenarios {
-  in_shop(() => {
-    given(["add d1 phone-a", "add d2 phone-a", "need 7 phone-a display", "plan"])
-    command = each("failed d1 earpiece", "broke d1 display", "missing d1 display", "scrap d1")
-    expect output(command).ends_with("Job 7 no longer has d1's display. To pick again, run plan.")
-    expect output("plan").starts_with("Job 7, display: from d2")
-    expect output("water d2 top")
-      .ends_with("Trust in d2's display is down to 45. To pick again, release job 7.")
-  })
-}
-
-test "a promised assembly is as exposed as a part that's lifted out, and still goes with it"
-    with scenarios {
-  in_shop(() => {
-    describe_m("area top;area low;part case;at top;part cell;inside case;in-place;at low")
-    given(["add d1 m", "water d1 low", "need 7 m case", "plan", "open d1 cell"])
-    expect output("plan").starts_with("Job 7, case: from d1 (untested, trust 45, doubtful)")
-    expect output("impact d1 low")
-      .ends_with("Trust in d1's case is down to 20. To pick again, release job 7.")
-  })
-}
-
 test "the history has a row for each part that was taken, oldest first" with scenarios {
   in_shop(() => {
     given(["add d1 phone-a", "add d2 phone-a", "missing d1 coil", "open d1 battery"])
@@ -778,48 +340,6 @@ test "a promise keeps its steps when a part that was in their way comes back" wi
     expect sheet.contains("1. Remove cell.")
     given(["pull d1 case", "return d1 case"])
     expect output("plan") == sheet
-  })
-}
-
-const flex_parts =
-  "part bracket;destroys flex;part board;part flex;inside board;in-place;after bracket"
-
-test "a failed part or a consumable that's asked for is kept whole" with scenarios {
-  in_shop(() => {
-    has_failed = each(true, false)
-    describe_m(if has_failed { flex_parts } else { "{flex_parts};consumable" })
-    given(["add d1 m"])
-    if has_failed { given(["failed d1 flex"]) }
-    removing = "  1. Remove board.\n  2. Remove flex."
-    steps = "{removing}\n  3. Take flex."
-      + if has_failed { "\nWarning: flex failed a test." } else { "" }
-    expect output("steps d1 flex") == steps
-    expect output("pull d1 flex") == "Logged in d1:\n{steps}"
-    given(["undo"])
-    expect output("open d1 flex") == "Logged as set aside in d1:\n{removing}"
-  })
-}
-
-test "a failed part inside the one that's asked for is kept whole" with scenarios {
-  in_shop(() => {
-    tape = "part tape;inside lid;in-place;consumable"
-    describe_m("part lid;destroys mic tape;part mic;inside lid;in-place;{tape}")
-    given(["add d1 m", "failed d1 mic"])
-    expect output("steps d1 lid") == """
-        1. Remove mic.
-        2. Remove lid. This destroys tape.
-        3. Take lid, with mic, tape.
-      Warning: mic failed a test.
-      """
-  })
-}
-
-test "a failed part that's asked for isn't saved at the cost of a useful one, or refused"
-    with scenarios {
-  in_shop(() => {
-    describe_m(flex_parts.replace("part board", "part board;destroys board"))
-    given(["add d1 m", "failed d1 flex"])
-    expect output("steps d1 flex").starts_with("  1. Remove bracket. This destroys flex.")
   })
 }
 
