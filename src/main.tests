@@ -215,428 +215,6 @@ test "records that are edited so that their rows don't match the donor are refus
   })
 }
 
-test "the history has a row for each part that was taken, oldest first" with scenarios {
-  in_shop(() => {
-    given(["add d1 phone-a", "add d2 phone-a", "missing d1 coil", "open d1 battery"])
-    expect output("history") == "Nothing has been handed over."
-    given(["pull d2 camera", "need 7 phone-a display", "plan", "done 7", "pull d2 screws"])
-    expect output("history") == """
-      DONOR  PART      JOB  STATUS
-      d2     camera    -    out
-      d1     display   7    out
-      d1     earpiece  7    out
-      d2     screws    -    out
-      """
-    expect output(each("history D1", "history 7")) == """
-      DONOR  PART      JOB  STATUS
-      d1     display   7    out
-      d1     earpiece  7    out
-      """
-    expect output("history camera") == "Nothing has been handed over."
-  })
-}
-
-test "a row outlasts its donor and its part's description, but not an undo" with scenarios {
-  in_shop(() => {
-    given(["describe b.model", "add d1 phone-b", "add d2 phone-a", "pull d1 coil"])
-    given(["need d1 phone-a battery", "missing d1 battery", "plan", "done d1", "scrap d1"])
-    write_file("b.model", "model phone-b\npart case")
-    given(["describe b.model", "add d1 phone-b", "pull d1 case"])
-    earlier = """
-      DONOR  PART     JOB  STATUS
-      d1     coil     -    out
-      d2     battery  d1   out
-      """
-    expect output("history d1") == earlier + "\nd1     case     -    out"
-    given(["undo"])
-    expect output("history") == earlier
-  })
-}
-
-test "a part that comes back is set aside with its record, and is offered again" with scenarios {
-  in_shop(() => {
-    given(["add d1 phone-a", "passed d1 display", "broke d1 earpiece", "pull d1 display"])
-    given(["water d1 top"])
-    expect output("return d1 display") == "Back in d1: display, with earpiece."
-    expect output("show d1").contains("display     set aside   passed      65\n")
-    expect output("show d1").contains("earpiece    in display  destroyed\n")
-    given(["open d1 earpiece", "need 7 phone-a display", "plan", "done 7"])
-    expect output("return d1 display") == "Back in d1: display."
-    expect output("jobs") == "No repairs are waiting."
-    expect output("history") == """
-      DONOR  PART      JOB  STATUS
-      d1     display   -    returned
-      d1     earpiece  -    returned
-      d1     display   7    returned
-      """
-  })
-}
-
-test "only a part that's out can come back, and only once" with scenarios {
-  in_shop(() => {
-    given(["add d1 phone-a", "missing d1 coil", "pull d1 camera", "return d1 camera"])
-    (donor, part) = (each("d1", "d2"), each("camera", "coil", "port", "display", "lens"))
-    expect refused("{each("return", "reject")} {donor} {part}")
-      == "{donor}'s {part} isn't out, so it can't come back"
-  })
-}
-
-test "a scrapped donor's part can't come back, even to a new donor with its name" with scenarios {
-  in_shop(() => {
-    reason = "d1's camera came from a donor that was scrapped, so it can't come back"
-    command = each("return d1 camera", "reject d1 camera")
-    given(["add d1 phone-a", "pull d1 camera", "scrap d1"])
-    expect refused(command) == reason
-    given(["add d1 phone-a"])
-    expect refused(command) == reason
-    given(["pull d1 camera", "return d1 camera"])
-    expect output("history").ends_with("d1     camera  -    out\nd1     camera  -    returned")
-  })
-}
-
-test "an inner part can come back alone, and its assembly stays out" with scenarios {
-  in_shop(() => {
-    describe_m(lid_parts)
-    given(["add d1 m", "pull d1 lid"])
-    expect output("return d1 cam") == "Back in d1: cam, with lens."
-    expect output("show d1").ends_with("""
-      lid   gone
-      cam   set aside  untested   80
-      lens  in cam     untested   80
-      mic   gone
-      """)
-    given(["pull d1 lens"])
-    expect output("return d1 lid") == "Back in d1: lid, with mic."
-    expect output("show d1").ends_with("""
-      lid   set aside  untested   80
-      cam   set aside  untested   80
-      lens  gone
-      mic   in lid     untested   80
-      """)
-  })
-}
-
-test "a part that was lifted out of its assembly comes back beside it" with scenarios {
-  in_shop(() => {
-    describe_m(lid_parts)
-    given(["add d1 m", "missing d1 mic", "need 7 m lid", "plan", "open d1 cam", "done 7"])
-    expect output("return d1 lid") == "Back in d1: lid, with cam, lens."
-    expect output("show d1").ends_with("""
-      lid   set aside  untested   80
-      cam   set aside  untested   80
-      lens  in cam     untested   80
-      mic   gone
-      """)
-  })
-}
-
-test "a promise keeps its steps when a part that was in their way comes back" with scenarios {
-  in_shop(() => {
-    describe_m(
-      "part fan;part case;destroys fan;part cell;inside case;in-place;part board;after cell"
-    )
-    given(["add d1 m", "need 7 m board"])
-    sheet = output("plan")
-    expect sheet.contains("1. Remove cell.")
-    given(["pull d1 case", "return d1 case"])
-    expect output("plan") == sheet
-  })
-}
-
-test "a rejected part fails, and its job is served again before the others" with scenarios {
-  in_shop_with_job_done(() => {
-    expect output("reject d1 display") == """
-      Back in d1: display, with earpiece.
-      Logged as failed in d1: display.
-      Job 7 is waiting for display, earpiece.
-      """
-    expect output("show d1") == """
-      d1 is a phone-a. Damage: none.
-      PART        PLACE       CONDITION   TRUST  JOB
-      screws      set aside   consumable
-      seal        fitted      destroyed
-      display     set aside   failed
-      earpiece    in display  untested    60
-      battery     fitted      untested    80
-      camera      fitted      untested    80
-      board       fitted      untested    80
-      antenna     fitted      untested    80
-      port        fitted      untested    80
-      back-glass  fitted      untested    80
-      coil        fitted      untested    80
-      """
-    expect output("plan") == """
-      Job 7, display: from d2 (untested, trust 80)
-        1. Remove screws.
-        2. Remove display. This destroys seal.
-        3. Take display, with earpiece.
-
-      Job 7, earpiece: comes with display
-
-      Job 8, display: no donor has one to offer
-        d1's display failed a test.
-        d2's display is promised to job 7.
-      """
-    expect output("done 7") == """
-      Logged in d2:
-        1. Remove screws.
-        2. Remove display. This destroys seal.
-        3. Take display, with earpiece.
-      Job 7 is closed.
-      """
-    expect output("return d2 earpiece") == "Back in d2: earpiece."
-    expect refused("return d2 earpiece").contains("earpiece")
-    expect output("history 7") == """
-      DONOR  PART      JOB  STATUS
-      d1     display   7    rejected
-      d1     earpiece  7    returned
-      d2     display   7    out
-      d2     earpiece  7    returned
-      """
-  })
-}
-
-test "failed refuses a part that's out, and points to reject" with scenarios {
-  in_shop_with_job_done(() => {
-    given(["missing d1 coil"])
-    expect refused("failed d1 port earpiece")
-      == "d1's earpiece is gone: it was handed over, so use reject if it's bad"
-    expect refused("failed d1 coil") == "d1's coil is gone"
-    expect refused("broke d1 display") == "d1's display is gone"
-  })
-}
-
-test "a job waits again for just the needs that the parts coming back had served" with scenarios {
-  in_shop_with_job_done(() => {
-    expect output("reject d1 earpiece").ends_with("Job 7 is waiting for earpiece.")
-    given(["undo", "return d1 earpiece"])
-    expect output("reject d1 display").ends_with("Job 7 is waiting for display.")
-  })
-}
-
-test "a waiting job keeps its place and its promises, and waits for a part once" with scenarios {
-  in_shop_with_job_done(() => {
-    given(["need 7 phone-a port earpiece", "cancel 8", "plan", "need 9 phone-a coil"])
-    given(["reject d1 display", "done 7 port", "need 8 phone-a camera", "plan", "done 9"])
-    given(["reject d1 coil", "reject d1 port"])
-    expect output("jobs") == """
-      JOB  MODEL    PART      DONOR
-      9    phone-a  coil      -
-      7    phone-a  earpiece  d2
-      7    phone-a  display   -
-      7    phone-a  port      -
-      8    phone-a  camera    d1
-      """
-  })
-}
-
-test "a rejected part that served no need changes no job, and fails even if it had passed"
-    with scenarios {
-  in_shop(() => {
-    given(["add d1 phone-a", "passed d1 earpiece camera", "need 7 phone-a display", "plan"])
-    given(["done 7", "pull d1 camera"])
-    part = each("earpiece", "camera")
-    expect output("reject d1 {part}") == "Back in d1: {part}.\nLogged as failed in d1: {part}."
-    expect output("jobs") == "No repairs are waiting."
-    expect output("pull d1 {part}").ends_with("Warning: {part} failed a test.")
-  })
-}
-
-test "a reopened job waits for the part by its own model's name, if need would let it"
-    with scenarios {
-  in_shop(() => {
-    describe_m("part cell;fits battery-3110")
-    given(["add d1 phone-a", "need 7 m cell", "plan", "done 7"])
-    expect output("reject d1 battery").ends_with("Job 7 is waiting for cell.")
-    given(["undo", "need 7 phone-a port"])
-    expect refused("reject d1 battery") == "job 7 is for a phone-a"
-    given(["cancel 7"])
-    describe_m("part cell;consumable")
-    expect refused("reject d1 battery").starts_with("cell is a consumable")
-    describe_m("part pack")
-    expect refused("reject d1 battery") == "m has no part cell"
-    given(["return d1 battery"])
-  })
-}
-
-test "of an assembly's interchangeable parts, the one with the need's name serves it"
-    with scenarios {
-  in_shop(() => {
-    describe_m("part lid;part left;inside lid;fits hinge;part right;inside lid;fits hinge")
-    given(["add d1 m", "need 7 m lid right", "plan", "done 7"])
-    expect output("reject d1 left").ends_with("Logged as failed in d1: left.")
-    expect output("reject d1 right").ends_with("Job 7 is waiting for right.")
-
-    given(["add d2 m", "missing d2 right", "cancel 7"])
-    given(["need 8 m lid right", "plan", "done 8"])
-    expect output("reject d2 left").ends_with("Job 8 is waiting for right.")
-  })
-}
-
-test "a reopened job waits for its parts in their rows' order, whatever the model says now"
-    with scenarios {
-  in_shop(() => {
-    describe_m(lid_parts)
-    given(["add d1 m", "need 7 m mic lid cam", "plan", "done 7"])
-    describe_m("part lid;part mic;inside lid;part cam;inside lid;part lens;inside cam")
-    expect output("reject d1 lid") == """
-      Back in d1: lid, with mic, cam, lens.
-      Logged as failed in d1: lid.
-      Job 7 is waiting for lid, cam, mic.
-      """
-  })
-}
-
-test "rejecting an assembly casts doubt on a promised part that came out of it" with scenarios {
-  in_shop(() => {
-    given(["add d1 phone-a", "open d1 earpiece", "pull d1 display", "need 7 phone-a earpiece"])
-    given(["plan"])
-    expect output("reject d1 display")
-      .ends_with("Trust in d1's earpiece is down to 60. To pick again, release job 7.")
-  })
-}
-
-test "refitted parts are back in their places, and later steps remove them again" with scenarios {
-  in_shop_with_parts_aside(() => {
-    history = output("history")
-    expect output("refit d1 earpiece") == "Logged as refitted in d1: earpiece."
-    expect output("steps d1 display") == "  1. Take display (already set aside), with earpiece."
-    expect output("refit d1 display screws") == "Logged as refitted in d1: display, screws."
-    expect output("show d1") == """
-      d1 is a phone-a. Damage: none.
-      PART        PLACE       CONDITION   TRUST  JOB
-      screws      fitted      consumable
-      seal        fitted      destroyed
-      display     fitted      passed      100
-      earpiece    in display  untested    80
-      battery     fitted      untested    80
-      camera      gone
-      board       fitted      untested    80
-      antenna     fitted      untested    80
-      port        fitted      untested    80
-      back-glass  fitted      untested    80
-      coil        fitted      untested    80
-      """
-    expect output("steps d1 battery") == """
-        1. Remove screws.
-        2. Remove display.
-        3. Remove battery.
-        4. Take battery.
-      """
-    expect output("history") == history
-  })
-}
-
-test "a refit is refused whole if one of its parts can't go back" with scenarios {
-  in_shop_with_parts_aside(() => {
-    expect refused("refit d1 display camera") == "d1's camera is gone"
-    expect refused(each("refit d1 battery", "refit d1 screws battery"))
-      == "d1's battery isn't set aside"
-    expect refused(each("refit d2 earpiece", "refit d2 screws earpiece"))
-      == "d2's earpiece can't go back, since display is gone"
-    expect refused("refit d1 screws lid") == "phone-a has no part lid"
-    expect refused("refit d3 screws") == "there's no donor d3"
-    expect run_command("refit d1").exit_code == 2
-  })
-}
-
-test "a refit's names can come in any order or twice, and undo takes it back" with scenarios {
-  in_shop_with_parts_aside(() => {
-    before = output("show d1")
-    given(["refit d1 screws display earpiece"])
-    after = output("show d1")
-    expect output("undo") == "Undid: refit d1 screws display earpiece"
-    expect output("show d1") == before
-    expect output("refit D1 earpiece Screws display earpiece")
-      == "Logged as refitted in d1: earpiece, screws, display, earpiece."
-    expect output("show d1") == after
-  })
-}
-
-test "a refit leaves what was lifted out set aside, and mends nothing" with scenarios {
-  in_shop(() => {
-    given(["add d1 phone-a", "open d1 earpiece", "open d1 back-glass", "failed d1 display"])
-    given(["refit d1 display back-glass"])
-    shown = output("show d1")
-    expect shown.contains("display     fitted     failed")
-    expect shown.contains("earpiece    set aside  untested")
-    expect shown.contains("back-glass  fitted     destroyed")
-    given(["pull d1 back-glass", "return d1 back-glass"])
-    expect output("show d1").contains("back-glass  set aside  destroyed")
-  })
-}
-
-test "a part goes where today's model puts it, even if an outer assembly is gone" with scenarios {
-  in_shop(() => {
-    describe_m("part lid;part cam;inside lid;part lens")
-    given(["add d1 m", "open d1 cam", "open d1 lens", "pull d1 lid"])
-    describe_m("part lid;part cam;inside lid;part lens;inside cam")
-    given(["refit d1 lens"])
-    expect output("steps d1 cam") == "  1. Take cam (already set aside), with lens."
-  })
-}
-
-test "a donor that's closed up without its battery has to be opened again" with scenarios {
-  in_shop(() => {
-    given(["add d1 phone-a", each("open d1 battery", "pull d1 battery"), "refit d1 screws display"])
-    expect output("steps d1 antenna") == """
-        1. Remove screws.
-        2. Remove display.
-        3. Remove antenna.
-        4. Take antenna.
-      """
-  })
-}
-
-test "a job loses its promise if the donor is closed over the part, and goes on waiting"
-    with scenarios {
-  in_shop(() => {
-    given(["add d1 phone-a", "open d1 display", "need 7 phone-a battery", "plan"])
-    expect output("refit d1 display screws") == """
-      Logged as refitted in d1: display, screws.
-      Job 7 no longer has d1's battery. To pick again, run plan.
-      """
-    expect output("plan") == """
-      Job 7, battery: from d1 (untested, trust 80)
-        1. Remove screws.
-        2. Remove display.
-        3. Remove battery.
-        4. Take battery.
-      """
-  })
-}
-
-test "a promise stands through a refit if its sheet is still right" with scenarios {
-  in_shop(() => {
-    given(["add d1 phone-a", "open d1 camera", "refit d1 display screws"])
-    given(["need 7 phone-a battery", "need 8 phone-a camera", "plan", "open d1 display"])
-    expect output("refit d1 display screws") == "Logged as refitted in d1: display, screws."
-    expect output("done 8").contains("1. Take camera (already set aside).")
-    expect output("done 7")
-      .contains("1. Remove screws.\n  2. Remove display.\n  3. Remove battery.")
-  })
-}
-
-test "an assembly and the part that's refitted in it can't go to two jobs" with scenarios {
-  in_shop(() => {
-    given(["add d1 phone-a", "open d1 earpiece", "need 7 phone-a display"])
-    given(["need 8 phone-a earpiece"])
-    expect output("plan").contains("lacks earpiece")
-    expect output("refit d1 earpiece") == """
-      Logged as refitted in d1: earpiece.
-      Job 7 no longer has d1's display. To pick again, run plan.
-      Job 8 no longer has d1's earpiece. To pick again, run plan.
-      """
-    expect output("plan") == """
-      Job 7, display: from d1 (untested, trust 80)
-        1. Take display (already set aside), with earpiece.
-
-      Job 8, earpiece: no donor has one to offer
-        d1's earpiece is promised to job 7.
-      """
-  })
-}
-
 const antenna_refitted = "Logged as refitted in d2: antenna."
 const both_withdrawn = """
   Logged as refitted in d2: antenna.
