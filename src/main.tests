@@ -116,7 +116,7 @@ test "a technician finds what the records say when sheets are reprinted as the w
 
 test "a technician finds what the records say when it mattered which inner part served which need"
     with scenarios {
-  scenarios.run(main, autostart: false, () => technician.work_a_day(355032664, 15, :returns))
+  scenarios.run(main, autostart: false, () => technician.reject_a_hinge())
 }
 
 test "a reader that goes away ends the tool with 141" with scenarios {

@@ -2,7 +2,7 @@
 // bench.tests. It sees only the output and the exit code, and calls none of the program's code.
 import random { Rng }
 import server/scenarios { run_command, write_file }
-import ./bench { Bench, Mishap }
+import ./bench { Bench, Mishap, Piece }
 
 const min_parts = 5
 const max_parts = 7
@@ -575,13 +575,10 @@ fn World.fits(self, job: Int, part: Int, donor: Int, piece: Int) -> Bool {
 fn World.check_old_sheets(self, edit rng: Rng) {
   var benches = copy @benches, promises = copy @promises
   rng.shuffle(edit promises)
-
-  // Picking the sheets mustn't change the day that a test's fixed seed gives.
-  var picker = copy rng
   for promise in promises {
     edit on = benches[promise.donor]
     sheets = promise.sheets()
-    on.follow(sheets[picker.below(sheets.size)].steps)
+    on.follow(sheets[rng.below(sheets.size)].steps)
     expect not on.pieces[promise.sheet.target].is_attached
     expect promise.sheet.takes.all(n => on.is_sound(n))
     carry_off(edit on, promise.sheet)
@@ -746,15 +743,27 @@ fn World.without_reprints(self) -> World {
 // An ordinary day has a little of everything. The others begin with what it seldom meets.
 pub type Day = ordinary | corrections | assemblies | returns | refits | reprints
 
-pub fn work_a_day(seed: u32, commands: Int, day: Day = :ordinary) {
-  var rng = random.new(seed), world = World { designs: [] }
-  for model in 0..model_count {
-    world.designs.push(random_design(edit rng))
-    write_file("new.model", world.designs[model].description("m{model}"))
+// Describes the models, and adds the donors.
+fn World.start(designs: [Bench]) -> World {
+  for model, design in designs {
+    write_file("new.model", design.description("m{model}"))
     _ = output("describe new.model")
   }
 
+  var world = World { designs }
   for donor in 0..donor_count { world.add(donor) }
+  world
+}
+
+fn World.check_listings(self) {
+  @check_jobs()
+  @check_history()
+  for donor in 0..donor_count { @check_donor(donor) }
+}
+
+pub fn work_a_day(seed: u32, commands: Int, day: Day = :ordinary) {
+  var rng = random.new(seed)
+  var world = World.start(List.filled_by(model_count, _ => random_design(edit rng)))
   match day {
     :ordinary => {}
     :corrections => for _ in 0..6 { world.strip_and_correct(edit rng) }
@@ -786,8 +795,50 @@ pub fn work_a_day(seed: u32, commands: Int, day: Day = :ordinary) {
     }
 
     world.check_old_sheets(edit rng)
-    world.check_jobs()
-    world.check_history()
-    for donor in 0..donor_count { world.check_donor(donor) }
+    world.check_listings()
   }
+}
+
+// The lid p0 holds the interchangeable hinges p1, p2 and p3, which are described in reverse.
+fn lid_with_hinges() -> Bench {
+  lid = Piece {
+    assembly: none,
+    is_in_place: false,
+    is_consumable: false,
+    group: 0,
+    area: none,
+    after: [],
+    destroys: [],
+  }
+
+  hinge = Piece { ..lid, assembly: 0, group: 1 }
+  Bench { pieces: [lid, hinge, hinge, hinge], listing: [0, 3, 2, 1] }
+}
+
+// A job gets the lid, and two of its hinges with it. Which hinge served which need only shows when
+// one is rejected: the job waits for that need again, unless it has become a consumable.
+pub fn reject_a_hinge() {
+  var design = lid_with_hinges()
+  var world = World.start([design, design])
+  for other in 1..donor_count { world.scrap(other) }
+  lacks_p1 = each(false, true)
+  if lacks_p1 { world.log("missing", 0, 1) }
+  for part in 0..3 { world.need(0, part) }
+  world.plan()
+  world.wind_up("done", 0, 0)
+  expect world.jobs.is_empty()
+
+  is_p1_consumable = each(false, true)
+  if is_p1_consumable {
+    design.pieces[1].is_consumable = true
+    world.correct(0, design)
+  }
+
+  rejected = each(1, 2, 3)
+  world.take_back("reject", 0, rejected)
+  served_p1 = if lacks_p1 { 3 } else { 1 }
+  expect world.waiting_parts(0).has(1) == (rejected == served_p1 and not is_p1_consumable)
+  expect world.waiting_parts(0).has(2) == (rejected == 2)
+  world.plan()
+  world.check_listings()
 }
