@@ -3,15 +3,13 @@
 import random { Rng }
 import server/scenarios { run_command, write_file }
 import ./bench { Bench, Mishap, Piece }
+import ./technician/printout { Sheet, attempt, instructions, number_in, output, output_if, rows }
 
 const min_parts = 5
 const max_parts = 7
 const model_count = 2
 const donor_count = 3
 const job_count = 4
-
-// What some printed steps say to do. `takes` is in order, and is empty if nothing leaves the donor.
-data Sheet { steps: List<Int>, target: Int, takes: List<Int> }
 
 // `sheet` is what the plan printed when it made the promise, and `reprints` what later plans did.
 data Promise { job: Int, part: Int, donor: Int, sheet: Sheet, reprints: List<Sheet> = [] }
@@ -48,54 +46,7 @@ data World {
   history: List<Handed> = [],
 }
 
-// Returns what a command prints, or none if it's refused.
-fn attempt(command: Str) -> Text? {
-  result = run_command(command)
-  if result.exit_code == 1 { return none }
-  expect (command, result.exit_code, result.stderr) == (command, 0, "")
-  result.stdout
-}
-
-fn output(command: Str) -> Text { attempt(command) else panic("{command} was refused") }
-
-// Runs a command that has to be carried out if it's valid, and refused if it isn't.
-fn output_if(is_valid: Bool, command: Str) -> Text? {
-  printed = attempt(command)
-  expect (command, printed is not none) == (command, is_valid)
-  printed
-}
-
-// Reads the 3 in "p3." or "d3".
-fn number_in(word: Str) -> Int {
-  word[1..].trim_chars(ascii_set(".,:")).to_int() else panic("{word} isn't a name")
-}
-
 fn names(prefix: Str, numbers: [Int]) -> Text { numbers.map(n => "{prefix}{n}").join(", ") }
-
-// Returns the indented lines, without their numbers.
-fn instructions(printed: Str) -> List<Text> {
-  var lines = List<Text>()
-  for line in printed.lines().filter(line => line.starts_with("  ")) {
-    lines.push(line.strip_prefix("  {lines.size + 1}. ") else panic("{line} is out of order"))
-  }
-
-  lines
-}
-
-fn Sheet.read(printed: Str) -> Sheet {
-  var sheet = Sheet { steps: [], target: -1, takes: [] }
-  for line in instructions(printed) {
-    parts = line.words().filter(word => word.starts_with("p")).map(word => number_in(word))
-    sheet.target = parts[0]
-    if line.starts_with("Take ") {
-      sheet.takes = parts.sorted()
-    } else {
-      sheet.steps.push(parts[0])
-    }
-  }
-
-  sheet
-}
 
 fn World.promises_from(self, donor: Int) -> List<Promise> {
   @promises.filter(promise => promise.donor == donor)
@@ -583,13 +534,6 @@ fn World.check_old_sheets(self, edit rng: Rng) {
     expect promise.sheet.takes.all(n => on.is_sound(n))
     carry_off(edit on, promise.sheet)
   }
-}
-
-// Returns the lines that begin with `prefix`, with one space between their columns.
-fn rows(printed: Str, prefix: Str) -> List<Text> {
-  printed.lines()
-    .filter(line => line.starts_with(prefix))
-    .map(line => line.words().list().join(" "))
 }
 
 fn World.check_donor(self, donor: Int) {
