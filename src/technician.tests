@@ -68,49 +68,78 @@ fn World.has_part(self, donor: Int, part: Int) -> Bool {
 // Does what the steps say, and checks that they tell the technician all that happens.
 fn World.follow(edit self, donor: Int, printed: Str, promise: Promise? = none) {
   sheet = Sheet.read(printed)
-  var on = copy @benches[donor], told = List<Text>()
-  was_set_aside = not on.pieces[sheet.target].is_attached
-  if was_set_aside { expect sheet.steps.is_empty() }
+  expect instructions(printed) == sheet_lines(self, donor, sheet)
+  expect rows(printed, "Warning") == warnings(@benches[donor], sheet.takes)
+  @take_steps(donor, sheet)
+  @hand_over(donor, sheet, promise)
+}
+
+// Each step takes out a part that's still attached, and together they free the target and harm no
+// promised part.
+fn World.take_steps(edit self, donor: Int, sheet: Sheet) {
+  reserved = @reserved(donor)
+  edit on = @benches[donor]
+  if not on.pieces[sheet.target].is_attached { expect sheet.steps.is_empty() }
+  for step in sheet.steps {
+    expect on.pieces[step].is_attached
+    on.follow([step])
+  }
+
+  expect not on.pieces[sheet.target].is_attached
+  expect reserved.all(n => on.is_sound(n))
+}
+
+// Carries off what the sheet takes, if anything, and writes that in the history.
+fn World.hand_over(edit self, donor: Int, sheet: Sheet, promise: Promise?) {
+  bag = @history.size
+  for piece in @benches[donor].listing.filter(n => sheet.takes.has(n)) {
+    expect not @history.any(each => each.is_out_of(donor) and each.piece == piece)
+    was_attached = @benches[donor].pieces[piece].is_attached
+    need = @need_served(promise, piece)
+    @history.push(Handed { donor, piece, job: promise?.job, need, bag, was_attached })
+  }
+
+  carry_off(edit @benches[donor], sheet)
+}
+
+// Returns the numbered lines of a sheet that hasn't been followed yet, without their numbers.
+fn sheet_lines(world: World, donor: Int, sheet: Sheet) -> List<Text> {
+  var on = copy world.benches[donor], lines = List<Text>()
   for step in sheet.steps {
     before = copy on
-    expect on.pieces[step].is_attached
     on.follow([step])
     broken = on.pieces[step].destroys.filter(
       n => on.pieces[n].is_broken and not before.pieces[n].is_broken
     )
-    holders = @jobs_holding(donor, on.contents(step).filter(n => not sheet.takes.has(n)))
-    var line = "Remove p{step}."
-    if not broken.is_empty() { line.add(" This destroys {names("p", broken)}.") }
-    if holders.size == 1 { line.add(" Keep p{step} safe for job j{holders[0]}.") }
-    if holders.size > 1 {
-      line.add(" Keep p{step} safe for jobs {names("j", holders)}.")
-    }
-
-    told.push(line)
+    holders = world.jobs_holding(donor, on.contents(step).filter(n => not sheet.takes.has(n)))
+    lines.push(remove_line(step, broken, holders))
   }
 
-  expect not on.pieces[sheet.target].is_attached
-  expect @reserved(donor).all(n => on.is_sound(n))
-  if not sheet.takes.is_empty() {
-    inner = on.listing.filter(n => n != sheet.target and sheet.takes.has(n))
-    var line = "Take p{sheet.target}"
-    if was_set_aside { line.add(" (already set aside)") }
-    if not inner.is_empty() { line.add(", with {names("p", inner)}") }
-    told.push(line + ".")
-    bag = @history.size
-    for piece in on.listing.filter(n => sheet.takes.has(n)) {
-      expect not @history.any(each => each.is_out_of(donor) and each.piece == piece)
-      was_attached = on.pieces[piece].is_attached
-      need = @need_served(promise, piece)
-      @history.push(Handed { donor, piece, job: promise?.job, need, bag, was_attached })
-    }
+  if not sheet.takes.is_empty() { lines.push(take_line(world.benches[donor], sheet)) }
+  lines
+}
 
-    carry_off(edit on, sheet)
+fn remove_line(step: Int, broken: [Int], holders: [Int]) -> Text {
+  var line = "Remove p{step}."
+  if not broken.is_empty() { line.add(" This destroys {names("p", broken)}.") }
+  if holders.size == 1 { line.add(" Keep p{step} safe for job j{holders[0]}.") }
+  if holders.size > 1 {
+    line.add(" Keep p{step} safe for jobs {names("j", holders)}.")
   }
 
-  expect instructions(printed) == told
-  expect rows(printed, "Warning") == warnings(@benches[donor], sheet.takes)
-  @benches[donor] = on
+  line
+}
+
+fn take_line(on: Bench, sheet: Sheet) -> Text {
+  var line = "Take p{sheet.target}"
+  if not on.pieces[sheet.target].is_attached { line.add(" (already set aside)") }
+  line + with_inner(on, sheet.target, sheet.takes) + "."
+}
+
+// Names the rest of the `parts`, if there are any.
+fn with_inner(on: Bench, part: Int, parts: [Int]) -> Text {
+  inner = on.listing.filter(n => n != part and parts.has(n))
+  if inner.is_empty() { "" } else { ", with {names("p", inner)}" }
 }
 
 fn World.need_served(self, promised: Promise?, piece: Int) -> Int? {
@@ -273,9 +302,7 @@ fn World.take_back(edit self, verb: Str, donor: Int, part: Int) {
   printed = output_if(is_valid, "{verb} d{donor} p{part}") else return
   before = copy self
   pieces = back.map(each => each.piece)
-  inner = @benches[donor].listing.filter(n => n != part and pieces.has(n))
-  with_inner = if inner.is_empty() { "" } else { ", with {names("p", inner)}" }
-  var told: List<Text> = ["Back in d{donor}: p{part}{with_inner}."]
+  var told: List<Text> = ["Back in d{donor}: p{part}{with_inner(@benches[donor], part, pieces)}."]
   for edit each in @history {
     if not back.has(each) { continue }
     each.status = if verb == "reject" and each.piece == part { "rejected" } else { "returned" }
