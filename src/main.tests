@@ -1,13 +1,12 @@
-// These tests run the real main on a simulated machine.
-import server/scenarios {
-  CommandResult, check_all_or_nothing, check_concurrent, read_file, run_command, start_command,
-  write_file,
-}
+// Runs the real main on a simulated machine, for the tests in scenes/ and technician/.
+import server/scenarios { read_file, run_command, start_command, write_file }
 import ./samples { description_of }
-import ./technician
 
 const phone_a: [u8] = embed "../examples/phone-a.model"
 const phone_b: [u8] = embed "../examples/phone-b.model"
+
+// Runs a test's commands on a machine that has no records.
+pub fn in_empty_shop(scene: fn()) { scenarios.run(main, autostart: false, scene) }
 
 // Runs a test's commands on a machine where phone-a has been described.
 pub fn in_shop(scene: fn()) {
@@ -80,44 +79,6 @@ pub fn output_describing_m(parts: Str) -> Text {
 pub fn describe_m(parts: Str) { _ = output_describing_m(parts) }
 
 pub const lid_parts = "part lid;part cam;inside lid;part lens;inside cam;part mic;inside lid"
-
-test "a technician who does what's printed finds just what the records say" (seed: u32)
-    with scenarios {
-  scenarios.run(main, autostart: false, () => technician.work_a_day(seed, 100))
-}
-
-test "a technician finds what the records say after corrections to stripped donors" (seed: u32)
-    with scenarios {
-  scenarios.run(main, autostart: false, () => technician.work_a_day(seed, 15, :corrections))
-}
-
-test "a technician finds what the records say when jobs wait for assemblies and their parts" (
-  seed: u32,
-) with scenarios {
-  scenarios.run(main, autostart: false, () => technician.work_a_day(seed, 30, :assemblies))
-}
-
-test "a technician finds what the records say when parts are handed over and come back" (seed: u32)
-    with scenarios {
-  scenarios.run(main, autostart: false, () => technician.work_a_day(seed, 15, :returns))
-}
-
-test "a technician finds what the records say when donors are opened and closed up again" (
-  seed: u32,
-) with scenarios {
-  scenarios.run(main, autostart: false, () => technician.work_a_day(seed, 15, :refits))
-}
-
-test "a technician finds what the records say when sheets are reprinted as the work goes on" (
-  seed: u32,
-) with scenarios {
-  scenarios.run(main, autostart: false, () => technician.work_a_day(seed, 15, :reprints))
-}
-
-test "a technician finds what the records say when it mattered which inner part served which need"
-    with scenarios {
-  scenarios.run(main, autostart: false, () => technician.reject_a_hinge())
-}
 
 test "a reader that goes away ends the tool with 141" with scenarios {
   in_shop(() => {
