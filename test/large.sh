@@ -3,6 +3,10 @@
 # parts, and 300 waiting parts.
 set -eu
 
+# Every fourth part is inside the one before it, and is also after a part outside that assembly.
+# `describe` refuses such a line unless the part is `in-place`, so it says that, and `after` its own
+# assembly keeps it from really coming out in place. That records the model just as an older build
+# did, with lines that do nothing, and such models have to go on working.
 {
   echo 'model laptop'
   echo 'area left'
