@@ -31,8 +31,8 @@
 - A part with no `fits` only suits the same place in the same model.
 - `describe` refuses an inner part's line about a part outside its assembly even if that very model
   is already recorded.
-- Correcting a model withdraws the promises from its donors and to its jobs. A new part counts as
-  present, unless its assembly is gone.
+- Correcting a model also withdraws the promises to its jobs, even from other models' donors. A new
+  part counts as present, unless its assembly is gone.
 - A correction can't drop or rename a part or an area that a donor or a waiting job mentions, so a
   misspelled part stays until its model's donors are scrapped. The history doesn't stop it.
 - Straight after "Described", `describe` lists the parts that each donor has lost, oldest donor

@@ -42,6 +42,9 @@ check 0 'd2     port  1042  rejected' history 1042
 check 0 'Back in d1: port' return d1 port
 check 1 "d1's port isn't out" return d1 port
 
+# The refit in README.md.
+check 0 'Logged as refitted in d2: display, screws' refit d2 display screws
+
 # Runs at the same moment all get saved.
 for n in 3 4 5 6 7 8 9; do "$PROGRAM" add "d$n" phone-a > /dev/null & done
 wait
